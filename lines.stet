@@ -1,0 +1,29 @@
+// A table's cells, arranged along one axis. A line is a row or a column, so whatever is written
+// here serves both.
+import sorted { SortedMap }
+
+// The cells under an outer key A, which names their line, and then an inner key B. A line is
+// dropped with its last cell.
+pub type Lines<A: Key + Ordered + Copy + Owned, B: Key + Ordered + Copy + Owned, V: Copy + Owned> {
+  pub readonly by_key: SortedMap<A, SortedMap<B, V>>,
+}
+
+pub fn Lines.new() -> Lines<A, B, V> { Lines { by_key: SortedMap.new() } }
+
+pub fn Lines.get(self, outer: A, inner: B) -> read V? {
+  from self
+
+  (try @by_key.get(outer)).get(inner)
+}
+
+// Returns the value that was replaced.
+pub fn Lines.put(edit self, outer: A, take inner: B, take value: V) -> V? {
+  @by_key.get_or_insert(outer, SortedMap.new()).put(inner, value)
+}
+
+pub fn Lines.remove(edit self, outer: A, inner: B) -> V? {
+  edit line = try @by_key.get(outer)
+  removed = line.remove(inner)
+  if line.is_empty() { _ = @by_key.remove(outer) }
+  removed
+}

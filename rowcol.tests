@@ -1,0 +1,24 @@
+fn marks() -> Table<Text, Int, Int> {
+  Table.of([("bo", 2, 60), ("ann", 3, 90), ("ann", 1, 70), ("cy", 1, 50), ("bo", 1, 80)])
+}
+
+test "a value is found under its two keys, and nowhere else" {
+  table = marks()
+  expect table.size == 5 and not table.is_empty()
+  expect table.get("ann", 3) == 90 and table.has("ann", 3)
+  expect table.get("ann", 2) is none and not table.has("ann", 2)
+  expect table.get("di", 1) is none and table.get("ann", 4) is none
+}
+
+test "put and remove return the value that was there" {
+  var table = Table<Text, Int, Text>.new()
+  expect table.put("ann", 1, "late") is none
+  expect table.put("ann", 1, "done") == "late" and table.size == 1
+  expect table.remove("ann", 2) is none and table.remove("bo", 1) is none
+  expect table.remove("ann", 1) == "done" and table.is_empty()
+}
+
+test "of keeps the later of two cells that have the same keys" {
+  table = Table<Int, Int, Int>.of([(1, 1, 5), (1, 1, 6)])
+  expect table.size == 1 and table.get(1, 1) == 6
+}
