@@ -2,6 +2,7 @@
 
 pub module
 
+import sorted { SortedMap }
 import ./lines { Lines }
 
 // A table with row keys R, column keys C and values V.
@@ -13,6 +14,9 @@ pub type Table<R: Key + Ordered + Copy + Owned, C: Key + Ordered + Copy + Owned,
   by_column: Lines<C, R, V>,
   pub readonly size: Size,  // The number of cells.
 }
+
+// A value, and the keys that it's stored under.
+pub data Cell<R, C, V> { row: R, column: C, value: V }
 
 // Returns a table with no cells.
 pub fn Table.new() -> Table<R, C, V> {
@@ -52,4 +56,37 @@ pub fn Table.remove(edit self, row: R, column: C) -> V? {
   _ = @by_column.remove(column, row)
   @size -= 1
   removed
+}
+
+// Returns a row's values by column, without copying them, or none if the row has no cells.
+pub fn Table.row(self, row: R) -> read SortedMap<C, V>? {
+  from self
+
+  @by_row.by_key.get(row)
+}
+
+// Returns a column's values by row, without copying them, or none if the column has no cells.
+pub fn Table.column(self, column: C) -> read SortedMap<R, V>? {
+  from self
+
+  @by_column.by_key.get(column)
+}
+
+// Returns all the rows by their keys, without copying them.
+//
+//     for (student, marks) in table.rows().pairs() { … }
+//     students = table.rows().keys()
+pub fn Table.rows(self) -> read SortedMap<R, SortedMap<C, V>> { @by_row.by_key }
+
+// Returns all the columns by their keys, without copying them.
+pub fn Table.columns(self) -> read SortedMap<C, SortedMap<R, V>> { @by_column.by_key }
+
+// Returns copies of all the cells, ordered by row and then by column.
+pub fn Table.cells(self) -> List<Cell<R, C, V>> {
+  var cells = List<Cell<R, C, V>>()
+  for (row, values) in @rows().pairs() {
+    for (column, value) in values.pairs() { cells.push(Cell { row, column, value }) }
+  }
+
+  cells
 }

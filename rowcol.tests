@@ -22,3 +22,20 @@ test "of keeps the later of two cells that have the same keys" {
   table = Table<Int, Int, Int>.of([(1, 1, 5), (1, 1, 6)])
   expect table.size == 1 and table.get(1, 1) == 6
 }
+
+test "a row and a column are read in the order of their keys" {
+  table = marks()
+  expect table.row("ann")?.keys() == [1, 3] and table.row("ann")?.values() == [70, 90]
+  expect table.column(1)?.keys() == ["ann", "bo", "cy"]
+  expect table.column(1)?.values() == [70, 80, 50]
+  expect table.rows().keys() == ["ann", "bo", "cy"] and table.columns().keys() == [1, 2, 3]
+  expect table.cells().map(cell => cell.value) == [70, 90, 80, 60, 50]
+}
+
+test "a row or a column goes with its last cell" {
+  var table = marks()
+  _ = table.remove("cy", 1)
+  expect table.row("cy") is none and table.column(1) is not none
+  _ = table.remove("bo", 2)
+  expect table.column(2) is none and table.row("bo") is not none
+}

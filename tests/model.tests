@@ -1,0 +1,74 @@
+// Compares the package with a plain model, which is an unordered list of cells that's searched from
+// the start. The model is written from SPEC.md, and calls nothing of the package's.
+import rowcol { Cell, Table }
+
+// With so few keys, cells often meet. The two axes have different types, so they can't be mixed up.
+type Row = u8 where it < 4
+type Column = Char where 'a' <= it <= 'd'
+
+type Subject = Table<u8, Char, Text>
+type Model = List<Cell<u8, Char, Text>>
+
+const all_rows: List<u8> = [0, 1, 2, 3]
+const all_columns: List<Char> = ['a', 'b', 'c', 'd']
+
+fn value_at(model: Model, row: u8, column: Char) -> Text? {
+  model.first_where(cell => cell.row == row and cell.column == column)?.value
+}
+
+fn store(edit model: Model, row: u8, column: Char, value: Str) {
+  model.retain(cell => cell.row != row or cell.column != column)
+  model.push(Cell { row, column, value })
+}
+
+// Reads the table in every way that there is, and expects just the model's cells each time.
+fn expect_same(table: Subject, model: Model) {
+  in_row_order = model.sorted_by(cell => (cell.row, cell.column))
+  expect table.size == model.size and table.is_empty() == model.is_empty()
+  expect table.cells() == in_row_order
+
+  for row in all_rows {
+    for column in all_columns {
+      expect table.get(row, column) == value_at(model, row, column)
+      expect table.has(row, column) == (value_at(model, row, column) is not none)
+    }
+  }
+
+  for row in all_rows {
+    cells = in_row_order.filter(cell => cell.row == row)
+    expect table.rows().has(row) == not cells.is_empty()
+    expect (table.row(row) is none) == cells.is_empty()
+    if table.row(row) is some(values) {
+      expect values.iter().map((column, value) => Cell { row, column, value }) == cells
+    }
+  }
+
+  for column in all_columns {
+    cells = in_row_order.filter(cell => cell.column == column)
+    expect table.columns().has(column) == not cells.is_empty()
+    expect (table.column(column) is none) == cells.is_empty()
+    if table.column(column) is some(values) {
+      expect values.iter().map((row, value) => Cell { row, column, value }) == cells
+    }
+  }
+}
+
+type Step = put(Row, Column) | remove(Row, Column)
+
+test "any edits leave the model's cells" (steps: List<Step>) {
+  var table = Subject.new(), model = Model()
+  for at, step in steps {
+    match step {
+      :put(row, column) => {
+        expect table.put(row, column, "{at}") == value_at(model, row, column)
+        store(edit model, row, column, "{at}")
+      }
+      :remove(row, column) => {
+        expect table.remove(row, column) == value_at(model, row, column)
+        model.retain(cell => cell.row != row or cell.column != column)
+      }
+    }
+
+    expect_same(table, model)
+  }
+}
