@@ -27,3 +27,11 @@ pub fn Lines.remove(edit self, outer: A, inner: B) -> V? {
   if line.is_empty() { _ = @by_key.remove(outer) }
   removed
 }
+
+// Returns the line that was removed.
+pub fn Lines.remove_line(edit self, outer: A) -> SortedMap<B, V>? { @by_key.remove(outer) }
+
+// Removes the cells of a line that runs along the other axis.
+pub fn Lines.remove_crossing(edit self, inner: B, crossing: SortedMap<A, V>) {
+  for entry in crossing.iter() { _ = @remove(entry.key, inner) }
+}

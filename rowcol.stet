@@ -58,6 +58,22 @@ pub fn Table.remove(edit self, row: R, column: C) -> V? {
   removed
 }
 
+// Removes a row and returns its values by column, or returns none if the row has no cells.
+pub fn Table.remove_row(edit self, row: R) -> SortedMap<C, V>? {
+  removed = try @by_row.remove_line(row)
+  @by_column.remove_crossing(row, removed)
+  @size -= removed.size
+  removed
+}
+
+// Removes a column and returns its values by row, or returns none if the column has no cells.
+pub fn Table.remove_column(edit self, column: C) -> SortedMap<R, V>? {
+  removed = try @by_column.remove_line(column)
+  @by_row.remove_crossing(column, removed)
+  @size -= removed.size
+  removed
+}
+
 // Returns a row's values by column, without copying them, or none if the row has no cells.
 pub fn Table.row(self, row: R) -> read SortedMap<C, V>? {
   from self

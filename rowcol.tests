@@ -39,3 +39,17 @@ test "a row or a column goes with its last cell" {
   _ = table.remove("bo", 2)
   expect table.column(2) is none and table.row("bo") is not none
 }
+
+test "removing a row also removes the columns that only it had" {
+  var table = marks()
+  expect table.remove_row("ann")?.values() == [70, 90]
+  expect table.columns().keys() == [1, 2] and table.size == 3
+  expect table.remove_row("ann") is none
+}
+
+test "removing a column also removes the rows that only it had" {
+  var table = marks()
+  expect table.remove_column(1)?.keys() == ["ann", "bo", "cy"]
+  expect table.rows().keys() == ["ann", "bo"] and table.size == 2
+  expect table.remove_column(1) is none
+}

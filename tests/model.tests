@@ -7,7 +7,8 @@ type Row = u8 where it < 4
 type Column = Char where 'a' <= it <= 'd'
 
 type Subject = Table<u8, Char, Text>
-type Model = List<Cell<u8, Char, Text>>
+type ModelCell = Cell<u8, Char, Text>
+type Model = List<ModelCell>
 
 const all_rows: List<u8> = [0, 1, 2, 3]
 const all_columns: List<Char> = ['a', 'b', 'c', 'd']
@@ -19,6 +20,17 @@ fn value_at(model: Model, row: u8, column: Char) -> Text? {
 fn store(edit model: Model, row: u8, column: Char, value: Str) {
   model.retain(cell => cell.row != row or cell.column != column)
   model.push(Cell { row, column, value })
+}
+
+// Each value names its own cell, so that a result shows which cells went into it.
+fn model_of(places: [(Row, Column)], tag: Str) -> Model {
+  var model = Model()
+  for (row, column) in places { store(edit model, row, column, "{tag}{row}{column}") }
+  model
+}
+
+fn table_of(model: Model) -> Subject {
+  Table.of(model.map(cell => (cell.row, cell.column, cell.value)))
 }
 
 // Reads the table in every way that there is, and expects just the model's cells each time.
@@ -53,10 +65,10 @@ fn expect_same(table: Subject, model: Model) {
   }
 }
 
-type Step = put(Row, Column) | remove(Row, Column)
+type Step = put(Row, Column) | remove(Row, Column) | remove_row(Row) | remove_column(Column)
 
-test "any edits leave the model's cells" (steps: List<Step>) {
-  var table = Subject.new(), model = Model()
+test "any edits leave the model's cells" (start: [(Row, Column)], steps: [Step]) {
+  var model = model_of(start, "s"), table = table_of(model)
   for at, step in steps {
     match step {
       :put(row, column) => {
@@ -66,6 +78,20 @@ test "any edits leave the model's cells" (steps: List<Step>) {
       :remove(row, column) => {
         expect table.remove(row, column) == value_at(model, row, column)
         model.retain(cell => cell.row != row or cell.column != column)
+      }
+      :remove_row(row) => {
+        cells = model.filter(cell => cell.row == row).sorted_by(cell => cell.column)
+        removed =
+          table.remove_row(row)?.iter().map((column, value) => ModelCell { row, column, value })
+        expect removed == if cells.is_empty() { none } else { some(cells) }
+        model.retain(cell => cell.row != row)
+      }
+      :remove_column(column) => {
+        cells = model.filter(cell => cell.column == column).sorted_by(cell => cell.row)
+        removed =
+          table.remove_column(column)?.iter().map((row, value) => ModelCell { row, column, value })
+        expect removed == if cells.is_empty() { none } else { some(cells) }
+        model.retain(cell => cell.column != column)
       }
     }
 
