@@ -15,6 +15,15 @@ pub type Table<R: Key + Ordered + Copy + Owned, C: Key + Ordered + Copy + Owned,
   pub readonly size: Size,  // The number of cells.
 }
 
+// Two tables are equal if they have the same cells, however they came by them.
+Table<R, C, V: Equal> is Equal {
+  fn equals(self, other: Self) -> Bool {
+    @size == other.size and @rows().iter().all((row, values) => {
+      values.iter().all((column, value) => other.get(row, column) is some(found) and found == value)
+    })
+  }
+}
+
 // A value, and the keys that it's stored under.
 pub data Cell<R, C, V> { row: R, column: C, value: V }
 
@@ -105,4 +114,11 @@ pub fn Table.cells(self) -> List<Cell<R, C, V>> {
   }
 
   cells
+}
+
+// Returns the table with its rows as columns and its columns as rows. That takes constant time,
+// unless the caller still uses the original, which then has to be copied.
+pub fn Table.transposed(take self) -> Table<C, R, V> {
+  Table { by_row, by_column, size } = take self
+  Table { by_row: by_column, by_column: by_row, size }
 }

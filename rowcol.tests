@@ -53,3 +53,11 @@ test "removing a column also removes the rows that only it had" {
   expect table.rows().keys() == ["ann", "bo"] and table.size == 2
   expect table.remove_column(1) is none
 }
+
+test "a transposed table has rows for columns, and can be edited apart from the original" {
+  table = marks()
+  var by_assignment = table.transposed()
+  expect by_assignment.row(1)?.values() == [70, 80, 50] and by_assignment.get(3, "ann") == 90
+  _ = by_assignment.put(3, "cy", 40)
+  expect by_assignment.column("cy")?.keys() == [1, 3] and table == marks()
+}

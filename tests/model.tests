@@ -98,3 +98,28 @@ test "any edits leave the model's cells" (start: [(Row, Column)], steps: [Step])
     expect_same(table, model)
   }
 }
+
+test "tables are equal exactly when their cells are" (
+  places: [(Row, Column)],
+  row: Row,
+  column: Column,
+) {
+  model = model_of(places, "v")
+  table = table_of(model)
+  expect table == table_of(model.reversed())
+
+  var changed = copy table
+  _ = changed.put(row, column, "other")
+  expect table != changed and changed != table
+  _ = changed.remove(row, column)
+  expect (table == changed) == (value_at(model, row, column) is none)
+  expect (changed == table) == (value_at(model, row, column) is none)
+}
+
+test "transposing swaps each cell's keys, and twice restores the table" (places: [(Row, Column)]) {
+  model = model_of(places, "v")
+  swapped = model.map(cell => Cell { row: cell.column, column: cell.row, value: cell.value })
+  transposed = table_of(model).transposed()
+  expect transposed.cells() == swapped.sorted_by(cell => (cell.row, cell.column))
+  expect_same(transposed.transposed(), model)
+}
