@@ -1,6 +1,7 @@
 // A table's cells, arranged along one axis. A line is a row or a column, so whatever is written
 // here serves both.
 import sorted { SortedMap }
+import ./span { Span, narrow }
 
 // The cells under an outer key A, which names their line, and then an inner key B. A line is
 // dropped with its last cell.
@@ -34,4 +35,31 @@ pub fn Lines.remove_line(edit self, outer: A) -> SortedMap<B, V>? { @by_key.remo
 // Removes the cells of a line that runs along the other axis.
 pub fn Lines.remove_crossing(edit self, inner: B, crossing: SortedMap<A, V>) {
   for entry in crossing.iter() { _ = @remove(entry.key, inner) }
+}
+
+pub fn Lines.cell_count(self) -> Size {
+  var count: Size = 0
+  for line in @by_key.iter() { count += line.value.size }
+  count
+}
+
+// Returns the same cells, arranged along the other axis.
+pub fn Lines.crossed(self) -> Lines<B, A, V> {
+  var crossed = Lines<B, A, V>.new()
+  for line in @by_key.iter() {
+    for cell in line.value.iter() { _ = crossed.put(cell.key, line.key, cell.value) }
+  }
+
+  crossed
+}
+
+pub fn Lines.line_count(self, outer: Span<A>) -> Int { narrow(@by_key.iter(), outer).count() }
+
+pub fn Lines.within(self, outer: Span<A>, inner: Span<B>) -> Lines<A, B, V> {
+  var inside = Lines<A, B, V>.new()
+  for line in narrow(@by_key.iter(), outer) {
+    for cell in narrow(line.value.iter(), inner) { _ = inside.put(line.key, cell.key, cell.value) }
+  }
+
+  inside
 }

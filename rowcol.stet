@@ -4,6 +4,7 @@ pub module
 
 import sorted { SortedMap }
 import ./lines { Lines }
+import ./span
 
 // A table with row keys R, column keys C and values V.
 //
@@ -27,6 +28,13 @@ Table<R, C, V: Equal> is Equal {
 // A value, and the keys that it's stored under.
 pub data Cell<R, C, V> { row: R, column: C, value: V }
 
+// A range of keys. `Span.all()` has every key, and `Span.between(a, b)` includes both of its ends.
+// For any other, give its bounds, as in `Span { low: :including(a), high: :excluding(b) }`.
+pub type Span<K: Key + Ordered> = span.Span<K>
+
+// One end of a Span, which is `:including(key)`, `:excluding(key)` or, by default, `:unbounded`.
+pub type Bound<K> = span.Bound<K>
+
 // Returns a table with no cells.
 pub fn Table.new() -> Table<R, C, V> {
   Table { by_row: Lines.new(), by_column: Lines.new(), size: 0 }
@@ -38,6 +46,10 @@ pub fn Table.of(cells: [(R, C, V)]) -> Table<R, C, V> {
   var table = Table<R, C, V>.new()
   for (row, column, value) in cells { _ = table.put(row, column, value) }
   table
+}
+
+fn Table.of_rows(take by_row: Lines<R, C, V>) -> Table<R, C, V> {
+  Table { by_column: by_row.crossed(), size: by_row.cell_count(), by_row }
 }
 
 pub fn Table.is_empty(self) -> Bool { @size == 0 }
@@ -114,6 +126,17 @@ pub fn Table.cells(self) -> List<Cell<R, C, V>> {
   }
 
   cells
+}
+
+// Returns a new table with the cells whose row is in `rows` and whose column is in `columns`.
+pub fn Table.within(self, rows: Span<R>, columns: Span<C>) -> Table<R, C, V> {
+  // Each line in a span takes a search, even if it has no cell in the rectangle. So a narrow strip
+  // of a large table is only quick to read along its length.
+  if @by_row.line_count(rows) <= @by_column.line_count(columns) {
+    Table.of_rows(@by_row.within(rows, columns))
+  } else {
+    Table.of_rows(@by_column.within(columns, rows)).transposed()
+  }
 }
 
 // Returns the table with its rows as columns and its columns as rows. That takes constant time,

@@ -61,3 +61,15 @@ test "a transposed table has rows for columns, and can be edited apart from the 
   _ = by_assignment.put(3, "cy", 40)
   expect by_assignment.column("cy")?.keys() == [1, 3] and table == marks()
 }
+
+test "a rectangle has only the rows and columns that have a cell inside it" {
+  inside = marks().within(Span.between("b", "d"), Span { low: :excluding(1) })
+  expect inside == Table.of([("bo", 2, 60)])
+  expect inside.rows().keys() == ["bo"] and inside.columns().keys() == [2]
+  expect marks().within(Span.all(), Span.all()) == marks()
+}
+
+test "a span that runs backward is empty" {
+  expect marks().within(Span.between("cy", "ann"), Span.all()).is_empty()
+  expect marks().within(Span.all(), Span.between(3, 1)).is_empty()
+}

@@ -1,6 +1,6 @@
 // Compares the package with a plain model, which is an unordered list of cells that's searched from
 // the start. The model is written from SPEC.md, and calls nothing of the package's.
-import rowcol { Cell, Table }
+import rowcol { Bound, Cell, Span, Table }
 
 // With so few keys, cells often meet. The two axes have different types, so they can't be mixed up.
 type Row = u8 where it < 4
@@ -122,4 +122,30 @@ test "transposing swaps each cell's keys, and twice restores the table" (places:
   transposed = table_of(model).transposed()
   expect transposed.cells() == swapped.sorted_by(cell => (cell.row, cell.column))
   expect_same(transposed.transposed(), model)
+}
+
+fn is_inside<K: Key + Ordered>(key: K, span: Span<K>) -> Bool {
+  if span.low is :including(low) and key < low { return false }
+  if span.low is :excluding(low) and key <= low { return false }
+  if span.high is :including(high) and key > high { return false }
+  if span.high is :excluding(high) and key >= high { return false }
+  true
+}
+
+fn every_span<K: Key + Ordered + Copy + Owned>(keys: [K]) -> List<Span<K>> {
+  var bounds: List<Bound<K>> = [:unbounded]
+  for key in keys { bounds.append([:including(key), :excluding(key)]) }
+  bounds.flat_map(low => bounds.map(high => Span { low, high }))
+}
+
+test "every rectangle has just the cells inside it" {
+  // Row 1 and column c are missing, so that some bounds fall between keys.
+  model = model_of([(0, 'a'), (0, 'd'), (2, 'a'), (2, 'b'), (2, 'd'), (3, 'b')], "v")
+  table = table_of(model)
+  for rows in every_span(all_rows) {
+    for columns in every_span(all_columns) {
+      inside = model.filter(cell => is_inside(cell.row, rows) and is_inside(cell.column, columns))
+      expect_same(table.within(rows, columns), inside)
+    }
+  }
 }
