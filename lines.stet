@@ -63,3 +63,47 @@ pub fn Lines.within(self, outer: Span<A>, inner: Span<B>) -> Lines<A, B, V> {
 
   inside
 }
+
+// Stores a value, or combines it with the one that's already there.
+fn Lines.merge<A, B, V, E>(
+  edit self,
+  outer: A,
+  inner: B,
+  value: V,
+  combine: fn(take V, V) -> V fails E,
+) fails E {
+  edit line = @by_key.get_or_insert(outer, SortedMap.new())
+  if edit line.get(inner) is some(stored) {
+    // The result so far is moved out, since copying one that grows would take quadratic time.
+    so_far = replace(edit stored, value)
+    stored = combine(so_far, value)
+  } else {
+    _ = line.put(inner, value)
+  }
+}
+
+pub fn Lines.regrouped<A, B, V, K: Key + Ordered + Copy + Owned, E>(
+  self,
+  key_of: fn(A) -> K fails E,
+  combine: fn(take V, V) -> V fails E,
+) -> Lines<K, B, V> fails E {
+  var groups = Lines<K, B, V>.new()
+  for line in @by_key.iter() {
+    key = key_of(line.key)
+    for cell in line.value.iter() { groups.merge(key, cell.key, cell.value, combine) }
+  }
+
+  groups
+}
+
+pub fn Lines.map<A, B, V, U: Copy + Owned, E>(self, f: fn(A, B, V) -> U fails E) -> Lines<A, B, U>
+    fails E {
+  var mapped = Lines<A, B, U>.new()
+  for line in @by_key.iter() {
+    for cell in line.value.iter() {
+      _ = mapped.put(line.key, cell.key, f(line.key, cell.key, cell.value))
+    }
+  }
+
+  mapped
+}

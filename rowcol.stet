@@ -145,3 +145,31 @@ pub fn Table.transposed(take self) -> Table<C, R, V> {
   Table { by_row, by_column, size } = take self
   Table { by_row: by_column, by_column: by_row, size }
 }
+
+// Returns a new table in which each row's cells are under the key that `key_of` gives that row.
+//
+// Cells that meet are combined in the order of their old rows, as `combine(combine(a, b), c)`. A
+// cell that meets no other is kept as it is. `key_of` is called once for each row.
+pub fn Table.regroup_rows<R, C, V, K: Key + Ordered + Copy + Owned, E>(
+  self,
+  key_of: fn(R) -> K fails E,
+  combine: fn(take V, V) -> V fails E,
+) -> Table<K, C, V> fails E {
+  Table.of_rows(@by_row.regrouped(key_of, combine))
+}
+
+// Does for columns what `regroup_rows` does for rows.
+pub fn Table.regroup_columns<R, C, V, K: Key + Ordered + Copy + Owned, E>(
+  self,
+  key_of: fn(C) -> K fails E,
+  combine: fn(take V, V) -> V fails E,
+) -> Table<R, K, V> fails E {
+  Table.of_rows(@by_column.regrouped(key_of, combine)).transposed()
+}
+
+// Returns a new table with `f(row, column, value)` in place of each value. Use it to regroup into
+// another type, such as a total and a count.
+pub fn Table.map<R, C, V, U: Copy + Owned, E>(self, f: fn(R, C, V) -> U fails E) -> Table<R, C, U>
+    fails E {
+  Table.of_rows(@by_row.map(f))
+}

@@ -73,3 +73,46 @@ test "a span that runs backward is empty" {
   expect marks().within(Span.between("cy", "ann"), Span.all()).is_empty()
   expect marks().within(Span.all(), Span.between(3, 1)).is_empty()
 }
+
+test "regrouping combines the cells that meet, and keeps the others" {
+  best = marks().regroup_rows(name => name.size, max)
+  expect best == Table.of([(2, 1, 80), (2, 2, 60), (3, 1, 70), (3, 3, 90)])
+
+  totals = marks().regroup_columns(_ => (), (a, b) => a + b)
+  expect totals == Table.of([("ann", (), 160), ("bo", (), 140), ("cy", (), 50)])
+}
+
+test "each row's new key is asked for once, and combine is called once for each meeting" {
+  var asked = List<Text>(), meetings = List<(Int, Int)>()
+  _ = marks().regroup_rows(
+    name => {
+      asked.push(name)
+      0
+    },
+    (a, b) => {
+      meetings.push((a, b))
+      a + b
+    },
+  )
+  expect asked == ["ann", "bo", "cy"] and meetings == [(70, 80), (150, 50)]
+}
+
+data UnknownStudent { name: Text }
+data Clash {}
+
+test "a failure in the caller's function reaches the caller" {
+  expect marks().regroup_rows(
+    name => if name == "ann" { 1 } else { fail UnknownStudent { name } },
+    max,
+  ) fails UnknownStudent { name: "bo" }
+  expect marks().regroup_columns(_ => 0, (_, _) => fail Clash {}) fails Clash {}
+  expect marks().map((_, _, mark) => if mark < 90 { mark } else { fail Clash {} }) fails Clash {}
+}
+
+test "map lets a regrouping work out a mean" {
+  means = marks()
+    .map((_, _, mark) => (mark, 1))
+    .regroup_columns(_ => 0, (a, b) => (a.0 + b.0, a.1 + b.1))
+    .map((_, _, (total, count)) => total / count)
+  expect means.column(0)?.values() == [80, 70, 50]
+}

@@ -149,3 +149,58 @@ test "every rectangle has just the cells inside it" {
     }
   }
 }
+
+// Takes cells that have their new keys, in their old order. The brackets show how they were
+// combined.
+fn combine_meetings(moved: Model) -> Model {
+  var model = Model()
+  for Cell { row, column, value } in moved {
+    combined = if value_at(model, row, column) is some(so_far) {
+      "({so_far} {value})"
+    } else {
+      value
+    }
+
+    store(edit model, row, column, combined)
+  }
+
+  model
+}
+
+test "regrouping rows matches the model" (places: [(Row, Column)], groups: [Row; 4]) {
+  model = model_of(places, "v")
+  moved = model.sorted_by(cell => cell.row).map(cell => ModelCell { ..cell, row: groups[cell.row] })
+  regrouped = table_of(model).regroup_rows(row => u8(groups[row]), (a, b) => "({a} {b})")
+  expect_same(regrouped, combine_meetings(moved))
+}
+
+test "regrouping columns matches the model" (places: [(Row, Column)], groups: [Column; 4]) {
+  model = model_of(places, "v")
+  group_of = Map<Char, Char>.of([0, 1, 2, 3], at => (all_columns[at], groups[at]))
+  moved = model
+    .sorted_by(cell => cell.column)
+    .map(cell => ModelCell { ..cell, column: group_of[cell.column] })
+  regrouped = table_of(model).regroup_columns(column => group_of[column], (a, b) => "({a} {b})")
+  expect_same(regrouped, combine_meetings(moved))
+}
+
+test "regrouping twice feeds each cell into exactly one result" (
+  places: [(Row, Column)],
+  groups: [Row; 4],
+) {
+  model = model_of(places, "v")
+  regrouped = table_of(model)
+    .regroup_rows(row => groups[row], (a, b) => "{a} {b}")
+    .regroup_columns(column => column < 'c', (a, b) => "{a} {b}")
+  all_results = regrouped.cells().map(cell => cell.value).join(" ")
+  expect all_results.words().list().sorted().join(" ")
+    == model.map(cell => cell.value).sorted().join(" ")
+}
+
+test "map gives each cell its own keys and value" (places: [(Row, Column)]) {
+  model = model_of(places, "v")
+  expect_same(
+    table_of(model).map((row, column, value) => "{value}@{column}{row}"),
+    model.map(cell => Cell { ..cell, value: "{cell.value}@{cell.column}{cell.row}" }),
+  )
+}
