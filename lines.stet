@@ -107,3 +107,38 @@ pub fn Lines.map<A, B, V, U: Copy + Owned, E>(self, f: fn(A, B, V) -> U fails E)
 
   mapped
 }
+
+// Looks up each of its own cells in `other`, so it's quicker if it's the smaller of the two.
+pub fn Lines.intersection<A, B, V, W: Copy + Owned, U: Copy + Owned, E>(
+  self,
+  other: Lines<A, B, W>,
+  combine: fn(V, W) -> U fails E,
+) -> Lines<A, B, U> fails E {
+  var shared = Lines<A, B, U>.new()
+  for line in @by_key.iter() {
+    other_line = other.by_key.get(line.key) else continue
+    for cell in line.value.iter() {
+      other_value = other_line.get(cell.key) else continue
+      _ = shared.put(line.key, cell.key, combine(cell.value, other_value))
+    }
+  }
+
+  shared
+}
+
+pub fn Lines.union<A, B, V, W: Copy + Owned, U: Copy + Owned, E>(
+  self,
+  other: Lines<A, B, W>,
+  combine: fn(V?, W?) -> U fails E,
+) -> Lines<A, B, U> fails E {
+  var all = @map((outer, inner, value) => combine(value, other.get(outer, inner)))
+  for line in other.by_key.iter() {
+    for cell in line.value.iter() {
+      if @get(line.key, cell.key) is none {
+        _ = all.put(line.key, cell.key, combine(none, cell.value))
+      }
+    }
+  }
+
+  all
+}

@@ -173,3 +173,29 @@ pub fn Table.map<R, C, V, U: Copy + Owned, E>(self, f: fn(R, C, V) -> U fails E)
     fails E {
   Table.of_rows(@by_row.map(f))
 }
+
+// Returns a new table with a cell wherever both tables have one. Its value is `combine` of this
+// table's and the other's.
+pub fn Table.combine_shared<R, C, V, W: Copy + Owned, U: Copy + Owned, E>(
+  self,
+  other: Table<R, C, W>,
+  combine: fn(V, W) -> U fails E,
+) -> Table<R, C, U> fails E {
+  if @size <= other.size {
+    Table.of_rows(@by_row.intersection(other.by_row, combine))
+  } else {
+    Table.of_rows(other.by_row.intersection(@by_row, (theirs, ours) => combine(ours, theirs)))
+  }
+}
+
+// Returns a new table with a cell wherever either table has one. Its value is `combine` of this
+// table's and the other's, one of which may be none.
+//
+//     totals = spring.combine_all(autumn, (a, b) => (a else 0) + (b else 0))
+pub fn Table.combine_all<R, C, V, W: Copy + Owned, U: Copy + Owned, E>(
+  self,
+  other: Table<R, C, W>,
+  combine: fn(V?, W?) -> U fails E,
+) -> Table<R, C, U> fails E {
+  Table.of_rows(@by_row.union(other.by_row, combine))
+}

@@ -116,3 +116,29 @@ test "map lets a regrouping work out a mean" {
     .map((_, _, (total, count)) => total / count)
   expect means.column(0)?.values() == [80, 70, 50]
 }
+
+fn remarks() -> Table<Text, Int, Text> {
+  Table.of([("ann", 1, "late"), ("ann", 2, "absent"), ("di", 4, "new")])
+}
+
+test "shared keys are those at which both tables have a cell" {
+  // Both tables have the row ann and the column 2, but only one has that cell.
+  both = marks().combine_shared(remarks(), (mark, remark) => "{mark} {remark}")
+  expect both == Table.of([("ann", 1, "70 late")]) and both.columns().keys() == [1]
+}
+
+test "combining over all keys says which table lacks a cell" {
+  either = marks().combine_all(remarks(), (mark, remark) => "{mark else 0} {remark else "-"}")
+  expect either.size == 7 and either.get("di", 4) == "0 new"
+  expect either.row("ann")?.values() == ["70 late", "0 absent", "90 -"]
+}
+
+test "a failure to combine two cells reaches the caller" {
+  expect marks().combine_shared(remarks(), (mark, _) => if mark > 90 {
+    mark
+  } else {
+    fail Clash {}
+  }) fails Clash {}
+
+  expect marks().combine_all(remarks(), (mark, _) => mark else fail Clash {}) fails Clash {}
+}

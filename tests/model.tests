@@ -204,3 +204,38 @@ test "map gives each cell its own keys and value" (places: [(Row, Column)]) {
     model.map(cell => Cell { ..cell, value: "{cell.value}@{cell.column}{cell.row}" }),
   )
 }
+
+test "combining two tables matches the model" (ours: [(Row, Column)], theirs: [(Row, Column)]) {
+  left = model_of(ours, "l")
+  right = model_of(theirs, "r")
+  var shared = Model(), all = Model()
+  for row in all_rows {
+    for column in all_columns {
+      a = value_at(left, row, column)
+      b = value_at(right, row, column)
+      value = "{a else "-"} {b else "-"}"
+      if a is not none and b is not none { store(edit shared, row, column, value) }
+      if a is not none or b is not none { store(edit all, row, column, value) }
+    }
+  }
+
+  var calls = 0
+  expect_same(
+    table_of(left).combine_shared(table_of(right), (a, b) => {
+      calls += 1
+      "{a} {b}"
+    }),
+    shared,
+  )
+  expect calls == shared.size
+
+  calls = 0
+  expect_same(
+    table_of(left).combine_all(table_of(right), (a, b) => {
+      calls += 1
+      "{a else "-"} {b else "-"}"
+    }),
+    all,
+  )
+  expect calls == all.size
+}
