@@ -28,6 +28,10 @@ Table<R, C, V: Equal> is Equal {
 // A value, and the keys that it's stored under.
 pub data Cell<R, C, V> { row: R, column: C, value: V }
 
+// A dense copy of a table. `values[i][j]` is for `row_keys[i]` and `column_keys[j]`, and both lists
+// of keys are in ascending order.
+pub data Grid<R, C, T> { row_keys: List<R>, column_keys: List<C>, values: List<List<T>> }
+
 // A range of keys. `Span.all()` has every key, and `Span.between(a, b)` includes both of its ends.
 // For any other, give its bounds, as in `Span { low: :including(a), high: :excluding(b) }`.
 pub type Span<K: Key + Ordered> = span.Span<K>
@@ -198,4 +202,25 @@ pub fn Table.combine_all<R, C, V, W: Copy + Owned, U: Copy + Owned, E>(
   combine: fn(V?, W?) -> U fails E,
 ) -> Table<R, C, U> fails E {
   Table.of_rows(@by_row.union(other.by_row, combine))
+}
+
+// Returns a dense grid, with none wherever the table has no cell. It takes memory for every pair of
+// a row and a column, so narrow a large table with `within` first.
+pub fn Table.to_grid(self) -> Grid<R, C, V?> { @grid_of(none, value => some(value)) }
+
+// Like `to_grid`, but with `blank` wherever the table has no cell.
+pub fn Table.to_grid_filled(self, blank: V) -> Grid<R, C, V> { @grid_of(blank, value => value) }
+
+fn Table.grid_of<R, C, V, T: Copy + Owned>(self, blank: T, convert: fn(V) -> T) -> Grid<R, C, T> {
+  column_keys = @columns().keys()
+  values = @rows().iter().map((_, row) => {
+    var dense = List.filled(column_keys.size, blank)
+    for cell in row.iter() {
+      dense[column_keys.partition_point(column => column < cell.key)] = convert(cell.value)
+    }
+
+    dense
+  })
+
+  Grid { row_keys: @rows().keys(), column_keys, values }
 }

@@ -142,3 +142,19 @@ test "a failure to combine two cells reaches the caller" {
 
   expect marks().combine_all(remarks(), (mark, _) => mark else fail Clash {}) fails Clash {}
 }
+
+test "a grid has a place for every row and column" {
+  grid = marks().to_grid_filled(0)
+  expect grid.row_keys == ["ann", "bo", "cy"] and grid.column_keys == [1, 2, 3]
+  expect grid.values == [[70, 0, 90], [80, 60, 0], [50, 0, 0]]
+  expect marks().to_grid().values[0] == [70, none, 90]
+  expect Table<Int, Int, Int>.new().to_grid() == Grid { row_keys: [], column_keys: [], values: [] }
+}
+
+test "a stored none is a cell, and a grid tells it from a gap" {
+  table = Table<Int, Int, Int?>.of([(1, 1, none), (2, 2, 5)])
+  expect table.size == 2 and table.has(1, 1) and not table.has(1, 2)
+  first_row = table.to_grid().values[0]
+  expect first_row[0] is some(none) and first_row[1] is none
+  expect table.combine_all(table, (a, b) => a is not none and b is not none).get(1, 1) == true
+}

@@ -1,6 +1,6 @@
 // Compares the package with a plain model, which is an unordered list of cells that's searched from
 // the start. The model is written from SPEC.md, and calls nothing of the package's.
-import rowcol { Bound, Cell, Span, Table }
+import rowcol { Bound, Cell, Grid, Span, Table }
 
 // With so few keys, cells often meet. The two axes have different types, so they can't be mixed up.
 type Row = u8 where it < 4
@@ -238,4 +238,15 @@ test "combining two tables matches the model" (ours: [(Row, Column)], theirs: [(
     all,
   )
   expect calls == all.size
+}
+
+test "a grid has every cell in its place" (places: [(Row, Column)]) {
+  model = model_of(places, "v")
+  row_keys = all_rows.filter(row => model.any(cell => cell.row == row))
+  column_keys = all_columns.filter(column => model.any(cell => cell.column == column))
+  values = row_keys.map(row => column_keys.map(column => value_at(model, row, column)))
+  expect table_of(model).to_grid() == Grid { row_keys, column_keys, values }
+
+  filled: List<List<Text>> = values.map(row => row.map(value => value else "-"))
+  expect table_of(model).to_grid_filled("-") == Grid { row_keys, column_keys, values: filled }
 }
