@@ -158,3 +158,20 @@ test "a stored none is a cell, and a grid tells it from a gap" {
   expect first_row[0] is some(none) and first_row[1] is none
   expect table.combine_all(table, (a, b) => a is not none and b is not none).get(1, 1) == true
 }
+
+// The maps inside a table split into blocks at 512 entries, which the model's few keys never reach.
+test "long rows and columns stay in step" {
+  var table = Table<Int, Int, Int>.new()
+  for n in 0..2000 {
+    key = n * 7919 % 2000
+    _ = table.put(0, key, key)
+    _ = table.put(key, 0, key)
+  }
+
+  expect table.size == 3999 and table.transposed() == table
+  expect table.within(Span.between(500, 1499), Span.all()).size == 1000
+  expect table.within(Span.all(), Span.between(500, 1499)).size == 1000
+  expect table.regroup_rows(_ => 0, (a, b) => a + b).get(0, 0) == 1999 * 2000 / 2
+  expect table.remove_row(0)?.size == 2000 and table.columns().keys() == [0]
+  expect table.remove_column(0)?.size == 1999 and table.rows().is_empty() and table.is_empty()
+}
