@@ -9,20 +9,61 @@ pub type Lines<A: Key + Ordered + Copy + Owned, B: Key + Ordered + Copy + Owned,
   pub readonly by_key: SortedMap<A, SortedMap<B, V>>,
 }
 
-pub fn Lines.new() -> Lines<A, B, V> { Lines { by_key: SortedMap.new() } }
+// The maps are sound, and no line is empty.
+pub spec fn Lines.is_valid(self) -> Bool {
+  @by_key.is_valid()
+    and every line in @by_key.entries() { line.value.is_valid() and line.value.size > 0 }
+}
+
+// The value of a cell, or none.
+pub spec fn Lines.at(self, outer: A, inner: B) -> V? {
+  if @by_key.value_of(outer) is some(line) { line.value_of(inner) } else { none }
+}
+
+// The number of cells.
+pub spec fn Lines.total(self) -> Int { @by_key.entries().sum(line => line.value.size) }
+
+pub fn Lines.new() -> Lines<A, B, V> {
+  claim result.is_valid() and result.total() == 0
+  claim every a: A, b: B { result.at(a, b) is none }
+
+  Lines { by_key: SortedMap.new() }
+}
 
 pub fn Lines.get(self, outer: A, inner: B) -> read V? {
   from self
+  claim if @is_valid() { identical(result, @at(outer, inner)) }
 
   (try @by_key.get(outer)).get(inner)
 }
 
 // Returns the value that was replaced.
 pub fn Lines.put(edit self, outer: A, take inner: B, take value: V) -> V? {
+  claim if (old self).is_valid() {
+    @is_valid()
+      and identical(result, (old self).at(outer, old inner))
+      and @total() == (old self).total() + (if result is none { 1 } else { 0 })
+      and every a: A, b: B {
+        identical(
+          @at(a, b),
+          if a == outer and b == old inner { some(old value) } else { (old self).at(a, b) },
+        )
+      }
+  }
+
   @by_key.get_or_insert(outer, SortedMap.new()).put(inner, value)
 }
 
 pub fn Lines.remove(edit self, outer: A, inner: B) -> V? {
+  claim if (old self).is_valid() {
+    @is_valid()
+      and identical(result, (old self).at(outer, inner))
+      and @total() == (old self).total() - (if result is none { 0 } else { 1 })
+      and every a: A, b: B {
+        identical(@at(a, b), if a == outer and b == inner { none } else { (old self).at(a, b) })
+      }
+  }
+
   edit line = try @by_key.get(outer)
   removed = line.remove(inner)
   if line.is_empty() { _ = @by_key.remove(outer) }

@@ -16,6 +16,19 @@ pub type Table<R: Key + Ordered + Copy + Owned, C: Key + Ordered + Copy + Owned,
   pub readonly size: Size,  // The number of cells.
 }
 
+// The two copies of the cells agree, and `size` counts them. Every table that this package returns
+// is valid, and every edit keeps it so.
+pub spec fn Table.is_valid(self) -> Bool {
+  @by_row.is_valid()
+    and @by_column.is_valid()
+    and @size == @by_row.total()
+    and @size == @by_column.total()
+    and every r: R, c: C { identical(@by_row.at(r, c), @by_column.at(c, r)) }
+}
+
+// The value of a cell, as `get` returns it.
+pub spec fn Table.at(self, row: R, column: C) -> V? { @by_row.at(row, column) }
+
 // Two tables are equal if they have the same cells, however they came by them.
 Table<R, C, V: Equal> is Equal {
   fn equals(self, other: Self) -> Bool {
@@ -41,6 +54,9 @@ pub type Bound<K> = span.Bound<K>
 
 // Returns a table with no cells.
 pub fn Table.new() -> Table<R, C, V> {
+  claim result.is_valid() and result.size == 0
+  claim every r: R, c: C { result.at(r, c) is none }
+
   Table { by_row: Lines.new(), by_column: Lines.new(), size: 0 }
 }
 
@@ -61,14 +77,31 @@ pub fn Table.is_empty(self) -> Bool { @size == 0 }
 // Returns a cell's value, or none if there's no such cell.
 pub fn Table.get(self, row: R, column: C) -> read V? {
   from self
+  claim if @is_valid() { identical(result, @at(row, column)) }
 
   @by_row.get(row, column)
 }
 
-pub fn Table.has(self, row: R, column: C) -> Bool { @get(row, column) is not none }
+pub fn Table.has(self, row: R, column: C) -> Bool {
+  claim if @is_valid() { result == (@at(row, column) is not none) }
+
+  @get(row, column) is not none
+}
 
 // Stores a value. Returns the one that it replaces, or none if the cell is new.
 pub fn Table.put(edit self, row: R, column: C, take value: V) -> V? {
+  claim if (old self).is_valid() {
+    @is_valid()
+      and identical(result, (old self).at(row, column))
+      and @size == old @size + (if result is none { 1 } else { 0 })
+      and every r: R, c: C {
+        identical(
+          @at(r, c),
+          if r == row and c == column { some(old value) } else { (old self).at(r, c) },
+        )
+      }
+  }
+
   _ = @by_column.put(column, row, value)
   replaced = @by_row.put(row, column, value)
   if replaced is none { @size += 1 }
@@ -77,6 +110,15 @@ pub fn Table.put(edit self, row: R, column: C, take value: V) -> V? {
 
 // Removes a cell and returns its value, or returns none if there's no such cell.
 pub fn Table.remove(edit self, row: R, column: C) -> V? {
+  claim if (old self).is_valid() {
+    @is_valid()
+      and identical(result, (old self).at(row, column))
+      and @size == old @size - (if result is none { 0 } else { 1 })
+      and every r: R, c: C {
+        identical(@at(r, c), if r == row and c == column { none } else { (old self).at(r, c) })
+      }
+  }
+
   removed = try @by_row.remove(row, column)
   _ = @by_column.remove(column, row)
   @size -= 1
@@ -146,6 +188,10 @@ pub fn Table.within(self, rows: Span<R>, columns: Span<C>) -> Table<R, C, V> {
 // Returns the table with its rows as columns and its columns as rows. That takes constant time,
 // unless the caller still uses the original, which then has to be copied.
 pub fn Table.transposed(take self) -> Table<C, R, V> {
+  claim if (old self).is_valid() {
+    result.is_valid() and every r: R, c: C { identical(result.at(c, r), (old self).at(r, c)) }
+  }
+
   Table { by_row, by_column, size } = take self
   Table { by_row: by_column, by_column: by_row, size }
 }
