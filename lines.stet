@@ -1,6 +1,6 @@
 // A table's cells, arranged along one axis. A line is a row or a column, so whatever is written
 // here serves both.
-import sorted { SortedMap }
+import sorted { SortedMap, index_of }
 import ./span { Span, narrow }
 
 // The cells under an outer key A, which names their line, and then an inner key B. A line is
@@ -18,6 +18,30 @@ pub spec fn Lines.is_valid(self) -> Bool {
 // The value of a cell, or none.
 pub spec fn Lines.at(self, outer: A, inner: B) -> V? {
   if @by_key.value_of(outer) is some(line) { line.value_of(inner) } else { none }
+}
+
+// Whether `line` is all that's under `outer`. It has to be none exactly when there's no cell there.
+pub spec fn Lines.has_line(self, outer: A, line: SortedMap<B, V>?) -> Bool {
+  if line is some(values) {
+    values.is_valid()
+      and (any b: B { @at(outer, b) is not none })
+      and every b: B { identical(values.value_of(b), @at(outer, b)) }
+  } else {
+    every b: B { @at(outer, b) is none }
+  }
+}
+
+pub proof fn Lines.finds_line(self, outer: A) {
+  require @is_valid()
+
+  claim @has_line(outer, @by_key.value_of(outer))
+
+  if @by_key.value_of(outer) is some(line) { prove @at(outer, line.entries()[0].key) is not none }
+}
+
+// Whether `key` is among the first `count` keys of a map.
+spec fn is_among_first<K: Key + Ordered, T>(map: SortedMap<K, T>, count: Int, key: K) -> Bool {
+  0 <= index_of(map.entries(), key) < count
 }
 
 // The number of cells.
@@ -71,11 +95,49 @@ pub fn Lines.remove(edit self, outer: A, inner: B) -> V? {
 }
 
 // Returns the line that was removed.
-pub fn Lines.remove_line(edit self, outer: A) -> SortedMap<B, V>? { @by_key.remove(outer) }
+pub fn Lines.remove_line(edit self, outer: A) -> SortedMap<B, V>? {
+  claim if (old self).is_valid() {
+    @is_valid()
+      and identical(result, (old @by_key).value_of(outer))
+      and @total() == (old self).total() - (if result is some(line) { line.size } else { 0 })
+      and every a: A, b: B {
+        identical(@at(a, b), if a == outer { none } else { (old self).at(a, b) })
+      }
+  }
+
+  @by_key.remove(outer)
+}
 
 // Removes the cells of a line that runs along the other axis.
 pub fn Lines.remove_crossing(edit self, inner: B, crossing: SortedMap<A, V>) {
-  for entry in crossing.iter() { _ = @remove(entry.key, inner) }
+  spec is_crossing = (old self).is_valid()
+    and crossing.is_valid()
+    and every a: A { identical(crossing.value_of(a), (old self).at(a, inner)) }
+
+  claim if is_crossing {
+    @is_valid() and @total() == (old self).total() - crossing.size and every a: A, b: B {
+      identical(@at(a, b), if b == inner { none } else { (old self).at(a, b) })
+    }
+  }
+
+  for done, entry in crossing.iter() {
+    invariant if is_crossing {
+      done <= crossing.size and identical(_rest.entries(), crossing.entries()[done..])
+    }
+
+    invariant if is_crossing {
+      @is_valid() and @total() == (old self).total() - done and every a: A, b: B {
+        identical(
+          @at(a, b),
+          if b == inner and is_among_first(crossing, done, a) { none } else { (old self).at(a, b) },
+        )
+      }
+    }
+
+    prove if is_crossing { identical(entry, crossing.entries()[done]) }
+    prove if is_crossing { index_of(crossing.entries(), entry.key) == done }
+    _ = @remove(entry.key, inner)
+  }
 }
 
 pub fn Lines.cell_count(self) -> Size {

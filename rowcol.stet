@@ -29,6 +29,28 @@ pub spec fn Table.is_valid(self) -> Bool {
 // The value of a cell, as `get` returns it.
 pub spec fn Table.at(self, row: R, column: C) -> V? { @by_row.at(row, column) }
 
+// Whether `values` has just the cells of `row`, and is none exactly when there aren't any.
+pub spec fn Table.is_row(self, row: R, values: SortedMap<C, V>?) -> Bool {
+  if values is some(found) {
+    found.is_valid()
+      and (any c: C { @at(row, c) is not none })
+      and every c: C { identical(found.value_of(c), @at(row, c)) }
+  } else {
+    every c: C { @at(row, c) is none }
+  }
+}
+
+// Whether `values` has just the cells of `column`, and is none exactly when there aren't any.
+pub spec fn Table.is_column(self, column: C, values: SortedMap<R, V>?) -> Bool {
+  if values is some(found) {
+    found.is_valid()
+      and (any r: R { @at(r, column) is not none })
+      and every r: R { identical(found.value_of(r), @at(r, column)) }
+  } else {
+    every r: R { @at(r, column) is none }
+  }
+}
+
 // Two tables are equal if they have the same cells, however they came by them.
 Table<R, C, V: Equal> is Equal {
   fn equals(self, other: Self) -> Bool {
@@ -127,6 +149,14 @@ pub fn Table.remove(edit self, row: R, column: C) -> V? {
 
 // Removes a row and returns its values by column, or returns none if the row has no cells.
 pub fn Table.remove_row(edit self, row: R) -> SortedMap<C, V>? {
+  claim if (old self).is_valid() {
+    @is_valid() and (old self).is_row(row, result) and every r: R, c: C {
+      identical(@at(r, c), if r == row { none } else { (old self).at(r, c) })
+    }
+  } by {
+    (old @by_row).finds_line(row)
+  }
+
   removed = try @by_row.remove_line(row)
   @by_column.remove_crossing(row, removed)
   @size -= removed.size
@@ -135,6 +165,14 @@ pub fn Table.remove_row(edit self, row: R) -> SortedMap<C, V>? {
 
 // Removes a column and returns its values by row, or returns none if the column has no cells.
 pub fn Table.remove_column(edit self, column: C) -> SortedMap<R, V>? {
+  claim if (old self).is_valid() {
+    @is_valid() and (old self).is_column(column, result) and every r: R, c: C {
+      identical(@at(r, c), if c == column { none } else { (old self).at(r, c) })
+    }
+  } by {
+    (old @by_column).finds_line(column)
+  }
+
   removed = try @by_column.remove_line(column)
   @by_row.remove_crossing(column, removed)
   @size -= removed.size
@@ -144,6 +182,7 @@ pub fn Table.remove_column(edit self, column: C) -> SortedMap<R, V>? {
 // Returns a row's values by column, without copying them, or none if the row has no cells.
 pub fn Table.row(self, row: R) -> read SortedMap<C, V>? {
   from self
+  claim if @is_valid() { @is_row(row, result) } by { @by_row.finds_line(row) }
 
   @by_row.by_key.get(row)
 }
@@ -151,6 +190,7 @@ pub fn Table.row(self, row: R) -> read SortedMap<C, V>? {
 // Returns a column's values by row, without copying them, or none if the column has no cells.
 pub fn Table.column(self, column: C) -> read SortedMap<R, V>? {
   from self
+  claim if @is_valid() { @is_column(column, result) } by { @by_column.finds_line(column) }
 
   @by_column.by_key.get(column)
 }
@@ -159,10 +199,32 @@ pub fn Table.column(self, column: C) -> read SortedMap<R, V>? {
 //
 //     for (student, marks) in table.rows().pairs() { … }
 //     students = table.rows().keys()
-pub fn Table.rows(self) -> read SortedMap<R, SortedMap<C, V>> { @by_row.by_key }
+pub fn Table.rows(self) -> read SortedMap<R, SortedMap<C, V>> {
+  claim if @is_valid() { result.is_valid() }
+  claim if @is_valid() {
+    every r: R { @is_row(r, result.value_of(r)) }
+  } by {
+    prove every r: R { @by_row.has_line(r, @by_row.by_key.value_of(r)) } by {
+      @by_row.finds_line(r)
+    }
+  }
+
+  @by_row.by_key
+}
 
 // Returns all the columns by their keys, without copying them.
-pub fn Table.columns(self) -> read SortedMap<C, SortedMap<R, V>> { @by_column.by_key }
+pub fn Table.columns(self) -> read SortedMap<C, SortedMap<R, V>> {
+  claim if @is_valid() { result.is_valid() }
+  claim if @is_valid() {
+    every c: C { @is_column(c, result.value_of(c)) }
+  } by {
+    prove every c: C { @by_column.has_line(c, @by_column.by_key.value_of(c)) } by {
+      @by_column.finds_line(c)
+    }
+  }
+
+  @by_column.by_key
+}
 
 // Returns copies of all the cells, ordered by row and then by column.
 pub fn Table.cells(self) -> List<Cell<R, C, V>> {
