@@ -1,6 +1,7 @@
 // A table's cells, arranged along one axis. A line is a row or a column, so whatever is written
 // here serves both.
-import sorted { SortedMap, index_of }
+import sorted { SortedMap }
+import ./walks { has_reached, is_done, is_next, value_in }
 import ./span { Span, narrow }
 
 // The cells under an outer key A, which names their line, and then an inner key B. A line is
@@ -37,11 +38,6 @@ pub proof fn Lines.finds_line(self, outer: A) {
   claim @has_line(outer, @by_key.value_of(outer))
 
   if @by_key.value_of(outer) is some(line) { prove @at(outer, line.entries()[0].key) is not none }
-}
-
-// Whether `key` is among the first `count` keys of a map.
-spec fn is_among_first<K: Key + Ordered, T>(map: SortedMap<K, T>, count: Int, key: K) -> Bool {
-  0 <= index_of(map.entries(), key) < count
 }
 
 // The number of cells.
@@ -121,36 +117,92 @@ pub fn Lines.remove_crossing(edit self, inner: B, crossing: SortedMap<A, V>) {
   }
 
   for done, entry in crossing.iter() {
-    invariant if is_crossing {
-      done <= crossing.size and identical(_rest.entries(), crossing.entries()[done..])
-    }
+    invariant if is_crossing { has_reached(_rest, crossing.entries(), done) }
 
     invariant if is_crossing {
       @is_valid() and @total() == (old self).total() - done and every a: A, b: B {
         identical(
           @at(a, b),
-          if b == inner and is_among_first(crossing, done, a) { none } else { (old self).at(a, b) },
+          if b == inner and is_done(crossing.entries(), done, a) {
+            none
+          } else {
+            (old self).at(a, b)
+          },
         )
       }
     }
 
-    prove if is_crossing { identical(entry, crossing.entries()[done]) }
-    prove if is_crossing { index_of(crossing.entries(), entry.key) == done }
+    prove if is_crossing { is_next(crossing.entries(), done, entry) }
     _ = @remove(entry.key, inner)
   }
 }
 
 pub fn Lines.cell_count(self) -> Size {
+  claim if @is_valid() { result == @total() }
+
   var count: Size = 0
-  for line in @by_key.iter() { count += line.value.size }
+  for done, line in @by_key.iter() {
+    invariant if @is_valid() { has_reached(_rest, @by_key.entries(), done) }
+    invariant if @is_valid() {
+      count == @by_key.entries()[..done].sum(each => each.value.size)
+    }
+
+    count += line.value.size
+  }
+
   count
+}
+
+// Adds the cells of a new line that runs along the other axis.
+fn Lines.add_crossing(edit self, inner: B, crossing: SortedMap<A, V>) {
+  spec is_new = (old self).is_valid()
+    and crossing.is_valid()
+    and every a: A { (old self).at(a, inner) is none }
+
+  claim if is_new {
+    @is_valid() and @total() == (old self).total() + crossing.size and every a: A, b: B {
+      identical(@at(a, b), if b == inner { crossing.value_of(a) } else { (old self).at(a, b) })
+    }
+  }
+
+  for done, entry in crossing.iter() {
+    invariant if is_new { has_reached(_rest, crossing.entries(), done) }
+    invariant if is_new {
+      @is_valid() and @total() == (old self).total() + done and every a: A, b: B {
+        is_added = b == inner and is_done(crossing.entries(), done, a)
+        identical(@at(a, b), if is_added { crossing.value_of(a) } else { (old self).at(a, b) })
+      }
+    }
+
+    prove if is_new { is_next(crossing.entries(), done, entry) }
+    _ = @put(entry.key, inner, entry.value)
+  }
 }
 
 // Returns the same cells, arranged along the other axis.
 pub fn Lines.crossed(self) -> Lines<B, A, V> {
+  claim if @is_valid() {
+    result.is_valid()
+      and result.total() == @total()
+      and every a: A, b: B { identical(result.at(b, a), @at(a, b)) }
+  }
+
+  spec lines = @by_key.entries()
   var crossed = Lines<B, A, V>.new()
-  for line in @by_key.iter() {
-    for cell in line.value.iter() { _ = crossed.put(cell.key, line.key, cell.value) }
+  for done, line in @by_key.iter() {
+    invariant if @is_valid() { has_reached(_rest, lines, done) and crossed.is_valid() }
+    invariant if @is_valid() {
+      crossed.total() == lines[..done].sum(each => each.value.size)
+    }
+
+    invariant if @is_valid() {
+      every a: A, b: B {
+        identical(crossed.at(b, a), if is_done(lines, done, a) { @at(a, b) } else { none })
+      }
+    }
+
+    prove if @is_valid() { is_next(lines, done, line) }
+    crossed.add_crossing(line.key, line.value)
   }
 
   crossed
@@ -158,10 +210,61 @@ pub fn Lines.crossed(self) -> Lines<B, A, V> {
 
 pub fn Lines.line_count(self, outer: Span<A>) -> Int { narrow(@by_key.iter(), outer).count() }
 
+// Stores those of a line's cells that are in `inner`.
+fn Lines.put_line(edit self, outer: A, line: SortedMap<B, V>, inner: Span<B>) {
+  spec are_valid = (old self).is_valid() and line.is_valid()
+
+  claim if are_valid {
+    @is_valid() and every a: A, b: B {
+      is_put = a == outer and inner.has(b) and line.value_of(b) is not none
+      identical(@at(a, b), if is_put { line.value_of(b) } else { (old self).at(a, b) })
+    }
+  }
+
+  cells = narrow(line.iter(), inner)
+  for done, cell in cells {
+    invariant if are_valid { has_reached(_rest, cells.entries(), done) }
+    invariant if are_valid {
+      @is_valid() and every a: A, b: B {
+        is_put = a == outer and is_done(cells.entries(), done, b)
+        identical(@at(a, b), if is_put { line.value_of(b) } else { (old self).at(a, b) })
+      }
+    }
+
+    prove if are_valid { done < line.size and is_next(cells.entries(), done, cell) }
+    prove if are_valid { identical(line.value_of(cell.key), some(cell.value)) }
+    _ = @put(outer, cell.key, cell.value)
+  }
+}
+
 pub fn Lines.within(self, outer: Span<A>, inner: Span<B>) -> Lines<A, B, V> {
+  claim if @is_valid() {
+    result.is_valid() and every a: A, b: B {
+      identical(result.at(a, b), if outer.has(a) and inner.has(b) { @at(a, b) } else { none })
+    }
+  }
+
   var inside = Lines<A, B, V>.new()
-  for line in narrow(@by_key.iter(), outer) {
-    for cell in narrow(line.value.iter(), inner) { _ = inside.put(line.key, cell.key, cell.value) }
+  lines = narrow(@by_key.iter(), outer)
+  for done, line in lines {
+    invariant if @is_valid() { has_reached(_rest, lines.entries(), done) }
+    invariant if @is_valid() {
+      inside.is_valid() and every a: A, b: B {
+        is_put = is_done(lines.entries(), done, a) and inner.has(b)
+        identical(inside.at(a, b), if is_put { @at(a, b) } else { none })
+      }
+    }
+
+    prove if @is_valid() { done < @by_key.size and is_next(lines.entries(), done, line) }
+    prove if @is_valid() {
+      identical(value_in(lines.entries(), line.key), some(line.value))
+    }
+
+    prove if @is_valid() {
+      identical(@by_key.value_of(line.key), some(line.value)) and line.value.is_valid()
+    }
+
+    inside.put_line(line.key, line.value, inner)
   }
 
   inside

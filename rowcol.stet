@@ -85,12 +85,29 @@ pub fn Table.new() -> Table<R, C, V> {
 // Returns a table with the given (row, column, value) cells. If two have the same keys, the later
 // one is kept.
 pub fn Table.of(cells: [(R, C, V)]) -> Table<R, C, V> {
+  claim result.is_valid()
+  claim every r: R, c: C {
+    (result.at(r, c) is not none) == cells.any(cell => cell.0 == r and cell.1 == c)
+  }
+
   var table = Table<R, C, V>.new()
-  for (row, column, value) in cells { _ = table.put(row, column, value) }
+  for done, (row, column, value) in cells {
+    invariant table.is_valid()
+    invariant every r: R, c: C {
+      (table.at(r, c) is not none) == cells[..done].any(cell => cell.0 == r and cell.1 == c)
+    }
+
+    _ = table.put(row, column, value)
+  }
+
   table
 }
 
 fn Table.of_rows(take by_row: Lines<R, C, V>) -> Table<R, C, V> {
+  claim if (old by_row).is_valid() {
+    result.is_valid() and every r: R, c: C { identical(result.at(r, c), (old by_row).at(r, c)) }
+  }
+
   Table { by_column: by_row.crossed(), size: by_row.cell_count(), by_row }
 }
 
@@ -238,6 +255,12 @@ pub fn Table.cells(self) -> List<Cell<R, C, V>> {
 
 // Returns a new table with the cells whose row is in `rows` and whose column is in `columns`.
 pub fn Table.within(self, rows: Span<R>, columns: Span<C>) -> Table<R, C, V> {
+  claim if @is_valid() {
+    result.is_valid() and every r: R, c: C {
+      identical(result.at(r, c), if rows.has(r) and columns.has(c) { @at(r, c) } else { none })
+    }
+  }
+
   // Each line in a span takes a search, even if it has no cell in the rectangle. So a narrow strip
   // of a large table is only quick to read along its length.
   if @by_row.line_count(rows) <= @by_column.line_count(columns) {

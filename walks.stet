@@ -1,0 +1,33 @@
+// The terms in which proofs describe a loop over a sorted map's entries. Nothing here is compiled.
+import sorted { Entry, Iter, has_distinct_keys, index_of }
+
+// The value of `key`, or none.
+pub spec fn value_in<K: Key + Ordered, T>(entries: [Entry<K, T>], key: K) -> T? {
+  at = index_of(entries, key)
+  if at < 0 { none } else { some(entries[at].value) }
+}
+
+// Whether `rest` is what's left of `entries` after the first `done`.
+pub spec fn has_reached<K: Key + Ordered, T>(
+  rest: Iter<K, T>,
+  entries: [Entry<K, T>],
+  done: Int,
+) -> Bool {
+  has_distinct_keys(entries)
+    and 0 <= done <= entries.size
+    and identical(rest.entries(), entries[done..])
+}
+
+// Whether `key` belongs to one of the first `done` entries.
+pub spec fn is_done<K: Key + Ordered, T>(entries: [Entry<K, T>], done: Int, key: K) -> Bool {
+  0 <= index_of(entries, key) < done
+}
+
+// Whether `entry` comes straight after the first `done`, and its key isn't among those.
+pub spec fn is_next<K: Key + Ordered, T>(
+  entries: [Entry<K, T>],
+  done: Int,
+  entry: Entry<K, T>,
+) -> Bool {
+  index_of(entries, entry.key) == done and identical(entries[done], entry)
+}
