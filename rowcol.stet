@@ -306,6 +306,16 @@ pub fn Table.regroup_columns<R, C, V, K: Key + Ordered + Copy + Owned, E>(
 // another type, such as a total and a count.
 pub fn Table.map<R, C, V, U: Copy + Owned, E>(self, f: fn(R, C, V) -> U fails E) -> Table<R, C, U>
     fails E {
+  claim if succeeds and @is_valid() {
+    result.is_valid() and every r: R, c: C {
+      if @at(r, c) is some(v) {
+        f(r, c, v) returns u and identical(result.at(r, c), some(u))
+      } else {
+        result.at(r, c) is none
+      }
+    }
+  }
+
   Table.of_rows(@by_row.map(f))
 }
 
@@ -316,6 +326,16 @@ pub fn Table.combine_shared<R, C, V, W: Copy + Owned, U: Copy + Owned, E>(
   other: Table<R, C, W>,
   combine: fn(V, W) -> U fails E,
 ) -> Table<R, C, U> fails E {
+  claim if succeeds and @is_valid() and other.is_valid() {
+    result.is_valid() and every r: R, c: C {
+      if @at(r, c) is some(v) and other.at(r, c) is some(w) {
+        combine(v, w) returns u and identical(result.at(r, c), some(u))
+      } else {
+        result.at(r, c) is none
+      }
+    }
+  }
+
   if @size <= other.size {
     Table.of_rows(@by_row.intersection(other.by_row, combine))
   } else {
@@ -332,6 +352,17 @@ pub fn Table.combine_all<R, C, V, W: Copy + Owned, U: Copy + Owned, E>(
   other: Table<R, C, W>,
   combine: fn(V?, W?) -> U fails E,
 ) -> Table<R, C, U> fails E {
+  claim if succeeds and @is_valid() and other.is_valid() {
+    result.is_valid() and every r: R, c: C {
+      (v, w) = (@at(r, c), other.at(r, c))
+      if v is none and w is none {
+        result.at(r, c) is none
+      } else {
+        combine(v, w) returns u and identical(result.at(r, c), some(u))
+      }
+    }
+  }
+
   Table.of_rows(@by_row.union(other.by_row, combine))
 }
 
