@@ -1,6 +1,7 @@
 // A table's cells, arranged along one axis. A line is a row or a column, so whatever is written
 // here serves both.
 import sorted { SortedMap }
+import ./regrouping { fed, gathered }
 import ./walks { has_reached, is_done, is_next, value_in }
 import ./span { Span, narrow }
 
@@ -387,6 +388,16 @@ fn Lines.merge<A, B, V, E>(
   value: V,
   combine: fn(take V, V) -> V fails E,
 ) fails E {
+  claim if succeeds and (old self).is_valid() {
+    @is_valid() and every a: A, b: B {
+      if a == outer and b == inner {
+        identical(@at(a, b), fed((old self).at(a, b), some(value), combine))
+      } else {
+        identical(@at(a, b), (old self).at(a, b))
+      }
+    }
+  }
+
   edit line = @by_key.get_or_insert(outer, SortedMap.new())
   if edit line.get(inner) is some(stored) {
     // The result so far is moved out, since copying one that grows would take quadratic time.
@@ -397,15 +408,64 @@ fn Lines.merge<A, B, V, E>(
   }
 }
 
+fn Lines.merge_line<A, B, V, E>(
+  edit self,
+  outer: A,
+  line: SortedMap<B, V>,
+  combine: fn(take V, V) -> V fails E,
+) fails E {
+  spec are_valid = (old self).is_valid() and line.is_valid()
+
+  claim if succeeds and are_valid {
+    @is_valid() and every a: A, b: B {
+      value = if a == outer { line.value_of(b) } else { none }
+      identical(@at(a, b), fed((old self).at(a, b), value, combine))
+    }
+  }
+
+  for done, cell in line.iter() {
+    invariant if are_valid { has_reached(_rest, line.entries(), done) }
+    invariant if are_valid {
+      @is_valid() and every a: A, b: B {
+        value = if a == outer and is_done(line.entries(), done, b) {
+          line.value_of(b)
+        } else {
+          none
+        }
+
+        identical(@at(a, b), fed((old self).at(a, b), value, combine))
+      }
+    }
+
+    prove if are_valid { is_next(line.entries(), done, cell) }
+    @merge(outer, cell.key, cell.value, combine)
+  }
+}
+
 pub fn Lines.regrouped<A, B, V, K: Key + Ordered + Copy + Owned, E>(
   self,
   key_of: fn(A) -> K fails E,
   combine: fn(take V, V) -> V fails E,
 ) -> Lines<K, B, V> fails E {
+  spec lines = @by_key.entries()
+
+  claim if succeeds and @is_valid() {
+    result.is_valid() and every k: K, b: B {
+      identical(result.at(k, b), gathered(lines, lines.size, k, b, key_of, combine))
+    }
+  }
+
   var groups = Lines<K, B, V>.new()
-  for line in @by_key.iter() {
-    key = key_of(line.key)
-    for cell in line.value.iter() { groups.merge(key, cell.key, cell.value, combine) }
+  for done, line in @by_key.iter() {
+    invariant if @is_valid() { has_reached(_rest, lines, done) }
+    invariant if @is_valid() {
+      groups.is_valid() and every k: K, b: B {
+        identical(groups.at(k, b), gathered(lines, done, k, b, key_of, combine))
+      }
+    }
+
+    prove if @is_valid() { is_next(lines, done, line) }
+    groups.merge_line(key_of(line.key), line.value, combine)
   }
 
   groups

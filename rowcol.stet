@@ -4,6 +4,7 @@ pub module
 
 import sorted { SortedMap }
 import ./lines { Lines }
+import ./regrouping { gathered }
 import ./span
 
 // A table with row keys R, column keys C and values V.
@@ -290,6 +291,19 @@ pub fn Table.regroup_rows<R, C, V, K: Key + Ordered + Copy + Owned, E>(
   key_of: fn(R) -> K fails E,
   combine: fn(take V, V) -> V fails E,
 ) -> Table<K, C, V> fails E {
+  spec rows = @rows().entries()
+
+  claim if succeeds and @is_valid() {
+    result.is_valid()
+      and (every k: K, c: C {
+        identical(result.at(k, c), gathered(rows, rows.size, k, c, key_of, combine))
+      })
+      // No cell is left without a result.
+      and every r: R, c: C {
+        if @at(r, c) is not none and key_of(r) returns k { result.at(k, c) is not none }
+      }
+  }
+
   Table.of_rows(@by_row.regrouped(key_of, combine))
 }
 
@@ -299,6 +313,19 @@ pub fn Table.regroup_columns<R, C, V, K: Key + Ordered + Copy + Owned, E>(
   key_of: fn(C) -> K fails E,
   combine: fn(take V, V) -> V fails E,
 ) -> Table<R, K, V> fails E {
+  spec columns = @columns().entries()
+
+  claim if succeeds and @is_valid() {
+    result.is_valid()
+      and (every r: R, k: K {
+        identical(result.at(r, k), gathered(columns, columns.size, k, r, key_of, combine))
+      })
+      // No cell is left without a result.
+      and every r: R, c: C {
+        if @at(r, c) is not none and key_of(c) returns k { result.at(r, k) is not none }
+      }
+  }
+
   Table.of_rows(@by_column.regrouped(key_of, combine)).transposed()
 }
 

@@ -12,6 +12,8 @@ fn print_table(title: Str, marks: Marks) {
   Console.print(unicode.format_table(lines, alignments))
 }
 
+fn subject_of(assignment: Str) -> Text { assignment.cut(' ').0 }
+
 fn main() {
   var marks = Marks.of([
     ("Ann", "art 1", 70),
@@ -36,6 +38,6 @@ fn main() {
   final = marks.combine_all(resits, (first, resit) => max(first else 0, resit else 0))
   print_table("Change", marks.combine_shared(resits, (first, resit) => resit - first))
 
-  totals = final.regroup_columns(assignment => copy assignment.cut(' ').0, (a, b) => a + b)
+  totals = final.regroup_columns(subject_of, (a, b) => a + b)
   print_table("Totals", totals.transposed())
 }
