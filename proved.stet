@@ -1,0 +1,58 @@
+// The rules of SPEC.md that span several calls, stated through the calls that a user makes. This
+// file is only here for its proofs.
+import ./rowcol { Table }
+
+type Marks = Table<Text, Int, Int>
+
+pub type Edit = put(Text, Int, Int) | remove(Text, Int) | remove_row(Text) | remove_column(Int)
+
+// The other laws are about a valid table, and no series of edits makes any other.
+pub fn after_edits(edits: [Edit]) -> Marks {
+  claim result.is_valid()
+
+  var marks = Marks.new()
+  for step in edits {
+    invariant marks.is_valid()
+
+    match step {
+      :put(row, column, value) => _ = marks.put(row, column, value)
+      :remove(row, column) => _ = marks.remove(row, column)
+      :remove_row(row) => _ = marks.remove_row(row)
+      :remove_column(column) => _ = marks.remove_column(column)
+    }
+  }
+
+  marks
+}
+
+pub fn rows_and_columns_agree(marks: Marks, row: Text, column: Int) -> Bool {
+  claim if marks.is_valid() { result }
+
+  value = marks.get(row, column)
+  marks.row(row)?.get(column) == value
+    and marks.column(column)?.get(row) == value
+    and marks.rows().get(row)?.get(column) == value
+    and marks.columns().get(column)?.get(row) == value
+}
+
+pub fn has_row(marks: Marks, row: Text) -> Bool {
+  claim if marks.is_valid() {
+    result == any column: Int { marks.at(row, column) is not none }
+  }
+
+  marks.row(row) is not none
+}
+
+pub fn has_column(marks: Marks, column: Int) -> Bool {
+  claim if marks.is_valid() {
+    result == any row: Text { marks.at(row, column) is not none }
+  }
+
+  marks.column(column) is not none
+}
+
+pub fn transposed_twice(marks: Marks) -> Marks {
+  claim identical(result, marks)
+
+  marks.transposed().transposed()
+}
