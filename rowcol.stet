@@ -2,10 +2,12 @@
 
 pub module
 
-import sorted { SortedMap }
+import sorted { SortedMap, index_of }
 import ./lines { Lines }
 import ./regrouping { gathered }
 import ./span
+import ./spread { is_covered, spread }
+import ./walks { has_reached, is_next }
 
 // A table with row keys R, column keys C and values V.
 //
@@ -395,21 +397,89 @@ pub fn Table.combine_all<R, C, V, W: Copy + Owned, U: Copy + Owned, E>(
 
 // Returns a dense grid, with none wherever the table has no cell. It takes memory for every pair of
 // a row and a column, so narrow a large table with `within` first.
-pub fn Table.to_grid(self) -> Grid<R, C, V?> { @grid_of(none, value => some(value)) }
+pub fn Table.to_grid(self) -> Grid<R, C, V?> {
+  claim if @is_valid() {
+    @fits(result) and every i, r in result.row_keys {
+      every j, c in result.column_keys { identical(result.values[i][j], @at(r, c)) }
+    }
+  }
+
+  @grid_of(none, value => some(value))
+}
 
 // Like `to_grid`, but with `blank` wherever the table has no cell.
-pub fn Table.to_grid_filled(self, blank: V) -> Grid<R, C, V> { @grid_of(blank, value => value) }
+pub fn Table.to_grid_filled(self, blank: V) -> Grid<R, C, V> {
+  claim if @is_valid() {
+    @fits(result) and every i, r in result.row_keys {
+      every j, c in result.column_keys { identical(result.values[i][j], @at(r, c) else blank) }
+    }
+  }
+
+  @grid_of(blank, value => value)
+}
 
 fn Table.grid_of<R, C, V, T: Copy + Owned>(self, blank: T, convert: fn(V) -> T) -> Grid<R, C, T> {
+  claim if @is_valid() {
+    @fits(result) and every i, r in result.row_keys {
+      every j, c in result.column_keys {
+        identical(result.values[i][j], if @at(r, c) is some(v) { convert(v) } else { blank })
+      }
+    }
+  }
+
   column_keys = @columns().keys()
-  values = @rows().iter().map((_, row) => {
-    var dense = List.filled(column_keys.size, blank)
-    for cell in row.iter() {
-      dense[column_keys.partition_point(column => column < cell.key)] = convert(cell.value)
+  spec rows = @rows().entries()
+  var values = List<List<T>>()
+  for done, row in @rows().iter() {
+    invariant if @is_valid() { has_reached(_rest, rows, done) and values.size == done }
+    invariant every dense in values { dense.size == column_keys.size }
+    invariant if @is_valid() {
+      every i, dense in values {
+        every j, c in column_keys {
+          identical(dense[j], if rows[i].value.value_of(c) is some(v) { convert(v) } else { blank })
+        }
+      }
     }
 
-    dense
-  })
+    prove if @is_valid() { is_next(rows, done, row) }
+    proof if @is_valid() { @columns_cover(done, column_keys) }
+    values.push(spread(row.value, column_keys, blank, convert))
+  }
+
+  prove if @is_valid() {
+    every row in rows { identical(@rows().value_of(row.key), some(row.value)) }
+  }
 
   Grid { row_keys: @rows().keys(), column_keys, values }
+}
+
+// Whether a grid has the table's rows and columns, in order, and a place for each pair of them.
+pub spec fn Table.fits<R, C, V, T>(self, grid: Grid<R, C, T>) -> Bool {
+  identical(grid.row_keys, @rows().entries().map(row => row.key))
+    and identical(grid.column_keys, @columns().entries().map(column => column.key))
+    and grid.values.size == grid.row_keys.size
+    and every row in grid.values { row.size == grid.column_keys.size }
+}
+
+// Each of a row's cells has its column among the table's, which are in order.
+proof fn Table.columns_cover(self, at: Int, keys: [C]) {
+  require @is_valid(), 0 <= at < @by_row.by_key.entries().size
+  require identical(keys, @by_column.by_key.entries().map(column => column.key))
+
+  claim is_covered(@by_row.by_key.entries()[at].value, keys)
+
+  row = @by_row.by_key.entries()[at]
+  columns = @by_column.by_key.entries()
+  @by_column.by_key.is_ascending_when_valid()
+  prove every j in 0..keys.size { keys[j] == columns[j].key }
+  prove every j in 0..keys.size {
+    every i in 0..j { keys[i] < keys[j] }
+  }
+
+  prove identical(@by_row.by_key.value_of(row.key), some(row.value))
+  prove every cell in row.value.entries() { @at(row.key, cell.key) is not none }
+  prove every cell in row.value.entries() { @by_column.at(cell.key, row.key) is not none }
+  prove every cell in row.value.entries() {
+    index_of(columns, cell.key) >= 0 and keys[index_of(columns, cell.key)] == cell.key
+  }
 }
