@@ -37,8 +37,6 @@ pub proof fn Lines.finds_line(self, outer: A) {
   require @is_valid()
 
   claim @has_line(outer, @by_key.value_of(outer))
-
-  if @by_key.value_of(outer) is some(line) { prove @at(outer, line.entries()[0].key) is not none }
 }
 
 // The number of cells.
@@ -289,14 +287,6 @@ fn Lines.put_lines<A, B, V, W: Copy + Owned, E>(
       done < source.by_key.size and is_next(lines.entries(), done, line)
     }
 
-    prove if are_valid {
-      identical(value_in(lines.entries(), line.key), some(line.value))
-    }
-
-    prove if are_valid {
-      identical(source.by_key.value_of(line.key), some(line.value)) and line.value.is_valid()
-    }
-
     @put_line(line.key, line.value, inner, pick)
   }
 }
@@ -464,7 +454,6 @@ pub fn Lines.regrouped<A, B, V, K: Key + Ordered + Copy + Owned, E>(
       }
     }
 
-    prove if @is_valid() { is_next(lines, done, line) }
     groups.merge_line(key_of(line.key), line.value, combine)
   }
 

@@ -12,8 +12,6 @@ pub fn after_edits(edits: [Edit]) -> Marks {
 
   var marks = Marks.new()
   for step in edits {
-    invariant marks.is_valid()
-
     match step {
       :put(row, column, value) => _ = marks.put(row, column, value)
       :remove(row, column) => _ = marks.remove(row, column)

@@ -432,7 +432,6 @@ fn Table.grid_of<R, C, V, T: Copy + Owned>(self, blank: T, convert: fn(V) -> T) 
   var values = List<List<T>>()
   for done, row in @rows().iter() {
     invariant if @is_valid() { has_reached(_rest, rows, done) and values.size == done }
-    invariant every dense in values { dense.size == column_keys.size }
     invariant if @is_valid() {
       every i, dense in values {
         every j, c in column_keys {
@@ -444,10 +443,6 @@ fn Table.grid_of<R, C, V, T: Copy + Owned>(self, blank: T, convert: fn(V) -> T) 
     prove if @is_valid() { is_next(rows, done, row) }
     proof if @is_valid() { @columns_cover(done, column_keys) }
     values.push(spread(row.value, column_keys, blank, convert))
-  }
-
-  prove if @is_valid() {
-    every row in rows { identical(@rows().value_of(row.key), some(row.value)) }
   }
 
   Grid { row_keys: @rows().keys(), column_keys, values }
@@ -476,10 +471,5 @@ proof fn Table.columns_cover(self, at: Int, keys: [C]) {
     every i in 0..j { keys[i] < keys[j] }
   }
 
-  prove identical(@by_row.by_key.value_of(row.key), some(row.value))
-  prove every cell in row.value.entries() { @at(row.key, cell.key) is not none }
   prove every cell in row.value.entries() { @by_column.at(cell.key, row.key) is not none }
-  prove every cell in row.value.entries() {
-    index_of(columns, cell.key) >= 0 and keys[index_of(columns, cell.key)] == cell.key
-  }
 }

@@ -30,7 +30,6 @@ pub fn spread<K: Key + Ordered, V, T: Copy + Owned>(
 
   var dense = List.filled(keys.size, blank)
   for done, cell in line.iter() {
-    invariant dense.size == keys.size
     invariant if fits { has_reached(_rest, line.entries(), done) }
     invariant if fits {
       every j, key in keys {
@@ -42,9 +41,7 @@ pub fn spread<K: Key + Ordered, V, T: Copy + Owned>(
       }
     }
 
-    prove if fits { is_next(line.entries(), done, cell) }
     at = keys.partition_point(key => key < cell.key)
-    prove if fits { at < keys.size and keys[at] == cell.key }
     dense[at] = convert(cell.value)
   }
 
