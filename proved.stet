@@ -7,10 +7,10 @@ type Marks = Table<Text, Int, Int>
 pub type Edit = put(Text, Int, Int) | remove(Text, Int) | remove_row(Text) | remove_column(Int)
 
 // The other laws are about a valid table, and no series of edits makes any other.
-pub fn after_edits(edits: [Edit]) -> Marks {
+pub fn after_edits(start: [(Text, Int, Int)], edits: [Edit]) -> Marks {
   claim result.is_valid()
 
-  var marks = Marks.new()
+  var marks = Marks.of(start)
   for step in edits {
     match step {
       :put(row, column, value) => _ = marks.put(row, column, value)
@@ -23,14 +23,13 @@ pub fn after_edits(edits: [Edit]) -> Marks {
   marks
 }
 
-pub fn rows_and_columns_agree(marks: Marks, row: Text, column: Int) -> Bool {
-  claim if marks.is_valid() { result }
+pub proof fn rows_and_columns_agree(marks: Marks, row: Text, column: Int) {
+  require marks.is_valid()
 
-  value = marks.get(row, column)
-  marks.row(row)?.get(column) == value
-    and marks.column(column)?.get(row) == value
-    and marks.rows().get(row)?.get(column) == value
-    and marks.columns().get(column)?.get(row) == value
+  claim marks.row(row)?.get(column) == marks.get(row, column)
+  claim marks.column(column)?.get(row) == marks.get(row, column)
+  claim marks.rows().get(row)?.get(column) == marks.get(row, column)
+  claim marks.columns().get(column)?.get(row) == marks.get(row, column)
 }
 
 pub fn has_row(marks: Marks, row: Text) -> Bool {
