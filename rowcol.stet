@@ -19,41 +19,6 @@ pub type Table<R: Key + Ordered + Copy + Owned, C: Key + Ordered + Copy + Owned,
   pub readonly size: Size,  // The number of cells.
 }
 
-// The two copies of the cells agree, and `size` counts them. Every table that this package returns
-// is valid, and every edit keeps it so.
-pub spec fn Table.is_valid(self) -> Bool {
-  @by_row.is_valid()
-    and @by_column.is_valid()
-    and @size == @by_row.total()
-    and @size == @by_column.total()
-    and every r: R, c: C { identical(@by_row.at(r, c), @by_column.at(c, r)) }
-}
-
-// The value of a cell, as `get` returns it.
-pub spec fn Table.at(self, row: R, column: C) -> V? { @by_row.at(row, column) }
-
-// Whether `values` has just the cells of `row`, and is none exactly when there aren't any.
-pub spec fn Table.is_row(self, row: R, values: SortedMap<C, V>?) -> Bool {
-  if values is some(found) {
-    found.is_valid()
-      and (any c: C { @at(row, c) is not none })
-      and every c: C { identical(found.value_of(c), @at(row, c)) }
-  } else {
-    every c: C { @at(row, c) is none }
-  }
-}
-
-// Whether `values` has just the cells of `column`, and is none exactly when there aren't any.
-pub spec fn Table.is_column(self, column: C, values: SortedMap<R, V>?) -> Bool {
-  if values is some(found) {
-    found.is_valid()
-      and (any r: R { @at(r, column) is not none })
-      and every r: R { identical(found.value_of(r), @at(r, column)) }
-  } else {
-    every r: R { @at(r, column) is none }
-  }
-}
-
 // Two tables are equal if they have the same cells, however they came by them.
 Table<R, C, V: Equal> is Equal {
   fn equals(self, other: Self) -> Bool {
@@ -446,6 +411,43 @@ fn Table.grid_of<R, C, V, T: Copy + Owned>(self, blank: T, convert: fn(V) -> T) 
   }
 
   Grid { row_keys: @rows().keys(), column_keys, values }
+}
+
+// The claims above are written in terms of these definitions, which are never compiled.
+
+// The two copies of the cells agree, and `size` counts them. Every table that this package returns
+// is valid, and every edit keeps it so.
+pub spec fn Table.is_valid(self) -> Bool {
+  @by_row.is_valid()
+    and @by_column.is_valid()
+    and @size == @by_row.total()
+    and @size == @by_column.total()
+    and every r: R, c: C { identical(@by_row.at(r, c), @by_column.at(c, r)) }
+}
+
+// The value of a cell, as `get` returns it.
+pub spec fn Table.at(self, row: R, column: C) -> V? { @by_row.at(row, column) }
+
+// Whether `values` has just the cells of `row`, and is none exactly when there aren't any.
+pub spec fn Table.is_row(self, row: R, values: SortedMap<C, V>?) -> Bool {
+  if values is some(found) {
+    found.is_valid()
+      and (any c: C { @at(row, c) is not none })
+      and every c: C { identical(found.value_of(c), @at(row, c)) }
+  } else {
+    every c: C { @at(row, c) is none }
+  }
+}
+
+// Whether `values` has just the cells of `column`, and is none exactly when there aren't any.
+pub spec fn Table.is_column(self, column: C, values: SortedMap<R, V>?) -> Bool {
+  if values is some(found) {
+    found.is_valid()
+      and (any r: R { @at(r, column) is not none })
+      and every r: R { identical(found.value_of(r), @at(r, column)) }
+  } else {
+    every r: R { @at(r, column) is none }
+  }
 }
 
 // Whether a grid has the table's rows and columns, in order, and a place for each pair of them.
