@@ -175,3 +175,27 @@ test "long rows and columns stay in step" {
   expect table.remove_row(0)?.size == 2000 and table.columns().keys() == [0]
   expect table.remove_column(0)?.size == 1999 and table.rows().is_empty() and table.is_empty()
 }
+
+type Price = Decimal(2)
+data Term { year: Int, number: Int }
+Term is Ordered
+
+test "keys can be records, Decimals, times and tuples, and values needn't be comparable" {
+  spring = Term { year: 2027, number: 1 }
+  autumn = Term { year: 2026, number: 3 }
+  shares = Table<Term, Price, F64>.of([(spring, 9.99, 0.5), (autumn, 10.00, 0.25)])
+  expect shares.rows().keys() == [autumn, spring]
+  expect shares.within(Span.all(), Span { high: :excluding(10.00) }).rows().keys() == [spring]
+
+  var scans = Table<Moment, (Text, Int), Frozen<Heap<Int>>>.new()
+  _ = scans.put(Moment.epoch(), ("ann", 1), Frozen.of(Heap<Int>()))
+  expect scans.column(("ann", 1))?.keys() == [Moment.epoch()]
+}
+
+test "the least and greatest keys are like any others" {
+  (least, greatest) = (Int.min_value(), Int.max_value())
+  table = Table<Int, Text, Int>.of([(greatest, "", 1), (least, "", 2)])
+  expect table.within(Span.between(least, greatest), Span.between("", "")) == table
+  expect table.within(Span { low: :excluding(least), high: :excluding(greatest) }, Span.all())
+    .is_empty()
+}
