@@ -17,3 +17,11 @@
 6. Regrouping feeds each of my cells into exactly one result.
 7. Combining or exporting never drops a cell that I asked for, invents one, or puts one under the
    wrong keys.
+
+## Other rules
+- A span whose low end is above its high end is empty, and isn't an error.
+- A stored none, in a table of optionals, is a cell like any other. It keeps its row and column alive.
+- A rectangle, and so its grid, has only the rows and columns that have a cell inside it.
+- Regrouping asks for each row's or column's new key once. A cell that meets no other is kept as it
+  is, with no call of `combine`.
+- Combining two tables calls the function once for each cell of the result, in no promised order.
