@@ -1,6 +1,7 @@
 // Compares the package with a plain model, which is an unordered list of cells that's searched from
 // the start. The model is written from SPEC.md, and calls nothing of the package's.
 import rowcol { Bound, Cell, Grid, Span, Table }
+import ./plain { is_inside }
 
 // With so few keys, cells often meet. The two axes have different types, so they can't be mixed up.
 type Row = u8 where it < 4
@@ -122,14 +123,6 @@ test "transposing swaps each cell's keys, and twice restores the table" (places:
   transposed = table_of(model).transposed()
   expect transposed.cells() == swapped.sorted_by(cell => (cell.row, cell.column))
   expect_same(transposed.transposed(), model)
-}
-
-fn is_inside<K: Key + Ordered>(key: K, span: Span<K>) -> Bool {
-  if span.low is :including(low) and key < low { return false }
-  if span.low is :excluding(low) and key <= low { return false }
-  if span.high is :including(high) and key > high { return false }
-  if span.high is :excluding(high) and key >= high { return false }
-  true
 }
 
 fn every_span<K: Key + Ordered + Copy + Owned>(keys: [K]) -> List<Span<K>> {

@@ -1,0 +1,205 @@
+// Compares the package with its plain version, on tables that are large enough to have an index,
+// to be worked on in parts, and to have lines of several blocks.
+import random { Rng }
+import rowcol { Bound, Cell, Span, Table }
+import ./plain { PlainTable }
+
+type Subject = Table<Text, Int, Int>
+type Expected = PlainTable<Text, Int>
+
+// How many keys there are to draw from.
+table Shape | rows: Int | columns: Int {
+  dense     | 50        | 60
+  tall      | 3000      | 3
+  wide      | 3         | 3000
+  scattered | 3000      | 3000
+}
+
+// These keys don't sort as their numbers do.
+fn Shape.row(self, edit rng: Rng) -> Text { "r{rng.below(@rows)}" }
+fn Shape.column(self, edit rng: Rng) -> Int { rng.below(@columns) * 7 - 100 }
+
+fn Shape.cells(self, edit rng: Rng, count: Int) -> List<(Text, Int, Int)> {
+  List.filled_by(count, _ => (@row(edit rng), @column(edit rng), rng.below(1000)))
+}
+
+// Reads the table along both axes and cell by cell, and expects the plain one's cells each time.
+fn expect_same(table: Subject, plain: Expected) {
+  cells = plain.cells()
+  expect table.size == cells.size and table.cells() == cells
+  expect table.transposed().cells() == plain.transposed().cells()
+  expect table.rows().iter().all((_, row) => not row.is_empty())
+  expect table.columns().iter().all((_, column) => not column.is_empty())
+  for at, Cell { row, column, value } in cells {
+    elsewhere = cells[at * 31 % cells.size].column
+    expect table.get(row, column) == value
+    expect table.get(row, elsewhere) == plain.get(row, elsewhere)
+  }
+}
+
+fn edit_both(
+  edit table: Subject,
+  edit plain: Expected,
+  shape: Shape,
+  edit rng: Rng,
+  put_share: F64,
+) {
+  (row, column) = (shape.row(edit rng), shape.column(edit rng))
+  expect table.get(row, column) == plain.get(row, column)
+  if rng.chance(put_share) {
+    value = rng.below(1000)
+    expect table.put(row, column, value) == plain.values.put((copy row, column), value)
+  } else {
+    expect table.remove(row, column) == plain.values.remove((copy row, column))
+  }
+
+  expect table.get(row, column) == plain.get(row, column)
+}
+
+test "a table grows, is edited, and shrinks to nothing" {
+  set_time_limit(120s)
+  shape = each(Shape.all)
+  var rng = random.new(1)
+  cells = shape.cells(edit rng, each(0, 2500))
+  var table = Subject.of(cells), plain = Expected.of(cells)
+  expect_same(table, plain)
+
+  for put_share in [0.9, 0.4] {
+    for _ in 0..4000 {
+      edit_both(edit table, edit plain, shape, edit rng, put_share)
+    }
+
+    expect_same(table, plain)
+  }
+
+  var places = plain.values.keys()
+  rng.shuffle(edit places)
+  for at, (row, column) in places {
+    expect table.remove(row, column) == plain.values.remove((copy row, column))
+    if at % 1000 == 0 { expect_same(table, plain) }
+  }
+
+  expect_same(table, plain)
+}
+
+test "whole rows and columns go, and their keys can be used again" {
+  set_time_limit(120s)
+  shape = each(Shape.all)
+  var rng = random.new(2)
+  cells = shape.cells(edit rng, 3000)
+  var table = Subject.of(cells), plain = Expected.of(cells)
+  for (row, column, _) in cells[..8] {
+    in_row = plain.cells().filter(cell => cell.row == row).map(cell => (cell.column, cell.value))
+    expect (table.remove_row(row)?.iter().map((key, value) => (key, value)) else []) == in_row
+    plain.values.retain((place, _) => place.0 != row)
+
+    in_column = plain.cells().filter(cell => cell.column == column).map(cell => cell.value)
+    expect (table.remove_column(column)?.values() else []) == in_column
+    plain.values.retain((place, _) => place.1 != column)
+
+    for _ in 0..100 { edit_both(edit table, edit plain, shape, edit rng, 1.0) }
+  }
+
+  expect_same(table, plain)
+  for (row, column, _) in cells { expect table.get(row, column) == plain.get(row, column) }
+}
+
+test "a transposed table is edited apart from the original" {
+  var rng = random.new(3)
+  cells = Shape.dense.cells(edit rng, 3000)
+  original =
+    Table<Int, Text, Int>.of(cells.map(((row, column, value)) => (column, copy row, value)))
+  var table = original.transposed(), plain = Expected.of(cells)
+  for _ in 0..1000 { edit_both(edit table, edit plain, :dense, edit rng, 0.5) }
+  expect_same(table, plain)
+  expect_same(original.transposed(), Expected.of(cells))
+}
+
+fn any_bound<K: Owned>(edit rng: Rng, take key: K) -> Bound<K> {
+  match rng.below(3) {
+    0 => :unbounded
+    1 => :including(key)
+    else => :excluding(key)
+  }
+}
+
+fn any_span<K: Key + Ordered + Copy + Owned>(edit rng: Rng, a: K, b: K) -> Span<K> {
+  Span { low: any_bound(edit rng, min(a, b)), high: any_bound(edit rng, max(a, b)) }
+}
+
+// Its answer depends on the order of the values.
+fn mix(a: Int, b: Int) -> Int { (a * 31 + b) % 1_000_003 }
+
+fn expect_same_results(shape: Shape, edit rng: Rng, count: Int, other_count: Int) {
+  (cells, other_cells) = (shape.cells(edit rng, count), shape.cells(edit rng, other_count))
+  (table, plain) = (Subject.of(cells), Expected.of(cells))
+  (other, plain_other) = (Subject.of(other_cells), Expected.of(other_cells))
+  expect_same(table, plain)
+
+  for _ in 0..4 {
+    rows = any_span<Text>(edit rng, shape.row(edit rng), shape.row(edit rng))
+    columns = any_span(edit rng, shape.column(edit rng), shape.column(edit rng))
+    expect_same(table.within(rows, columns), plain.within(rows, columns))
+  }
+
+  // The first keeps a group's lines together, and the second comes back to each group.
+  expect_same(
+    table.regroup_rows(row => copy row[..2], mix),
+    plain.regroup_rows(row => row[..2], mix),
+  )
+  expect_same(
+    table.regroup_columns(column => column % 5, mix),
+    plain.transposed().regroup_rows(column => column % 5, mix).transposed(),
+  )
+
+  expect_same(
+    table.map((row, column, value) => mix(row.size + column, value)),
+    plain.map((row, column, value) => mix(row.size + column, value)),
+  )
+
+  expect_same(
+    table.combine_shared(other, mix),
+    plain.combined(plain_other, (a, b) => mix(try a, try b)),
+  )
+
+  expect_same(
+    table.combine_all(other, (a, b) => mix(a else -1, b else -2)),
+    plain.combined(plain_other, (a, b) => mix(a else -1, b else -2)),
+  )
+
+  last_row = Span<Text> { high: :excluding("r11") }
+  (grid, strip) = (table.within(last_row, Span.all()).to_grid(), plain.within(last_row, Span.all()))
+  expect grid.values.sum(row => row.count(value => value is not none)) == strip.values.size
+  expect grid.values
+    == grid.row_keys.map(row => grid.column_keys.map(column => strip.get(row, column)))
+}
+
+test "every way of making a table from large ones matches the plain version" {
+  set_time_limit(120s)
+  var rng = random.new(4)
+  (count, other_count) = each((5000, 3000), (3000, 40), (40, 3000))
+  expect_same_results(each(Shape.all), edit rng, count, other_count)
+}
+
+test "and so it does for generated ones" (shape: Shape, seed: u32, count: u8, other_count: u8) {
+  var rng = random.new(seed)
+  expect_same_results(shape, edit rng, count, other_count)
+}
+
+test "regrouping and mapping call your functions row by row" {
+  var rng = random.new(5)
+  cells = each(Shape.all).cells(edit rng, 1000)
+  (table, plain) = (Subject.of(cells), Expected.of(cells))
+
+  var calls = List<(Int, Int)>(), plain_calls = List<(Int, Int)>()
+  _ = table.regroup_rows(row => copy row.last_bytes(1), (a, b) => noted(edit calls, a, b))
+  _ = plain.regroup_rows(row => row.last_bytes(1), (a, b) => noted(edit plain_calls, a, b))
+  _ = table.map((_, column, value) => noted(edit calls, column, value))
+  _ = plain.map((_, column, value) => noted(edit plain_calls, column, value))
+  expect calls == plain_calls
+}
+
+fn noted(edit calls: List<(Int, Int)>, a: Int, b: Int) -> Int {
+  calls.push((a, b))
+  mix(a, b)
+}
