@@ -49,6 +49,16 @@ pub fn Lines.new() -> Lines<A, B, V> {
   Lines { by_key: SortedMap.new() }
 }
 
+// Puts each line under its key. The keys have to ascend, and no line may be empty.
+pub fn Lines.of(take keys: List<A>, take lines: List<SortedMap<B, V>>) -> Lines<A, B, V> {
+  var by_key = SortedMap<A, SortedMap<B, V>>.new()
+  for at, key in take keys {
+    _ = by_key.put(key, replace(edit lines[at], SortedMap.new()))
+  }
+
+  Lines { by_key }
+}
+
 pub fn Lines.get(self, outer: A, inner: B) -> read V? {
   from self
   claim if @is_valid() { identical(result, @at(outer, inner)) }

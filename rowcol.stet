@@ -3,7 +3,9 @@
 pub module
 
 import sorted { SortedMap, index_of }
+import ./arranging { arranged }
 import ./lines { Lines }
+import ./numbering { Numbering }
 import ./regrouping { gathered }
 import ./span
 import ./spread { is_covered, spread }
@@ -53,22 +55,30 @@ pub fn Table.new() -> Table<R, C, V> {
 // Returns a table with the given (row, column, value) cells. If two have the same keys, the later
 // one is kept.
 pub fn Table.of(cells: [(R, C, V)]) -> Table<R, C, V> {
-  claim result.is_valid()
-  claim every r: R, c: C {
+  tested claim result.is_valid()
+  tested claim every r: R, c: C {
     (result.at(r, c) is not none) == cells.any(cell => cell.0 == r and cell.1 == c)
   }
 
-  var table = Table<R, C, V>.new()
-  for done, (row, column, value) in cells {
-    invariant table.is_valid()
-    invariant every r: R, c: C {
-      (table.at(r, c) is not none) == cells[..done].any(cell => cell.0 == r and cell.1 == c)
-    }
+  rows = Numbering<R>.of(cells, cell => cell.0)
+  columns = Numbering<C>.of(cells, cell => cell.1)
+  Table.of_numbered(rows, columns, cells, cell => cell.2)
+}
 
-    _ = table.put(row, column, value)
+// Makes a table of cells whose keys have been numbered.
+fn Table.of_numbered<R, C, V, T>(
+  take rows: Numbering<R>,
+  take columns: Numbering<C>,
+  cells: [T],
+  value_of: pure fn(T) -> read V,
+) -> Table<R, C, V> {
+  row_lines = arranged<R, C, V, T>(rows, columns, cells, value_of)
+  column_lines = arranged<C, R, V, T>(columns, rows, cells, value_of)
+  Table {
+    size: row_lines.sum(line => line.size),
+    by_row: Lines.of(rows.keys, row_lines),
+    by_column: Lines.of(columns.keys, column_lines),
   }
-
-  table
 }
 
 fn Table.of_rows(take by_row: Lines<R, C, V>) -> Table<R, C, V> {
