@@ -219,167 +219,6 @@ pub fn Lines.crossed(self) -> Lines<B, A, V> {
 
 pub fn Lines.line_count(self, outer: Span<A>) -> Int { narrow(@by_key.iter(), outer).count() }
 
-// Stores what `pick` gives for each of a line's cells that's in `inner`, unless it gives none.
-fn Lines.put_line<A, B, V, W: Copy + Owned, E>(
-  edit self,
-  outer: A,
-  line: SortedMap<B, W>,
-  inner: Span<B>,
-  pick: fn(A, B, W) -> V? fails E,
-) fails E {
-  spec are_valid = (old self).is_valid() and line.is_valid()
-
-  claim if succeeds and are_valid {
-    @is_valid() and every a: A, b: B {
-      if a == outer and inner.has(b) and line.value_of(b) is some(w) {
-        pick(a, b, w) returns picked and identical(@at(a, b), picked else (old self).at(a, b))
-      } else {
-        identical(@at(a, b), (old self).at(a, b))
-      }
-    }
-  }
-
-  cells = narrow(line.iter(), inner)
-  for done, cell in cells {
-    invariant if are_valid { has_reached(_rest, cells.entries(), done) }
-    invariant if are_valid {
-      @is_valid() and every a: A, b: B {
-        is_seen = a == outer and is_done(cells.entries(), done, b)
-        if is_seen and line.value_of(b) is some(w) {
-          pick(a, b, w) returns picked and identical(@at(a, b), picked else (old self).at(a, b))
-        } else {
-          identical(@at(a, b), (old self).at(a, b))
-        }
-      }
-    }
-
-    prove if are_valid { done < line.size and is_next(cells.entries(), done, cell) }
-    prove if are_valid { identical(line.value_of(cell.key), some(cell.value)) }
-    if pick(outer, cell.key, cell.value) is some(value) { _ = @put(outer, cell.key, value) }
-  }
-}
-
-// Stores what `pick` gives for each cell in a rectangle of `source`, unless it gives none.
-fn Lines.put_lines<A, B, V, W: Copy + Owned, E>(
-  edit self,
-  source: Lines<A, B, W>,
-  outer: Span<A>,
-  inner: Span<B>,
-  pick: fn(A, B, W) -> V? fails E,
-) fails E {
-  spec are_valid = (old self).is_valid() and source.is_valid()
-
-  claim if succeeds and are_valid {
-    @is_valid() and every a: A, b: B {
-      if outer.has(a) and inner.has(b) and source.at(a, b) is some(w) {
-        pick(a, b, w) returns picked and identical(@at(a, b), picked else (old self).at(a, b))
-      } else {
-        identical(@at(a, b), (old self).at(a, b))
-      }
-    }
-  }
-
-  lines = narrow(source.by_key.iter(), outer)
-  for done, line in lines {
-    invariant if are_valid { has_reached(_rest, lines.entries(), done) }
-    invariant if are_valid {
-      @is_valid() and every a: A, b: B {
-        is_seen = is_done(lines.entries(), done, a) and inner.has(b)
-        if is_seen and source.at(a, b) is some(w) {
-          pick(a, b, w) returns picked and identical(@at(a, b), picked else (old self).at(a, b))
-        } else {
-          identical(@at(a, b), (old self).at(a, b))
-        }
-      }
-    }
-
-    prove if are_valid {
-      done < source.by_key.size and is_next(lines.entries(), done, line)
-    }
-
-    @put_line(line.key, line.value, inner, pick)
-  }
-}
-
-pub fn Lines.within(self, outer: Span<A>, inner: Span<B>) -> Lines<A, B, V> {
-  claim if @is_valid() {
-    result.is_valid() and every a: A, b: B {
-      identical(result.at(a, b), if outer.has(a) and inner.has(b) { @at(a, b) } else { none })
-    }
-  }
-
-  var inside = Lines<A, B, V>.new()
-  inside.put_lines(self, outer, inner, (_, _, value) => some(value))
-  inside
-}
-
-pub fn Lines.map<A, B, V, U: Copy + Owned, E>(self, f: fn(A, B, V) -> U fails E) -> Lines<A, B, U>
-    fails E {
-  claim if succeeds and @is_valid() {
-    result.is_valid() and every a: A, b: B {
-      if @at(a, b) is some(v) {
-        f(a, b, v) returns u and identical(result.at(a, b), some(u))
-      } else {
-        result.at(a, b) is none
-      }
-    }
-  }
-
-  var mapped = Lines<A, B, U>.new()
-  mapped.put_lines(self, Span.all(), Span.all(), (a, b, value) => some(f(a, b, value)))
-  mapped
-}
-
-// Looks up each of its own cells in `other`, so it's quicker if it's the smaller of the two.
-pub fn Lines.intersection<A, B, V, W: Copy + Owned, U: Copy + Owned, E>(
-  self,
-  other: Lines<A, B, W>,
-  combine: fn(V, W) -> U fails E,
-) -> Lines<A, B, U> fails E {
-  claim if succeeds and @is_valid() and other.is_valid() {
-    result.is_valid() and every a: A, b: B {
-      if @at(a, b) is some(v) and other.at(a, b) is some(w) {
-        combine(v, w) returns u and identical(result.at(a, b), some(u))
-      } else {
-        result.at(a, b) is none
-      }
-    }
-  }
-
-  var shared = Lines<A, B, U>.new()
-  shared.put_lines(
-    self,
-    Span.all(),
-    Span.all(),
-    (a, b, value) => some(combine(value, try other.get(a, b))),
-  )
-  shared
-}
-
-pub fn Lines.union<A, B, V, W: Copy + Owned, U: Copy + Owned, E>(
-  self,
-  other: Lines<A, B, W>,
-  combine: fn(V?, W?) -> U fails E,
-) -> Lines<A, B, U> fails E {
-  claim if succeeds and @is_valid() and other.is_valid() {
-    result.is_valid() and every a: A, b: B {
-      (v, w) = (@at(a, b), other.at(a, b))
-      if v is none and w is none {
-        result.at(a, b) is none
-      } else {
-        combine(v, w) returns u and identical(result.at(a, b), some(u))
-      }
-    }
-  }
-
-  var all = @map((a, b, value) => combine(some(value), other.get(a, b)))
-  all.put_lines(other, Span.all(), Span.all(), (a, b, value) => {
-    if @get(a, b) is none { some(combine(none, some(value))) } else { none }
-  })
-
-  all
-}
-
 // Stores a value, or combines it with the one that's already there.
 fn Lines.merge<A, B, V, E>(
   edit self,

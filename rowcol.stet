@@ -4,6 +4,7 @@ pub module
 
 import sorted { SortedMap, index_of }
 import ./arranging { arranged }
+import ./draft { Draft }
 import ./lines { Lines }
 import ./numbering { Numbering }
 import ./regrouping { gathered }
@@ -79,6 +80,11 @@ fn Table.of_numbered<R, C, V, T>(
     by_row: Lines.of(rows.keys, row_lines),
     by_column: Lines.of(columns.keys, column_lines),
   }
+}
+
+fn Table.of_draft(take by_row: Draft<R, C, V>) -> Table<R, C, V> {
+  Draft { outer, cells } = take by_row
+  Table.of_numbered(outer, Numbering<C>.of(cells, cell => cell.key), cells, cell => cell.value)
 }
 
 fn Table.of_rows(take by_row: Lines<R, C, V>) -> Table<R, C, V> {
@@ -233,7 +239,7 @@ pub fn Table.cells(self) -> List<Cell<R, C, V>> {
 
 // Returns a new table with the cells whose row is in `rows` and whose column is in `columns`.
 pub fn Table.within(self, rows: Span<R>, columns: Span<C>) -> Table<R, C, V> {
-  claim if @is_valid() {
+  tested claim if @is_valid() {
     result.is_valid() and every r: R, c: C {
       identical(result.at(r, c), if rows.has(r) and columns.has(c) { @at(r, c) } else { none })
     }
@@ -242,9 +248,9 @@ pub fn Table.within(self, rows: Span<R>, columns: Span<C>) -> Table<R, C, V> {
   // Each line in a span takes a search, even if it has no cell in the rectangle. So a narrow strip
   // of a large table is only quick to read along its length.
   if @by_row.line_count(rows) <= @by_column.line_count(columns) {
-    Table.of_rows(@by_row.within(rows, columns))
+    Table.of_draft(Draft.within(@by_row, rows, columns))
   } else {
-    Table.of_rows(@by_column.within(columns, rows)).transposed()
+    Table.of_draft(Draft.within(@by_column, columns, rows)).transposed()
   }
 }
 
@@ -310,7 +316,7 @@ pub fn Table.regroup_columns<R, C, V, K: Key + Ordered + Copy + Owned, E>(
 // another type, such as a total and a count.
 pub fn Table.map<R, C, V, U: Copy + Owned, E>(self, f: fn(R, C, V) -> U fails E) -> Table<R, C, U>
     fails E {
-  claim if succeeds and @is_valid() {
+  tested claim if succeeds and @is_valid() {
     result.is_valid() and every r: R, c: C {
       if @at(r, c) is some(v) {
         f(r, c, v) returns u and identical(result.at(r, c), some(u))
@@ -320,7 +326,7 @@ pub fn Table.map<R, C, V, U: Copy + Owned, E>(self, f: fn(R, C, V) -> U fails E)
     }
   }
 
-  Table.of_rows(@by_row.map(f))
+  Table.of_draft(Draft.mapped(@by_row, @size, f))
 }
 
 // Returns a new table with a cell wherever both tables have one. Its value is `combine` of this
@@ -330,7 +336,7 @@ pub fn Table.combine_shared<R, C, V, W: Copy + Owned, U: Copy + Owned, E>(
   other: Table<R, C, W>,
   combine: fn(V, W) -> U fails E,
 ) -> Table<R, C, U> fails E {
-  claim if succeeds and @is_valid() and other.is_valid() {
+  tested claim if succeeds and @is_valid() and other.is_valid() {
     result.is_valid() and every r: R, c: C {
       if @at(r, c) is some(v) and other.at(r, c) is some(w) {
         combine(v, w) returns u and identical(result.at(r, c), some(u))
@@ -340,11 +346,7 @@ pub fn Table.combine_shared<R, C, V, W: Copy + Owned, U: Copy + Owned, E>(
     }
   }
 
-  if @size <= other.size {
-    Table.of_rows(@by_row.intersection(other.by_row, combine))
-  } else {
-    Table.of_rows(other.by_row.intersection(@by_row, (theirs, ours) => combine(ours, theirs)))
-  }
+  Table.of_draft(Draft.intersection(@by_row, other.by_row, combine))
 }
 
 // Returns a new table with a cell wherever either table has one. Its value is `combine` of this
@@ -356,7 +358,7 @@ pub fn Table.combine_all<R, C, V, W: Copy + Owned, U: Copy + Owned, E>(
   other: Table<R, C, W>,
   combine: fn(V?, W?) -> U fails E,
 ) -> Table<R, C, U> fails E {
-  claim if succeeds and @is_valid() and other.is_valid() {
+  tested claim if succeeds and @is_valid() and other.is_valid() {
     result.is_valid() and every r: R, c: C {
       (v, w) = (@at(r, c), other.at(r, c))
       if v is none and w is none {
@@ -367,7 +369,7 @@ pub fn Table.combine_all<R, C, V, W: Copy + Owned, U: Copy + Owned, E>(
     }
   }
 
-  Table.of_rows(@by_row.union(other.by_row, combine))
+  Table.of_draft(Draft.union(@by_row, other.by_row, @size + other.size, combine))
 }
 
 // Returns a dense grid, with none wherever the table has no cell. It takes memory for every pair of
