@@ -1,8 +1,7 @@
 // A table's cells, arranged along one axis. A line is a row or a column, so whatever is written
 // here serves both.
-import sorted { SortedMap }
-import ./regrouping { fed, gathered }
-import ./walks { has_reached, is_done, is_next, value_in }
+import sorted { Entry, SortedMap }
+import ./walks { has_reached, is_done, is_next }
 import ./span { Span, narrow }
 
 // The cells under an outer key A, which names their line, and then an inner key B. A line is
@@ -146,165 +145,15 @@ pub fn Lines.remove_crossing(edit self, inner: B, crossing: SortedMap<A, V>) {
   }
 }
 
-pub fn Lines.cell_count(self) -> Size {
-  claim if @is_valid() { result == @total() }
-
-  var count: Size = 0
-  for done, line in @by_key.iter() {
-    invariant if @is_valid() { has_reached(_rest, @by_key.entries(), done) }
-    invariant if @is_valid() {
-      count == @by_key.entries()[..done].sum(each => each.value.size)
-    }
-
-    count += line.value.size
-  }
-
-  count
-}
-
-// Adds the cells of a new line that runs along the other axis.
-fn Lines.add_crossing(edit self, inner: B, crossing: SortedMap<A, V>) {
-  spec is_new = (old self).is_valid()
-    and crossing.is_valid()
-    and every a: A { (old self).at(a, inner) is none }
-
-  claim if is_new {
-    @is_valid() and @total() == (old self).total() + crossing.size and every a: A, b: B {
-      identical(@at(a, b), if b == inner { crossing.value_of(a) } else { (old self).at(a, b) })
-    }
-  }
-
-  for done, entry in crossing.iter() {
-    invariant if is_new { has_reached(_rest, crossing.entries(), done) }
-    invariant if is_new {
-      @is_valid() and @total() == (old self).total() + done and every a: A, b: B {
-        is_added = b == inner and is_done(crossing.entries(), done, a)
-        identical(@at(a, b), if is_added { crossing.value_of(a) } else { (old self).at(a, b) })
-      }
-    }
-
-    prove if is_new { is_next(crossing.entries(), done, entry) }
-    _ = @put(entry.key, inner, entry.value)
-  }
-}
-
-// Returns the same cells, arranged along the other axis.
-pub fn Lines.crossed(self) -> Lines<B, A, V> {
-  claim if @is_valid() {
-    result.is_valid()
-      and result.total() == @total()
-      and every a: A, b: B { identical(result.at(b, a), @at(a, b)) }
-  }
-
-  spec lines = @by_key.entries()
-  var crossed = Lines<B, A, V>.new()
-  for done, line in @by_key.iter() {
-    invariant if @is_valid() { has_reached(_rest, lines, done) and crossed.is_valid() }
-    invariant if @is_valid() {
-      crossed.total() == lines[..done].sum(each => each.value.size)
-    }
-
-    invariant if @is_valid() {
-      every a: A, b: B {
-        identical(crossed.at(b, a), if is_done(lines, done, a) { @at(a, b) } else { none })
-      }
-    }
-
-    prove if @is_valid() { is_next(lines, done, line) }
-    crossed.add_crossing(line.key, line.value)
-  }
-
-  crossed
-}
-
 pub fn Lines.line_count(self, outer: Span<A>) -> Int { narrow(@by_key.iter(), outer).count() }
 
-// Stores a value, or combines it with the one that's already there.
-fn Lines.merge<A, B, V, E>(
-  edit self,
-  outer: A,
-  inner: B,
-  value: V,
-  combine: fn(take V, V) -> V fails E,
-) fails E {
-  claim if succeeds and (old self).is_valid() {
-    @is_valid() and every a: A, b: B {
-      if a == outer and b == inner {
-        identical(@at(a, b), fed((old self).at(a, b), some(value), combine))
-      } else {
-        identical(@at(a, b), (old self).at(a, b))
-      }
-    }
+// Lends every cell's inner key and value, line by line. `size` is the number of them.
+pub fn Lines.entries(self, size: Size) -> List<read Entry<B, V>> {
+  var entries = List<read Entry<B, V>>()
+  entries.reserve(size)
+  for line in @by_key.iter() {
+    for entry in line.value.iter() { entries.push(entry) }
   }
 
-  edit line = @by_key.get_or_insert(outer, SortedMap.new())
-  if edit line.get(inner) is some(stored) {
-    // The result so far is moved out, since copying one that grows would take quadratic time.
-    so_far = replace(edit stored, value)
-    stored = combine(so_far, value)
-  } else {
-    _ = line.put(inner, value)
-  }
-}
-
-fn Lines.merge_line<A, B, V, E>(
-  edit self,
-  outer: A,
-  line: SortedMap<B, V>,
-  combine: fn(take V, V) -> V fails E,
-) fails E {
-  spec are_valid = (old self).is_valid() and line.is_valid()
-
-  claim if succeeds and are_valid {
-    @is_valid() and every a: A, b: B {
-      value = if a == outer { line.value_of(b) } else { none }
-      identical(@at(a, b), fed((old self).at(a, b), value, combine))
-    }
-  }
-
-  for done, cell in line.iter() {
-    invariant if are_valid { has_reached(_rest, line.entries(), done) }
-    invariant if are_valid {
-      @is_valid() and every a: A, b: B {
-        value = if a == outer and is_done(line.entries(), done, b) {
-          line.value_of(b)
-        } else {
-          none
-        }
-
-        identical(@at(a, b), fed((old self).at(a, b), value, combine))
-      }
-    }
-
-    prove if are_valid { is_next(line.entries(), done, cell) }
-    @merge(outer, cell.key, cell.value, combine)
-  }
-}
-
-pub fn Lines.regrouped<A, B, V, K: Key + Ordered + Copy + Owned, E>(
-  self,
-  key_of: fn(A) -> K fails E,
-  combine: fn(take V, V) -> V fails E,
-) -> Lines<K, B, V> fails E {
-  spec lines = @by_key.entries()
-
-  claim if succeeds and @is_valid() {
-    result.is_valid() and every k: K, b: B {
-      identical(result.at(k, b), gathered(lines, lines.size, k, b, key_of, combine))
-    }
-  }
-
-  var groups = Lines<K, B, V>.new()
-  for done, line in @by_key.iter() {
-    invariant if @is_valid() { has_reached(_rest, lines, done) }
-    invariant if @is_valid() {
-      groups.is_valid() and every k: K, b: B {
-        identical(groups.at(k, b), gathered(lines, done, k, b, key_of, combine))
-      }
-    }
-
-    groups.merge_line(key_of(line.key), line.value, combine)
-  }
-
-  groups
+  entries
 }

@@ -5,6 +5,7 @@ pub module
 import sorted { SortedMap, index_of }
 import ./arranging { arranged }
 import ./draft { Draft }
+import ./groups { Groups, regrouped }
 import ./lines { Lines }
 import ./numbering { Numbering }
 import ./regrouping { gathered }
@@ -87,12 +88,9 @@ fn Table.of_draft(take by_row: Draft<R, C, V>) -> Table<R, C, V> {
   Table.of_numbered(outer, Numbering<C>.of(cells, cell => cell.key), cells, cell => cell.value)
 }
 
-fn Table.of_rows(take by_row: Lines<R, C, V>) -> Table<R, C, V> {
-  claim if (old by_row).is_valid() {
-    result.is_valid() and every r: R, c: C { identical(result.at(r, c), (old by_row).at(r, c)) }
-  }
-
-  Table { by_column: by_row.crossed(), size: by_row.cell_count(), by_row }
+fn Table.of_groups(take by_row: Groups<R, C, V>) -> Table<R, C, V> {
+  Groups { outer, inner, values } = take by_row
+  Table.of_numbered(outer, inner, values, value => value)
 }
 
 pub fn Table.is_empty(self) -> Bool { @size == 0 }
@@ -276,7 +274,7 @@ pub fn Table.regroup_rows<R, C, V, K: Key + Ordered + Copy + Owned, E>(
 ) -> Table<K, C, V> fails E {
   spec rows = @rows().entries()
 
-  claim if succeeds and @is_valid() {
+  tested claim if succeeds and @is_valid() {
     result.is_valid()
       and (every k: K, c: C {
         identical(result.at(k, c), gathered(rows, rows.size, k, c, key_of, combine))
@@ -287,7 +285,7 @@ pub fn Table.regroup_rows<R, C, V, K: Key + Ordered + Copy + Owned, E>(
       }
   }
 
-  Table.of_rows(@by_row.regrouped(key_of, combine))
+  Table.of_groups(regrouped(@by_row, @size, key_of, combine))
 }
 
 // Does for columns what `regroup_rows` does for rows.
@@ -298,7 +296,7 @@ pub fn Table.regroup_columns<R, C, V, K: Key + Ordered + Copy + Owned, E>(
 ) -> Table<R, K, V> fails E {
   spec columns = @columns().entries()
 
-  claim if succeeds and @is_valid() {
+  tested claim if succeeds and @is_valid() {
     result.is_valid()
       and (every r: R, k: K {
         identical(result.at(r, k), gathered(columns, columns.size, k, r, key_of, combine))
@@ -309,7 +307,7 @@ pub fn Table.regroup_columns<R, C, V, K: Key + Ordered + Copy + Owned, E>(
       }
   }
 
-  Table.of_rows(@by_column.regrouped(key_of, combine)).transposed()
+  Table.of_groups(regrouped(@by_column, @size, key_of, combine)).transposed()
 }
 
 // Returns a new table with `f(row, column, value)` in place of each value. Use it to regroup into
