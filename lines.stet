@@ -1,6 +1,7 @@
 // A table's cells, arranged along one axis. A line is a row or a column, so whatever is written
 // here serves both.
 import sorted { Entry, SortedMap }
+import ./numbering { Numbering }
 import ./walks { has_reached, is_done, is_next }
 import ./span { Span, narrow }
 
@@ -156,4 +157,11 @@ pub fn Lines.entries(self, size: Size) -> List<read Entry<B, V>> {
   }
 
   entries
+}
+
+// The outer key of each cell, in the order of `entries`.
+pub fn Lines.numbering(self) -> Numbering<A> {
+  var ranks = List<u32>()
+  for rank, line in @by_key.iter() { ranks.grow_by(line.value.size, u32(rank)) }
+  Numbering { keys: @by_key.keys(), ranks }
 }

@@ -6,6 +6,7 @@ import sorted { SortedMap, index_of }
 import ./arranging { arranged }
 import ./draft { Draft }
 import ./groups { Groups, regrouped }
+import ./index { Index, is_worth_indexing }
 import ./lines { Lines }
 import ./numbering { Numbering }
 import ./regrouping { gathered }
@@ -20,6 +21,7 @@ import ./walks { has_reached, is_next }
 pub type Table<R: Key + Ordered + Copy + Owned, C: Key + Ordered + Copy + Owned, V: Copy + Owned> {
   by_row: Lines<R, C, V>,
   by_column: Lines<C, R, V>,
+  index: Index<R, C, V>? = none,
   pub readonly size: Size,  // The number of cells.
 }
 
@@ -64,7 +66,16 @@ pub fn Table.of(cells: [(R, C, V)]) -> Table<R, C, V> {
 
   rows = Numbering<R>.of(cells, cell => cell.0)
   columns = Numbering<C>.of(cells, cell => cell.1)
-  Table.of_numbered(rows, columns, cells, cell => cell.2)
+  index = if is_worth_indexing(cells.size) {
+    some(Index<R, C, V>.of(rows, columns, cells, cell => cell.2, cells.size))
+  } else {
+    none
+  }
+
+  var table = Table<R, C, V>.of_numbered(rows, columns, cells, cell => cell.2)
+  table.index = index
+  table.refit_index()
+  table
 }
 
 // Makes a table of cells whose keys have been numbered.
@@ -93,14 +104,28 @@ fn Table.of_groups(take by_row: Groups<R, C, V>) -> Table<R, C, V> {
   Table.of_numbered(outer, inner, values, value => value)
 }
 
+// Replaces the index if the table has outgrown it, or shrunk far below it.
+fn Table.refit_index(edit self) {
+  if @index is some(index) and not index.suits(@size) { @reindex() }
+}
+
+// The new index has room for the table to grow.
+fn Table.reindex(edit self) {
+  @index = none
+  if not is_worth_indexing(@size) { return }
+  cells = @by_row.entries(@size)
+  columns = Numbering<C>.of(cells, cell => cell.key)
+  @index = Index<R, C, V>.of(@by_row.numbering(), columns, cells, cell => cell.value, @size * 3 / 2)
+}
+
 pub fn Table.is_empty(self) -> Bool { @size == 0 }
 
 // Returns a cell's value, or none if there's no such cell.
 pub fn Table.get(self, row: R, column: C) -> read V? {
   from self
-  claim if @is_valid() { identical(result, @at(row, column)) }
+  tested claim if @is_valid() { identical(result, @at(row, column)) }
 
-  @by_row.get(row, column)
+  if @index is some(index) { index.get(row, column) } else { @by_row.get(row, column) }
 }
 
 pub fn Table.has(self, row: R, column: C) -> Bool {
@@ -123,9 +148,14 @@ pub fn Table.put(edit self, row: R, column: C, take value: V) -> V? {
       }
   }
 
+  if edit @index is some(index) { index.put(row, column, value) }
   _ = @by_column.put(column, row, value)
   replaced = @by_row.put(row, column, value)
-  if replaced is none { @size += 1 }
+  if replaced is none {
+    @size += 1
+    if @index is none and @size.is_power_of_two() { @reindex() } else { @refit_index() }
+  }
+
   replaced
 }
 
@@ -143,6 +173,8 @@ pub fn Table.remove(edit self, row: R, column: C) -> V? {
   removed = try @by_row.remove(row, column)
   _ = @by_column.remove(column, row)
   @size -= 1
+  if edit @index is some(index) { index.remove(row, column) }
+  @refit_index()
   removed
 }
 
@@ -159,6 +191,8 @@ pub fn Table.remove_row(edit self, row: R) -> SortedMap<C, V>? {
   removed = try @by_row.remove_line(row)
   @by_column.remove_crossing(row, removed)
   @size -= removed.size
+  if edit @index is some(index) { index.remove_row(row, removed) }
+  @refit_index()
   removed
 }
 
@@ -175,6 +209,8 @@ pub fn Table.remove_column(edit self, column: C) -> SortedMap<R, V>? {
   removed = try @by_column.remove_line(column)
   @by_row.remove_crossing(column, removed)
   @size -= removed.size
+  if edit @index is some(index) { index.remove_column(column, removed) }
+  @refit_index()
   removed
 }
 
@@ -259,8 +295,8 @@ pub fn Table.transposed(take self) -> Table<C, R, V> {
     result.is_valid() and every r: R, c: C { identical(result.at(c, r), (old self).at(r, c)) }
   }
 
-  Table { by_row, by_column, size } = take self
-  Table { by_row: by_column, by_column: by_row, size }
+  Table { by_row, by_column, index, size } = take self
+  Table { by_row: by_column, by_column: by_row, index: (take index)?.transposed(), size }
 }
 
 // Returns a new table in which each row's cells are under the key that `key_of` gives that row.

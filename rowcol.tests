@@ -199,3 +199,31 @@ test "the least and greatest keys are like any others" {
   expect table.within(Span { low: :excluding(least), high: :excluding(greatest) }, Span.all())
     .is_empty()
 }
+
+test "a table gains an index as it grows, and loses it as it shrinks" {
+  var table = Table<Int, Int, Int>.new()
+  for n in 0..5000 { _ = table.put(n / 70, n % 70, n) }
+  expect table.index is some(index) and index.suits(5000)
+  for row in 1..100 { _ = table.remove_row(row) }
+  expect table.index is none and table.get(0, 69) == 69 and not table.has(1, 0)
+}
+
+test "the index doesn't keep every key that has come and gone" {
+  var table = Table<Int, Int, Int>.of(List.filled_by(1100, n => (n, n, n)))
+  for n in 0..4000 {
+    expect table.put(n + 1100, n + 1100, n + 1100) is none and table.remove(n, n) == n
+    expect table.index is some(index) and index.suits(1100)
+  }
+
+  for n in 0..5200 {
+    expect table.get(n, n) == if 4000 <= n < 5100 { some(n) } else { none }
+  }
+}
+
+test "the index tells a stored none from a gap" {
+  table = Table<Int, Int, Int?>.of(List.filled_by(2000, n => (n, n, none)))
+  expect table.index is not none
+  for n in 0..2000 {
+    expect table.get(n, n) is some(none) and not table.has(n, n + 1)
+  }
+}
