@@ -1,73 +1,108 @@
 // Builds all of a table's rows, or all of its columns, at once. A sorted map is filled many times
 // faster in the order of its keys, and separate maps can be filled on separate threads.
+//
+// The cells are first dealt into batches of neighboring lines. A batch fits in a core's cache, and
+// is sorted there.
 import parallel
 import sorted { SortedMap }
 import ./numbering { Numbering, min_parallel_cells }
 
-// A cell of a line: the rank of its key there, and its position in the list of all cells.
-data Member { rank: u32, at: Int }
+// A cell, with its line's position in its batch and its key's rank in that line.
+data Member<V> { line: u32, rank: u32, value: read V }
 
-// How many cells ahead to ask for a value, so that it has come from memory when it's needed.
-const prefetch_distance = 16
+const cells_per_batch = min_parallel_cells / 2
+const max_batches = 128
+const max_dealers = 16
 
-// Returns a line for each of `outer`'s keys. Of two cells with the same keys, it keeps the later.
+// Returns a line for each of `outer`'s keys, in batches. Of two cells with the same keys, it keeps
+// the later.
 pub fn arranged<A, B: Key + Ordered + Copy + Owned, V: Copy + Owned, T>(
   outer: Numbering<A>,
   inner: Numbering<B>,
   cells: [T],
   value_of: pure fn(T) -> read V,
-) -> List<SortedMap<B, V>> {
-  var (members, starts) = by_line(outer, inner)
+) -> List<List<SortedMap<B, V>>> {
+  line_count = outer.keys.size
   if cells.size < min_parallel_cells {
-    return List.filled_by(outer.keys.size, line => {
-      line_of<B, V, T>(edit members[starts[line]..starts[line + 1]], inner.keys, cells, value_of)
+    members = List.filled_by(cells.size, at => Member<V> {
+      line: outer.ranks[at],
+      rank: inner.ranks[at],
+      value: value_of(cells[at]),
     })
+
+    return [lines_of<B, V>([members[..]], line_count, inner.keys)]
   }
 
-  parallel.map_parts(
-    edit members,
-    starts,
-    (_, edit own) => line_of<B, V, T>(edit own, inner.keys, cells, value_of),
-  )
+  // A batch has 2^shift lines.
+  shift = ((line_count - 1) / min(cells.size / cells_per_batch, max_batches)).bit_width()
+  batch_count = ((line_count - 1) >> shift) + 1
+  dealer_count = min(cells.size / cells_per_batch, max_dealers)
+  dealt = parallel.filled_by(dealer_count, dealer => {
+    (first, end) = (cells.size * dealer / dealer_count, cells.size * (dealer + 1) / dealer_count)
+    var sizes = List.filled(batch_count, 0)
+    for line in outer.ranks[first..end] { sizes[Int(line) >> shift] += 1 }
+    var batches = List.filled(batch_count, List<Member<V>>())
+    for batch, size in sizes { batches[batch].reserve_exact(size) }
+    for at in first..end {
+      batch = Int(outer.ranks[at]) >> shift
+      line = u32(Int(outer.ranks[at]) - (batch << shift))
+      batches[batch].push(Member { line, rank: inner.ranks[at], value: value_of(cells[at]) })
+    }
+
+    batches
+  })
+
+  parallel.filled_by(batch_count, batch => {
+    pieces = dealt.map(batches => batches[batch][..])
+    lines_of<B, V>(pieces, min(1 << shift, line_count - (batch << shift)), inner.keys)
+  })
 }
 
-// Sorts the cells by their lines, and otherwise keeps their order. Also returns where each line
-// starts, and then where the last one ends.
-fn by_line<A, B>(outer: Numbering<A>, inner: Numbering<B>) -> (List<Member>, List<Int>) {
-  var starts = List.filled(outer.keys.size + 1, 0), total = 0
-  for line in outer.ranks { starts[line] += 1 }
+// Builds one batch's lines.
+fn lines_of<B: Key + Ordered + Copy + Owned, V: Copy + Owned>(
+  pieces: [[Member<V>]],
+  line_count: Int,
+  keys: [B],
+) -> List<SortedMap<B, V>> {
+  var starts = List.filled(line_count + 1, 0), total = 0
+  for piece in pieces {
+    for member in piece { starts[member.line] += 1 }
+  }
+
   for edit start in starts {
     total += start
     start = total
   }
 
   // Each start is at its line's end now, and moves back as the line is filled.
-  var members = List.filled(total, Member { rank: 0, at: 0 })
-  for at, line in reverse outer.ranks {
-    starts[line] -= 1
-    members[starts[line]] = Member { rank: inner.ranks[at], at }
+  filler = pieces.first_where(piece => not piece.is_empty())?.first() else return []
+  var members = List.filled(total, filler)
+  for piece in reverse pieces {
+    for member in reverse piece {
+      starts[member.line] -= 1
+      members[starts[member.line]] = member
+    }
   }
 
-  (members, starts)
+  List.filled_by(
+    line_count,
+    line => line_of<B, V>(edit members[starts[line]..starts[line + 1]], keys),
+  )
 }
 
-fn line_of<B: Key + Ordered + Copy + Owned, V: Copy + Owned, T>(
-  edit members: [Member],
+// How many cells ahead to ask for a key, so that it has come from memory when it's needed.
+const prefetch_distance = 16
+
+fn line_of<B: Key + Ordered + Copy + Owned, V: Copy + Owned>(
+  edit members: [Member<V>],
   keys: [B],
-  cells: [T],
-  value_of: pure fn(T) -> read V,
 ) -> SortedMap<B, V> {
-  for member in members.first_items(prefetch_distance) { cells.prefetch(member.at) }
   if not members.is_sorted_by(member => member.rank) { members.sort_by_int(member => member.rank) }
 
   var line = SortedMap<B, V>.new()
   for at, member in members {
-    if members.get(at + prefetch_distance) is some(later) {
-      cells.prefetch(later.at)
-      keys.prefetch(later.rank)
-    }
-
-    _ = line.put(keys[member.rank], value_of(cells[member.at]))
+    if members.get(at + prefetch_distance) is some(later) { keys.prefetch(later.rank) }
+    _ = line.put(keys[member.rank], member.value)
   }
 
   line

@@ -50,10 +50,13 @@ pub fn Lines.new() -> Lines<A, B, V> {
 }
 
 // Puts each line under its key. The keys have to ascend, and no line may be empty.
-pub fn Lines.of(take keys: List<A>, take lines: List<SortedMap<B, V>>) -> Lines<A, B, V> {
+pub fn Lines.of(take keys: List<A>, take batches: List<List<SortedMap<B, V>>>) -> Lines<A, B, V> {
   var by_key = SortedMap<A, SortedMap<B, V>>.new()
-  for at, key in take keys {
-    _ = by_key.put(key, replace(edit lines[at], SortedMap.new()))
+  keys.reverse()
+  for batch in take batches {
+    for line in take batch {
+      _ = by_key.put(keys.pop() else panic("each line has a key"), line)
+    }
   }
 
   Lines { by_key }

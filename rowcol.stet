@@ -88,7 +88,7 @@ fn Table.of_numbered<R, C, V, T>(
   row_lines = arranged<R, C, V, T>(rows, columns, cells, value_of)
   column_lines = arranged<C, R, V, T>(columns, rows, cells, value_of)
   Table {
-    size: row_lines.sum(line => line.size),
+    size: row_lines.sum(batch => batch.sum(line => line.size)),
     by_row: Lines.of(rows.keys, row_lines),
     by_column: Lines.of(columns.keys, column_lines),
   }
