@@ -80,6 +80,9 @@ pub inline fn Index.get(self, row: R, column: C) -> read V? {
   @values.get(try @tag(row, column))
 }
 
+// Asks for a cell's bucket, so that it comes from memory while the caller does something else.
+pub fn Index.prefetch(self, row: R, column: C) { @values.prefetch(@tag(row, column) else return) }
+
 pub fn Index.put(edit self, row: R, column: C, take value: V) {
   @values.put(@rows.find_or_add(row) | @columns.find_or_add(column), value)
 }

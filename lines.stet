@@ -69,21 +69,65 @@ pub fn Lines.get(self, outer: A, inner: B) -> read V? {
   (try @by_key.get(outer)).get(inner)
 }
 
-// Returns the value that was replaced.
-pub fn Lines.put(edit self, outer: A, take inner: B, take value: V) -> V? {
+// Stores a value in its line here and its line in `across`, and returns the one that it replaces.
+//
+// An edit spends most of its time waiting for memory. The processor can wait for both lines at once
+// if they're both found first, and if the longer one's entries are moved while the other is
+// searched.
+pub fn Lines.put(edit self, edit across: Lines<B, A, V>, outer: A, inner: B, take value: V) -> V? {
   claim if (old self).is_valid() {
     @is_valid()
-      and identical(result, (old self).at(outer, old inner))
+      and identical(result, (old self).at(outer, inner))
       and @total() == (old self).total() + (if result is none { 1 } else { 0 })
       and every a: A, b: B {
         identical(
           @at(a, b),
-          if a == outer and b == old inner { some(old value) } else { (old self).at(a, b) },
+          if a == outer and b == inner { some(old value) } else { (old self).at(a, b) },
         )
       }
   }
 
-  @by_key.get_or_insert(outer, SortedMap.new()).put(inner, value)
+  claim if (old across).is_valid() {
+    across.is_valid()
+      and across.total()
+        == (old across).total() + (if (old across).at(inner, outer) is none { 1 } else { 0 })
+      and every a: A, b: B {
+        identical(
+          across.at(b, a),
+          if a == outer and b == inner { some(old value) } else { (old across).at(b, a) },
+        )
+      }
+  }
+
+  edit crossing = across.by_key.get_or_insert(inner, SortedMap.new())
+  edit line = @by_key.get_or_insert(outer, SortedMap.new())
+  if line.size < crossing.size {
+    _ = crossing.put(outer, value)
+    return line.put(inner, value)
+  }
+
+  replaced = line.put(inner, value)
+  _ = crossing.put(outer, value)
+  replaced
+}
+
+// Removes a cell from its line here and its line in `across`, in the same order as `put` stores
+// one.
+pub fn Lines.remove_from_both(edit self, edit across: Lines<B, A, V>, outer: A, inner: B) -> V? {
+  edit crossing = try across.by_key.get(inner)
+  edit line = try @by_key.get(outer)
+  var removed: V? = none
+  if line.size < crossing.size {
+    _ = try crossing.remove(outer)
+    removed = line.remove(inner)
+  } else {
+    removed = some(try line.remove(inner))
+    _ = crossing.remove(outer)
+  }
+
+  if line.is_empty() { _ = @by_key.remove(outer) }
+  if crossing.is_empty() { _ = across.by_key.remove(inner) }
+  removed
 }
 
 pub fn Lines.remove(edit self, outer: A, inner: B) -> V? {

@@ -148,9 +148,9 @@ pub fn Table.put(edit self, row: R, column: C, take value: V) -> V? {
       }
   }
 
+  if @index is some(index) { index.prefetch(row, column) }
+  replaced = @by_row.put(edit @by_column, row, column, value)
   if edit @index is some(index) { index.put(row, column, value) }
-  _ = @by_column.put(column, row, value)
-  replaced = @by_row.put(row, column, value)
   if replaced is none {
     @size += 1
     if @index is none and @size.is_power_of_two() { @reindex() } else { @refit_index() }
@@ -170,8 +170,8 @@ pub fn Table.remove(edit self, row: R, column: C) -> V? {
       }
   }
 
-  removed = try @by_row.remove(row, column)
-  _ = @by_column.remove(column, row)
+  if @index is some(index) { index.prefetch(row, column) }
+  removed = try @by_row.remove_from_both(edit @by_column, row, column)
   @size -= 1
   if edit @index is some(index) { index.remove(row, column) }
   @refit_index()
