@@ -2,7 +2,7 @@
 // are called here, in order and on one thread. Making maps of the cells is left to arranging.stet.
 import parallel
 import sorted { Iter }
-import ./lines { Lines }
+import ./lines { Lines, min_parallel_lines }
 import ./numbering { Numbering }
 import ./pairing { Union, matches }
 import ./span { Span, narrow }
@@ -124,9 +124,6 @@ pub fn Draft.union<A, B, U, V: Copy + Owned, W: Copy + Owned, E>(
 
   draft
 }
-
-// Finding anything in a line takes several trips to memory, so even a few are worth sharing out.
-const min_parallel_lines = 16
 
 fn map_lines<T, U>(lines: [T], f: pure fn(T) -> U) -> List<U> {
   if lines.size < min_parallel_lines { lines.map(f) } else { parallel.map(lines, f) }

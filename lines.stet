@@ -2,8 +2,10 @@
 // here serves both.
 import sorted { Entry, SortedMap }
 import ./numbering { Numbering }
-import ./walks { has_reached, is_done, is_next }
 import ./span { Span, narrow }
+
+// Finding anything in a line takes several trips to memory, so even a few are worth sharing out.
+pub const min_parallel_lines = 16
 
 // The cells under an outer key A, which names their line, and then an inner key B. A line is
 // dropped with its last cell.
@@ -166,30 +168,33 @@ pub fn Lines.remove_crossing(edit self, inner: B, crossing: SortedMap<A, V>) {
     and crossing.is_valid()
     and every a: A { identical(crossing.value_of(a), (old self).at(a, inner)) }
 
-  claim if is_crossing {
+  tested claim if is_crossing {
     @is_valid() and @total() == (old self).total() - crossing.size and every a: A, b: B {
       identical(@at(a, b), if b == inner { none } else { (old self).at(a, b) })
     }
   }
 
-  for done, entry in crossing.iter() {
-    invariant if is_crossing { has_reached(_rest, crossing.entries(), done) }
+  if crossing.size < min_parallel_lines {
+    for entry in crossing.iter() { _ = @remove(entry.key, inner) }
+    return
+  }
 
-    invariant if is_crossing {
-      @is_valid() and @total() == (old self).total() - done and every a: A, b: B {
-        identical(
-          @at(a, b),
-          if b == inner and is_done(crossing.entries(), done, a) {
-            none
-          } else {
-            (old self).at(a, b)
-          },
-        )
-      }
+  // The lines are taken out of their map for a moment, since threads can only edit a list's items.
+  var lines = List<SortedMap<B, V>>()
+  lines.reserve(crossing.size)
+  for entry in crossing.iter() {
+    edit line = @by_key.get(entry.key) else panic("a cell is in both of its lines")
+    lines.push(replace(edit line, SortedMap.new()))
+  }
+
+  lines.parallel_each((_, edit line) => { _ = line.remove(inner) })
+  for at, entry in crossing.iter() {
+    if lines[at].is_empty() {
+      _ = @by_key.remove(entry.key)
+    } else {
+      edit line = @by_key.get(entry.key) else panic("its key stayed in the map")
+      swap(edit line, edit lines[at])
     }
-
-    prove if is_crossing { is_next(crossing.entries(), done, entry) }
-    _ = @remove(entry.key, inner)
   }
 }
 

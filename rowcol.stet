@@ -180,7 +180,7 @@ pub fn Table.remove(edit self, row: R, column: C) -> V? {
 
 // Removes a row and returns its values by column, or returns none if the row has no cells.
 pub fn Table.remove_row(edit self, row: R) -> SortedMap<C, V>? {
-  claim if (old self).is_valid() {
+  tested claim if (old self).is_valid() {
     @is_valid() and (old self).is_row(row, result) and every r: R, c: C {
       identical(@at(r, c), if r == row { none } else { (old self).at(r, c) })
     }
@@ -198,7 +198,7 @@ pub fn Table.remove_row(edit self, row: R) -> SortedMap<C, V>? {
 
 // Removes a column and returns its values by row, or returns none if the column has no cells.
 pub fn Table.remove_column(edit self, column: C) -> SortedMap<R, V>? {
-  claim if (old self).is_valid() {
+  tested claim if (old self).is_valid() {
     @is_valid() and (old self).is_column(column, result) and every r: R, c: C {
       identical(@at(r, c), if c == column { none } else { (old self).at(r, c) })
     }
