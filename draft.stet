@@ -3,31 +3,41 @@
 import parallel
 import sorted { Iter }
 import ./lines { Lines, min_parallel_lines }
-import ./numbering { Numbering }
+import ./numbering { Numbered, Numbering }
 import ./pairing { Union, matches }
 import ./span { Span, narrow }
 
-// A cell of a line. It borrows its key from the table that it came from.
-pub data DraftCell<B, V> { key: read B, value: V }
-
-// Cells in ascending order of their outer keys.
-pub data Draft<A: Key + Ordered + Copy + Owned, B: Key + Ordered + Copy + Owned, V: Copy + Owned> {
+// Cells in ascending order of their outer keys. It borrows their inner keys from the tables that
+// they came from.
+pub type Draft<A: Key + Ordered + Copy + Owned, B: Key + Ordered + Copy + Owned, V: Copy + Owned> {
   outer: Numbering<A>,
-  cells: List<DraftCell<B, V>>,
+  inner: List<read B>,
+  values: List<V>,
 }
 
-fn Draft.new(capacity: Int = 0) -> Draft<A, B, V> {
-  var draft = Draft<A, B, V> { outer: Numbering { keys: [], ranks: [] }, cells: [] }
-  draft.cells.reserve(capacity)
+fn Draft.new(capacity: Int) -> Draft<A, B, V> {
+  var draft = Draft<A, B, V> { outer: Numbering { keys: [], ranks: [] }, inner: [], values: [] }
   draft.outer.ranks.reserve(capacity)
+  draft.inner.reserve(capacity)
+  draft.values.reserve(capacity)
   draft
+}
+
+inline fn Draft.add(edit self, take key: read B, take value: V) {
+  @inner.push(key)
+  @values.push(value)
 }
 
 // Makes a line of the cells that were added since the last one, if there are any.
 fn Draft.end_line(edit self, key: A) {
-  if @cells.size == @outer.ranks.size { return }
-  @outer.ranks.grow_to(@cells.size, u32(@outer.keys.size))
+  if @values.size == @outer.ranks.size { return }
+  @outer.ranks.grow_to(@values.size, u32(@outer.keys.size))
   @outer.keys.push(key)
+}
+
+pub fn Draft.numbered(take self) -> Numbered<A, B, V> {
+  Draft { outer, inner, values } = take self
+  Numbered { outer, inner: Numbering<B>.of(inner, key => key), values }
 }
 
 pub fn Draft.within(lines: Lines<A, B, V>, outer: Span<A>, inner: Span<B>) -> Draft<A, B, V> {
@@ -39,10 +49,7 @@ pub fn Draft.within(lines: Lines<A, B, V>, outer: Span<A>, inner: Span<B>) -> Dr
   inside = map_lines(whole, cells => narrow(cells, inner))
   var draft = Draft<A, B, V>.new(inside.sum(cells => cells.count()))
   for at, line in crossed {
-    for cell in copy inside[at] {
-      draft.cells.push(DraftCell { key: cell.key, value: cell.value })
-    }
-
+    for cell in copy inside[at] { draft.add(cell.key, cell.value) }
     draft.end_line(line.key)
   }
 
@@ -59,10 +66,7 @@ pub fn Draft.mapped<A, B, U, V: Copy + Owned, E>(
 
   var draft = Draft<A, B, U>.new(size)
   for line in lines.by_key.iter() {
-    for cell in line.value.iter() {
-      draft.cells.push(DraftCell { key: cell.key, value: f(line.key, cell.key, cell.value) })
-    }
-
+    for cell in line.value.iter() { draft.add(cell.key, f(line.key, cell.key, cell.value)) }
     draft.end_line(line.key)
   }
 
@@ -76,14 +80,11 @@ pub fn Draft.intersection<A, B, U, V: Copy + Owned, W: Copy + Owned, E>(
 ) -> Draft<A, B, U> fails E {
   from ours, theirs
 
-  var draft = Draft<A, B, U>.new()
   lines = matches(ours.by_key, theirs.by_key)
   shared = map_lines(lines, line => matches(line.ours, line.theirs))
+  var draft = Draft<A, B, U>.new(shared.sum(cells => cells.size))
   for at, cells in shared {
-    for cell in cells {
-      draft.cells.push(DraftCell { key: cell.key, value: combine(cell.ours, cell.theirs) })
-    }
-
+    for cell in cells { draft.add(cell.key, combine(cell.ours, cell.theirs)) }
     draft.end_line(lines[at].key)
   }
 
@@ -103,10 +104,10 @@ pub fn Draft.union<A, B, U, V: Copy + Owned, W: Copy + Owned, E>(
   for line in Union.of(ours.by_key, theirs.by_key) {
     match line {
       :ours(our) => for cell in our.value.iter() {
-        draft.cells.push(DraftCell { key: cell.key, value: combine(some(cell.value), none) })
+        draft.add(cell.key, combine(some(cell.value), none))
       }
       :theirs(their) => for cell in their.value.iter() {
-        draft.cells.push(DraftCell { key: cell.key, value: combine(none, some(cell.value)) })
+        draft.add(cell.key, combine(none, some(cell.value)))
       }
       :both(our, their) => for cell in Union.of(our.value, their.value) {
         value = match cell {
@@ -115,7 +116,7 @@ pub fn Draft.union<A, B, U, V: Copy + Owned, W: Copy + Owned, E>(
           :both(a, b) => combine(some(a.value), some(b.value))
         }
 
-        draft.cells.push(DraftCell { key: cell.key(), value })
+        draft.add(cell.key(), value)
       }
     }
 

@@ -1,9 +1,6 @@
 // Gathers lines into groups, and combines the cells that meet.
 import ./lines { Lines }
-import ./numbering { Numbering, in_order, renumber }
-
-// The cells of a regrouped table, in the order that they were first fed.
-pub data Groups<K, B, V> { outer: Numbering<K>, inner: Numbering<B>, values: List<V> }
+import ./numbering { Numbered, Numbering, in_order, renumber }
 
 // Remembers which result is at each place, which is a group and an inner rank. A group's lines
 // usually come one after another. For as long as they do, a place can only have been fed if it's
@@ -48,7 +45,7 @@ pub fn regrouped<A: Key + Ordered + Copy + Owned, B: Key + Ordered + Copy + Owne
   size: Size,
   key_of: fn(A) -> K fails E,
   combine: fn(take V, V) -> V fails E,
-) -> Groups<K, B, V> fails E {
+) -> Numbered<K, B, V> fails E {
   cells = lines.entries(size)
   Numbering { keys, ranks } = Numbering<B>.of(cells, cell => cell.key)
 
@@ -76,7 +73,7 @@ pub fn regrouped<A: Key + Ordered + Copy + Owned, B: Key + Ordered + Copy + Owne
 
   (group_keys, group_ranks) = in_order(seen)
   renumber(edit places.groups, group_ranks)
-  Groups {
+  Numbered {
     outer: Numbering { keys: group_keys, ranks: places.groups },
     inner: Numbering { keys, ranks: places.ranks },
     values,

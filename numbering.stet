@@ -7,6 +7,9 @@ pub data Numbering<K> {
   ranks: List<u32>,  // For each cell, where its key is in `keys`.
 }
 
+// Cells whose keys have all been numbered, in any order.
+pub data Numbered<A, B, V> { outer: Numbering<A>, inner: Numbering<B>, values: List<V> }
+
 // Below this many cells, a job takes less time than it would to share it among threads.
 pub const min_parallel_cells = 2048
 

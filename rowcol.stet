@@ -2,13 +2,14 @@
 
 pub module
 
+import parallel
 import sorted { SortedMap, index_of }
 import ./arranging { arranged }
 import ./draft { Draft }
-import ./groups { Groups, regrouped }
+import ./groups { regrouped }
 import ./index { Index, is_worth_indexing }
 import ./lines { Lines }
-import ./numbering { Numbering }
+import ./numbering { Numbered, Numbering }
 import ./regrouping { gathered }
 import ./span
 import ./spread { is_covered, spread }
@@ -66,20 +67,27 @@ pub fn Table.of(cells: [(R, C, V)]) -> Table<R, C, V> {
 
   rows = Numbering<R>.of(cells, cell => cell.0)
   columns = Numbering<C>.of(cells, cell => cell.1)
-  index = if is_worth_indexing(cells.size) {
-    some(Index<R, C, V>.of(rows, columns, cells, cell => cell.2, cells.size))
-  } else {
-    none
+  if not is_worth_indexing(cells.size) {
+    return Table.arranged(rows, columns, cells, cell => cell.2)
   }
 
-  var table = Table<R, C, V>.of_numbered(rows, columns, cells, cell => cell.2)
+  var (index, table) = parallel.both_complete(
+    () => Index<R, C, V>.of(rows, columns, cells, cell => cell.2, cells.size),
+    () => Table<R, C, V>.arranged(rows, columns, cells, cell => cell.2),
+  )
+
+  // The index has too much room if most of the cells were repeats.
   table.index = index
   table.refit_index()
   table
 }
 
-// Makes a table of cells whose keys have been numbered.
-fn Table.of_numbered<R, C, V, T>(
+fn Table.of_rows(take cells: Numbered<R, C, V>) -> Table<R, C, V> {
+  Numbered { outer, inner, values } = take cells
+  Table.arranged(outer, inner, values, value => value)
+}
+
+fn Table.arranged<R, C, V, T>(
   take rows: Numbering<R>,
   take columns: Numbering<C>,
   cells: [T],
@@ -92,16 +100,6 @@ fn Table.of_numbered<R, C, V, T>(
     by_row: Lines.of(rows.keys, row_lines),
     by_column: Lines.of(columns.keys, column_lines),
   }
-}
-
-fn Table.of_draft(take by_row: Draft<R, C, V>) -> Table<R, C, V> {
-  Draft { outer, cells } = take by_row
-  Table.of_numbered(outer, Numbering<C>.of(cells, cell => cell.key), cells, cell => cell.value)
-}
-
-fn Table.of_groups(take by_row: Groups<R, C, V>) -> Table<R, C, V> {
-  Groups { outer, inner, values } = take by_row
-  Table.of_numbered(outer, inner, values, value => value)
 }
 
 // Replaces the index if the table has outgrown it, or shrunk far below it.
@@ -282,9 +280,9 @@ pub fn Table.within(self, rows: Span<R>, columns: Span<C>) -> Table<R, C, V> {
   // Each line in a span takes a search, even if it has no cell in the rectangle. So a narrow strip
   // of a large table is only quick to read along its length.
   if @by_row.line_count(rows) <= @by_column.line_count(columns) {
-    Table.of_draft(Draft.within(@by_row, rows, columns))
+    Table.of_rows(Draft.within(@by_row, rows, columns).numbered())
   } else {
-    Table.of_draft(Draft.within(@by_column, columns, rows)).transposed()
+    Table.of_rows(Draft.within(@by_column, columns, rows).numbered()).transposed()
   }
 }
 
@@ -321,7 +319,7 @@ pub fn Table.regroup_rows<R, C, V, K: Key + Ordered + Copy + Owned, E>(
       }
   }
 
-  Table.of_groups(regrouped(@by_row, @size, key_of, combine))
+  Table.of_rows(regrouped(@by_row, @size, key_of, combine))
 }
 
 // Does for columns what `regroup_rows` does for rows.
@@ -343,7 +341,7 @@ pub fn Table.regroup_columns<R, C, V, K: Key + Ordered + Copy + Owned, E>(
       }
   }
 
-  Table.of_groups(regrouped(@by_column, @size, key_of, combine)).transposed()
+  Table.of_rows(regrouped(@by_column, @size, key_of, combine)).transposed()
 }
 
 // Returns a new table with `f(row, column, value)` in place of each value. Use it to regroup into
@@ -360,7 +358,7 @@ pub fn Table.map<R, C, V, U: Copy + Owned, E>(self, f: fn(R, C, V) -> U fails E)
     }
   }
 
-  Table.of_draft(Draft.mapped(@by_row, @size, f))
+  Table.of_rows(Draft.mapped(@by_row, @size, f).numbered())
 }
 
 // Returns a new table with a cell wherever both tables have one. Its value is `combine` of this
@@ -380,7 +378,7 @@ pub fn Table.combine_shared<R, C, V, W: Copy + Owned, U: Copy + Owned, E>(
     }
   }
 
-  Table.of_draft(Draft.intersection(@by_row, other.by_row, combine))
+  Table.of_rows(Draft.intersection(@by_row, other.by_row, combine).numbered())
 }
 
 // Returns a new table with a cell wherever either table has one. Its value is `combine` of this
@@ -403,7 +401,7 @@ pub fn Table.combine_all<R, C, V, W: Copy + Owned, U: Copy + Owned, E>(
     }
   }
 
-  Table.of_draft(Draft.union(@by_row, other.by_row, @size + other.size, combine))
+  Table.of_rows(Draft.union(@by_row, other.by_row, @size + other.size, combine).numbered())
 }
 
 // Returns a dense grid, with none wherever the table has no cell. It takes memory for every pair of
