@@ -13,9 +13,8 @@ pub data Numbered<A, B, V> { outer: Numbering<A>, inner: Numbering<B>, values: L
 // Below this many cells, a job takes less time than it would to share it among threads.
 pub const min_parallel_cells = 2048
 
-// Each part sorts all the keys that it meets, so more parts than cores only add work.
-const part_count = 4
-
+// Numbers each quarter of the cells on a thread of its own, and then merges their keys. Each part
+// sorts all the keys that it meets, so more parts would mostly add work.
 pub fn Numbering.of<K: Key + Ordered + Copy + Owned, T>(
   cells: [T],
   key_of: pure fn(T) -> read K,
@@ -26,13 +25,21 @@ pub fn Numbering.of<K: Key + Ordered + Copy + Owned, T>(
     return Numbering { keys, ranks }
   }
 
-  bounds = List.filled_by(part_count + 1, part => cells.size * part / part_count)
-  parts = parallel.map_parts(edit ranks, bounds, (part, edit own) => {
+  bounds = List.filled_by(5, part => cells.size * part / 4)
+  var quarters = parallel.map_parts(edit ranks, bounds, (part, edit own) => {
     number_part<K, T>(edit own, cells[bounds[part]..bounds[part + 1]], key_of)
   })
 
-  (keys, new_ranks) = merged(parts)
-  parallel.parts(edit ranks, bounds, (part, edit own) => renumber(edit own, new_ranks[part]))
+  var halves = parallel.map_parts(
+    edit quarters,
+    [0, 2, 4],
+    (_, edit pair) => merged(pair[0].take(), pair[1].take()),
+  )
+  Merge { keys, moves } = merged(halves[0].keys.take(), halves[1].keys.take())
+  parallel.parts(edit ranks, bounds, (part, edit own) => {
+    renumber(edit own, halves[part / 2].moves[part % 2].map(rank => moves[part / 2][rank]))
+  })
+
   Numbering { keys, ranks }
 }
 
@@ -70,28 +77,28 @@ pub fn renumber(edit ranks: [u32], new_ranks: [u32]) {
   for edit rank in ranks { rank = new_ranks[rank] }
 }
 
-// Merges ascending lists of keys. Also returns, for each list, where its keys went.
-fn merged<K: Key + Ordered + Copy + Owned>(
-  take parts: List<List<K>>,
-) -> (List<K>, List<List<u32>>) {
-  var keys = List<K>(), new_ranks = List.filled(parts.size, List<u32>())
-  for edit part in parts { part.reverse() }
-  loop {
-    var least: Int? = none
-    for at, part in parts {
-      if part.is_empty() { continue }
-      if least is some(other) and not (part[part.size - 1] < parts[other][parts[other].size - 1]) {
-        continue
-      }
+// The keys of two lists, and the rank that each list's keys have moved to.
+data Merge<K> { keys: List<K>, moves: [List<u32>; 2] }
 
-      least = at
+fn merged<K: Key + Ordered + Copy + Owned>(take first: List<K>, take second: List<K>) -> Merge<K> {
+  var keys = List<K>(), from_first = List<u32>(), from_second = List<u32>()
+  keys.reserve(first.size + second.size)
+  second.reverse()
+  for key in take first {
+    while second.last() is some(next) and not (key < next) {
+      from_second.push(u32(keys.size))
+      least = second.pop() else panic("it has a last key")
+      if least != key { keys.push(least) }
     }
 
-    from_part = least else break
-    key = parts[from_part].pop() else panic("the least key's part isn't empty")
-    if keys.is_empty() or keys[keys.size - 1] != key { keys.push(key) }
-    new_ranks[from_part].push(u32(keys.size - 1))
+    from_first.push(u32(keys.size))
+    keys.push(key)
   }
 
-  (keys, new_ranks)
+  while second.pop() is some(key) {
+    from_second.push(u32(keys.size))
+    keys.push(key)
+  }
+
+  Merge { keys, moves: [from_first, from_second] }
 }
