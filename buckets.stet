@@ -8,8 +8,8 @@ const bucket_size = 7
 // A free slot has the tag 0. `spilled` counts the tags that belong here and didn't fit.
 type Bucket<V> { tags: [Tag; bucket_size], spilled: Int, values: [V?; bucket_size] }
 
-// It doesn't grow. Whatever doesn't fit its bucket goes in a Map, so that it's still right when
-// it's overfull, and tags that were chosen to collide can't make it slow.
+// It only grows when asked. Whatever doesn't fit its bucket goes in a Map, so that it's still right
+// when it's overfull, and tags that were chosen to collide can't make it slow.
 pub type Buckets<V: Copy + Owned> { buckets: List<Bucket<V>>, spill: Map<Tag, V> }
 
 // With five tags to a bucket, about one in twenty is spilled.
@@ -72,4 +72,16 @@ pub fn Buckets.remove(edit self, tag: Tag) {
   } else if bucket.spilled > 0 and @spill.swap_remove(tag) is not none {
     bucket.spilled -= 1
   }
+}
+
+// A tag's home keeps its order among the others, so this reads and writes memory in order.
+pub fn Buckets.grow(edit self, capacity: Size) {
+  var Buckets { buckets, spill } = replace(edit self, Buckets.new(capacity))
+  for edit bucket in buckets {
+    for slot, tag in bucket.tags {
+      if bucket.values[slot].take() is some(value) { @put(tag, value) }
+    }
+  }
+
+  for tag, value in take spill { @put(tag, value) }
 }

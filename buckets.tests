@@ -1,4 +1,4 @@
-type Step = put(u8) | remove(u8)
+type Step = put(u8) | remove(u8) | grow(u8)
 
 // With one bucket or a few, most of the tags are spilled.
 test "any edits leave a Map's values" (capacity: u8, steps: [Step]) {
@@ -14,6 +14,7 @@ test "any edits leave a Map's values" (capacity: u8, steps: [Step]) {
         buckets.put(u64(n % 32 + 1), "{at}")
         model[u64(n % 32 + 1)] = "{at}"
       }
+      :grow(n) => buckets.grow(n % 64)
       :remove(n) => {
         buckets.remove(u64(n % 32 + 1))
         model.swap_remove(u64(n % 32 + 1))

@@ -41,12 +41,11 @@ pub fn Index.of<R, C, V, T>(
   columns: Numbering<C>,
   cells: [T],
   value_of: pure fn(T) -> read V,
-  capacity: Size,
 ) -> Index<R, C, V> {
   var index = Index<R, C, V> {
     rows: Halves.of(rows.keys, 32),
     columns: Halves.of(columns.keys, 0),
-    values: Buckets.new(capacity),
+    values: Buckets.new(cells.size),
   }
 
   for at, cell in cells {
@@ -67,11 +66,15 @@ inline fn Index.tag(self, row: R, column: C) -> Tag? {
   (try @rows.find(row)) | (try @columns.find(column))
 }
 
-// Whether it's still about the right size for a table of `size` cells. It takes about that many
-// edits to make this false, which pays for making another.
-pub fn Index.suits(self, size: Int) -> Bool {
-  capacity = @values.capacity()
-  capacity / 8 <= size <= capacity * 3 / 2 and @rows.keys.size + @columns.keys.size <= size * 4
+// Makes sure that it has room for `size` cells.
+pub fn Index.make_room(edit self, size: Size) {
+  if size > @values.capacity() * 5 / 4 { @values.grow(size * 3 / 2) }
+}
+
+// Whether most of its memory is for cells or keys that a table of `size` cells no longer has. It
+// takes more than that many removals to make this true, which pays for making another.
+pub fn Index.is_wasteful(self, size: Size) -> Bool {
+  max(@values.capacity(), @rows.keys.size + @columns.keys.size) > size * 8
 }
 
 pub inline fn Index.get(self, row: R, column: C) -> read V? {

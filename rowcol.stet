@@ -72,13 +72,13 @@ pub fn Table.of(cells: [(R, C, V)]) -> Table<R, C, V> {
   }
 
   var (index, table) = parallel.both_complete(
-    () => Index<R, C, V>.of(rows, columns, cells, cell => cell.2, cells.size),
+    () => Index<R, C, V>.of(rows, columns, cells, cell => cell.2),
     () => Table<R, C, V>.arranged(rows, columns, cells, cell => cell.2),
   )
 
   // The index has too much room if most of the cells were repeats.
   table.index = index
-  table.refit_index()
+  table.trim_index()
   table
 }
 
@@ -102,18 +102,17 @@ fn Table.arranged<R, C, V, T>(
   }
 }
 
-// Replaces the index if the table has outgrown it, or shrunk far below it.
-fn Table.refit_index(edit self) {
-  if @index is some(index) and not index.suits(@size) { @reindex() }
+// Replaces the index if the table has shrunk far below it.
+fn Table.trim_index(edit self) {
+  if @index is some(index) and index.is_wasteful(@size) { @reindex() }
 }
 
-// The new index has room for the table to grow.
 fn Table.reindex(edit self) {
   @index = none
   if not is_worth_indexing(@size) { return }
   cells = @by_row.entries(@size)
   columns = Numbering<C>.of(cells, cell => cell.key)
-  @index = Index<R, C, V>.of(@by_row.numbering(), columns, cells, cell => cell.value, @size * 3 / 2)
+  @index = Index<R, C, V>.of(@by_row.numbering(), columns, cells, cell => cell.value)
 }
 
 pub fn Table.is_empty(self) -> Bool { @size == 0 }
@@ -148,10 +147,13 @@ pub fn Table.put(edit self, row: R, column: C, take value: V) -> V? {
 
   if @index is some(index) { index.prefetch(row, column) }
   replaced = @by_row.put(edit @by_column, row, column, value)
-  if edit @index is some(index) { index.put(row, column, value) }
-  if replaced is none {
-    @size += 1
-    if @index is none and @size.is_power_of_two() { @reindex() } else { @refit_index() }
+  if replaced is none { @size += 1 }
+  if edit @index is some(index) {
+    index.make_room(@size)
+    index.put(row, column, value)
+  } else if replaced is none and @size.is_power_of_two() {
+    // Waiting for such a size spares a copied rectangle, say, from being indexed for a few edits.
+    @reindex()
   }
 
   replaced
@@ -172,7 +174,7 @@ pub fn Table.remove(edit self, row: R, column: C) -> V? {
   removed = try @by_row.remove_from_both(edit @by_column, row, column)
   @size -= 1
   if edit @index is some(index) { index.remove(row, column) }
-  @refit_index()
+  @trim_index()
   removed
 }
 
@@ -190,7 +192,7 @@ pub fn Table.remove_row(edit self, row: R) -> SortedMap<C, V>? {
   @by_column.remove_crossing(row, removed)
   @size -= removed.size
   if edit @index is some(index) { index.remove_row(row, removed) }
-  @refit_index()
+  @trim_index()
   removed
 }
 
@@ -208,7 +210,7 @@ pub fn Table.remove_column(edit self, column: C) -> SortedMap<R, V>? {
   @by_row.remove_crossing(column, removed)
   @size -= removed.size
   if edit @index is some(index) { index.remove_column(column, removed) }
-  @refit_index()
+  @trim_index()
   removed
 }
 

@@ -203,7 +203,7 @@ test "the least and greatest keys are like any others" {
 test "a table gains an index as it grows, and loses it as it shrinks" {
   var table = Table<Int, Int, Int>.new()
   for n in 0..5000 { _ = table.put(n / 70, n % 70, n) }
-  expect table.index is some(index) and index.suits(5000)
+  expect table.index is not none
   for row in 1..100 { _ = table.remove_row(row) }
   expect table.index is none and table.get(0, 69) == 69 and not table.has(1, 0)
 }
@@ -212,7 +212,7 @@ test "the index doesn't keep every key that has come and gone" {
   var table = Table<Int, Int, Int>.of(List.filled_by(1100, n => (n, n, n)))
   for n in 0..4000 {
     expect table.put(n + 1100, n + 1100, n + 1100) is none and table.remove(n, n) == n
-    expect table.index is some(index) and index.suits(1100)
+    expect table.index is some(index) and not index.is_wasteful(1100)
   }
 
   for n in 0..5200 {
