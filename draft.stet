@@ -9,7 +9,7 @@ import ./span { Span, narrow }
 
 // Cells in ascending order of their outer keys. It borrows their inner keys from the tables that
 // they came from.
-pub type Draft<A: Key + Ordered + Copy + Owned, B: Key + Ordered + Copy + Owned, V: Copy + Owned> {
+pub data Draft<A: Key + Ordered + Copy + Owned, B: Key + Ordered + Copy + Owned, V: Copy + Owned> {
   outer: Numbering<A>,
   inner: List<read B>,
   values: List<V>,

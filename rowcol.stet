@@ -65,6 +65,12 @@ pub fn Table.of(cells: [(R, C, V)]) -> Table<R, C, V> {
     (result.at(r, c) is not none) == cells.any(cell => cell.0 == r and cell.1 == c)
   }
 
+  if cells.size < min_numbered_cells {
+    var table = Table<R, C, V>.new()
+    for (row, column, value) in cells { _ = table.put(row, column, value) }
+    return table
+  }
+
   rows = Numbering<R>.of(cells, cell => cell.0)
   columns = Numbering<C>.of(cells, cell => cell.1)
   if not is_worth_indexing(cells.size) {
@@ -79,6 +85,18 @@ pub fn Table.of(cells: [(R, C, V)]) -> Table<R, C, V> {
   // The index has too much room if most of the cells were repeats.
   table.index = index
   table.trim_index()
+  table
+}
+
+// Fewer cells than this are quicker to put in one at a time.
+const min_numbered_cells = 32
+
+fn Table.of_draft(take by_row: Draft<R, C, V>) -> Table<R, C, V> {
+  if by_row.values.size >= min_numbered_cells { return Table.of_rows(by_row.numbered()) }
+
+  Draft { outer, inner, values } = take by_row
+  var table = Table<R, C, V>.new()
+  for at, value in take values { _ = table.put(outer.keys[outer.ranks[at]], inner[at], value) }
   table
 }
 
@@ -282,9 +300,9 @@ pub fn Table.within(self, rows: Span<R>, columns: Span<C>) -> Table<R, C, V> {
   // Each line in a span takes a search, even if it has no cell in the rectangle. So a narrow strip
   // of a large table is only quick to read along its length.
   if @by_row.line_count(rows) <= @by_column.line_count(columns) {
-    Table.of_rows(Draft.within(@by_row, rows, columns).numbered())
+    Table.of_draft(Draft.within(@by_row, rows, columns))
   } else {
-    Table.of_rows(Draft.within(@by_column, columns, rows).numbered()).transposed()
+    Table.of_draft(Draft.within(@by_column, columns, rows)).transposed()
   }
 }
 
@@ -360,7 +378,7 @@ pub fn Table.map<R, C, V, U: Copy + Owned, E>(self, f: fn(R, C, V) -> U fails E)
     }
   }
 
-  Table.of_rows(Draft.mapped(@by_row, @size, f).numbered())
+  Table.of_draft(Draft.mapped(@by_row, @size, f))
 }
 
 // Returns a new table with a cell wherever both tables have one. Its value is `combine` of this
@@ -380,7 +398,7 @@ pub fn Table.combine_shared<R, C, V, W: Copy + Owned, U: Copy + Owned, E>(
     }
   }
 
-  Table.of_rows(Draft.intersection(@by_row, other.by_row, combine).numbered())
+  Table.of_draft(Draft.intersection(@by_row, other.by_row, combine))
 }
 
 // Returns a new table with a cell wherever either table has one. Its value is `combine` of this
@@ -403,7 +421,7 @@ pub fn Table.combine_all<R, C, V, W: Copy + Owned, U: Copy + Owned, E>(
     }
   }
 
-  Table.of_rows(Draft.union(@by_row, other.by_row, @size + other.size, combine).numbered())
+  Table.of_draft(Draft.union(@by_row, other.by_row, @size + other.size, combine))
 }
 
 // Returns a dense grid, with none wherever the table has no cell. It takes memory for every pair of
