@@ -116,19 +116,45 @@ pub fn Lines.put(edit self, edit across: Lines<B, A, V>, outer: A, inner: B, tak
 // Removes a cell from its line here and its line in `across`, in the same order as `put` stores
 // one.
 pub fn Lines.remove_from_both(edit self, edit across: Lines<B, A, V>, outer: A, inner: B) -> V? {
-  edit crossing = try across.by_key.get(inner)
-  edit line = try @by_key.get(outer)
-  var removed: V? = none
-  if line.size < crossing.size {
-    _ = try crossing.remove(outer)
-    removed = line.remove(inner)
-  } else {
-    removed = some(try line.remove(inner))
-    _ = crossing.remove(outer)
+  spec do_agree = (old self).is_valid()
+    and (old across).is_valid()
+    and identical((old self).at(outer, inner), (old across).at(inner, outer))
+
+  claim if do_agree {
+    @is_valid()
+      and identical(result, (old self).at(outer, inner))
+      and @total() == (old self).total() - (if result is none { 0 } else { 1 })
+      and every a: A, b: B {
+        identical(@at(a, b), if a == outer and b == inner { none } else { (old self).at(a, b) })
+      }
   }
 
-  if line.is_empty() { _ = @by_key.remove(outer) }
-  if crossing.is_empty() { _ = across.by_key.remove(inner) }
+  claim if do_agree {
+    across.is_valid()
+      and across.total() == (old across).total() - (if result is none { 0 } else { 1 })
+      and every a: A, b: B {
+        identical(
+          across.at(b, a),
+          if a == outer and b == inner { none } else { (old across).at(b, a) },
+        )
+      }
+  }
+
+  edit crossing = try across.by_key.get(inner)
+  edit line = try @by_key.get(outer)
+  if line.size == 1 or crossing.size == 1 {
+    // A line may have to go with its cell.
+    _ = across.remove(inner, outer)
+    return @remove(outer, inner)
+  }
+
+  if line.size < crossing.size {
+    _ = crossing.remove(outer)
+    return line.remove(inner)
+  }
+
+  removed = line.remove(inner)
+  _ = crossing.remove(outer)
   removed
 }
 

@@ -8,7 +8,7 @@ pub type Edit = put(Text, Int, Int) | remove(Text, Int) | remove_row(Text) | rem
 
 // The other laws are about a valid table, and no series of edits makes any other.
 pub fn after_edits(start: [(Text, Int, Int)], edits: [Edit]) -> Marks {
-  claim result.is_valid()
+  tested claim result.is_valid()
 
   var marks = Marks.of(start)
   for step in edits {
@@ -26,10 +26,10 @@ pub fn after_edits(start: [(Text, Int, Int)], edits: [Edit]) -> Marks {
 pub proof fn rows_and_columns_agree(marks: Marks, row: Text, column: Int) {
   require marks.is_valid()
 
-  claim marks.row(row)?.get(column) == marks.get(row, column)
-  claim marks.column(column)?.get(row) == marks.get(row, column)
-  claim marks.rows().get(row)?.get(column) == marks.get(row, column)
-  claim marks.columns().get(column)?.get(row) == marks.get(row, column)
+  claim marks.row(row)?.get(column) == marks.at(row, column)
+  claim marks.column(column)?.get(row) == marks.at(row, column)
+  claim marks.rows().get(row)?.get(column) == marks.at(row, column)
+  claim marks.columns().get(column)?.get(row) == marks.at(row, column)
 }
 
 pub fn has_row(marks: Marks, row: Text) -> Bool {

@@ -144,7 +144,7 @@ pub fn Table.get(self, row: R, column: C) -> read V? {
 }
 
 pub fn Table.has(self, row: R, column: C) -> Bool {
-  claim if @is_valid() { result == (@at(row, column) is not none) }
+  tested claim if @is_valid() { result == (@at(row, column) is not none) }
 
   @get(row, column) is not none
 }
