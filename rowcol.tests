@@ -227,3 +227,8 @@ test "the index tells a stored none from a gap" {
     expect table.get(n, n) is some(none) and not table.has(n, n + 1)
   }
 }
+
+test "a long list of repeats makes a small table, with no index" {
+  table = Table<Int, Int, Int>.of(List.filled_by(3000, n => (n % 2, 0, n)))
+  expect table.index is none and table == Table.of([(0, 0, 2998), (1, 0, 2999)])
+}

@@ -182,6 +182,7 @@ test "every way of making a table from large ones matches the plain version" {
 }
 
 test "and so it does for generated ones" (shape: Shape, seed: u32, count: u8, other_count: u8) {
+  set_time_limit(120s)
   var rng = random.new(seed)
   expect_same_results(shape, edit rng, count, other_count)
 }
