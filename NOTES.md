@@ -25,3 +25,5 @@
 - Regrouping asks for each row's or column's new key once. A cell that meets no other is kept as it
   is, with no call of `combine`.
 - Combining two tables calls the function once for each cell of the result, in no promised order.
+- Keys are numbered in 32 bits, so one axis can't have over 4 billion of them. More would panic, and
+  would take hundreds of gigabytes to hold.

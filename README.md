@@ -50,33 +50,58 @@ no borrow.
 The functions that you pass may fail. The call then passes that failure on, and changes no table.
 
 ## Costs
-Each cell is kept twice, in its row and in its column, so store a large value as a `Frozen` to share
-it. Finding a cell takes two binary searches, and reading a row or a column copies nothing.
-`transposed` takes constant time, unless you still use the original, which then has to be copied. A
-grid takes memory for every pair of a row and a column.
+Each cell is kept in its row and in its column, so reading either copies nothing. A table of 1,024
+cells or more that comes from `of` or `put` also keeps each value in a hash index, where `get` finds
+it. That takes about 35 bytes a cell for Ints. Store a large value as a `Frozen`, so that the three
+places share it.
 
-With a million random cells of Ints (bench/main.stet), a `put` took 1 to 2 microseconds and a `get`
-under 1. Reading every cell took 2 to 30 ms along either axis, and regrouping or combining took 0.1
-to 1.3 s. The slower times are for tables that have only a cell or two in each row or column.
+The result of `within`, `map`, regrouping or combining has no index until a `put` brings its size
+to a power of two, and finding a cell there takes two binary searches. `transposed` takes constant
+time, unless you still use the original, which then has to be copied. A grid takes memory for every
+pair of a row and a column.
+
+Large tables are built on several threads. The functions that you pass are only called on yours.
+
+bench/load/main.stet runs TICKET.md's load on two tables of 2 million cells. These times are from
+four cores of a shared machine, where they varied by a quarter or more. The peak was 800 MB.
+
+| Seconds | Text keys | Int keys |
+|-|-|-|
+| Build from a list | 0.3 | 0.15 |
+| Look up 2 million cells | 0.7 | 0.4 |
+| Store or remove 500,000 | 2.2 | 1.5 |
+| Read every row and column | 0.04 | 0.02 |
+| Copy every strip along both axes, and 10,000 rectangles | 1.9 | 0.7 |
+| Regroup along both axes, map, and combine both ways | 1.2 | 0.5 |
+| Remove a tenth of the rows and columns | 0.5 | 0.3 |
+| The whole load | 7.2 | 3.7 |
+
+bench/main.stet times other shapes, with a million random cells of Ints. A `get` took under 0.2
+microseconds, and a `put` or a `remove` 1 to 4. Regrouping or combining took 0.04 to 0.5 s. The
+slower times are for tables that have only a cell or two in each row or column. Any call that makes
+a table of three cells takes about a microsecond.
 
 ## What's proved
-- `put`, `remove`, `remove_row` and `remove_column` change just the cells that they name, return
-  what was there, and keep `size` right. `get` finds what was stored.
-- Reading by rows and reading by columns give the same cells, in any table that the package returns
-  and after any edits.
+These are proved of a *valid* table, which is one whose rows and columns hold the same cells, with
+none of them empty, and whose `size` counts those cells. They're about the cells in the rows and
+columns, and say nothing of the index.
+- `Table.new()` is valid, and `put`, `remove` and `transposed` keep a table valid.
+- `put` and `remove` change just the cell that they name, and return what was there.
+- Reading by rows and reading by columns give the same cells.
 - A row or a column exists exactly while it holds a cell.
-- `within` has every cell inside the rectangle, and no other.
 - Transposing swaps each cell's keys, and doing it twice restores the table.
-- Each cell of a regrouped table is the combination, in order, of just the cells that were sent
-  there, each taken once. No cell is left without a result.
-- `map`, `combine_shared` and `combine_all` have cells just where they should, each with your
-  function's answer for the values there.
 - A grid has the table's keys in order, with each value in its place and blanks elsewhere.
 
-The proofs are checked for the Int and Text keys that this project uses, and for the functions that
-its demo and benchmark pass. They rely on the claims of the `sorted` package. They cover the calls
-that return, so they don't rule out a panic.
+The proofs are checked for the Int and Text keys that this project uses. They rely on the claims of
+the `sorted` package. They cover the calls that return, so they don't rule out a panic.
 
-Only tested, mostly against a plain list of cells: other types and functions, `cells`, `is_empty`,
-`==`, the values that `of` stores, how often your functions are called, and what happens when one
-fails. Speed is only measured.
+## What's only tested
+- That `get` and `has` find what's in the rows and columns.
+- That `of`, `remove_row`, `remove_column`, `within`, regrouping, `map` and combining give the right
+  cells, and a valid table.
+- Other types of key and value, `cells`, `is_empty`, `==`, how often your functions are called, and
+  what happens when one fails.
+
+tests/model.tests compares small tables with a plain list of cells, and tests/large.tests compares
+large ones with a plain version of the package. test/load.sh checks the full-size load's totals.
+Speed is only measured.

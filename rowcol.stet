@@ -18,7 +18,8 @@ import ./walks { has_reached, is_next }
 // A table with row keys R, column keys C and values V.
 //
 // Each cell is kept twice, in its row and in its column, so that a column is as quick to read as a
-// row. To keep just one copy of a large value, store it as a Frozen.
+// row. A large table may have each value in an index too. To keep just one copy of a large value,
+// store it as a Frozen.
 pub type Table<R: Key + Ordered + Copy + Owned, C: Key + Ordered + Copy + Owned, V: Copy + Owned> {
   by_row: Lines<R, C, V>,
   by_column: Lines<C, R, V>,
@@ -480,7 +481,7 @@ fn Table.grid_of<R, C, V, T: Copy + Owned>(self, blank: T, convert: fn(V) -> T) 
 // The claims above are written in terms of these definitions, which are never compiled.
 
 // The two copies of the cells agree, and `size` counts them. Every table that this package returns
-// is valid, and every edit keeps it so.
+// is valid, and every edit keeps it so. This says nothing of the index.
 pub spec fn Table.is_valid(self) -> Bool {
   @by_row.is_valid()
     and @by_column.is_valid()
