@@ -538,5 +538,6 @@ proof fn Table.columns_cover(self, at: Int, keys: [C]) {
     every i in 0..j { keys[i] < keys[j] }
   }
 
+  // The two axes agree, so each of the row's cells is in a column too.
   prove every cell in row.value.entries() { @by_column.at(cell.key, row.key) is not none }
 }
