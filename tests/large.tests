@@ -23,6 +23,15 @@ fn Shape.cells(self, edit rng: Rng, count: Int) -> List<(Text, Int, Int)> {
   List.filled_by(count, _ => (@row(edit rng), @column(edit rng), rng.below(1000)))
 }
 
+// Returns cells that all have different keys, so that a table of them has just `count`.
+fn Shape.distinct_cells(self, edit rng: Rng, count: Int) -> List<(Text, Int, Int)> {
+  require count <= @rows * @columns
+
+  var places = Set<(Text, Int)>()
+  while places.size < count { places.add((@row(edit rng), @column(edit rng))) }
+  places.keys().map(((row, column)) => (copy row, column, rng.below(1000)))
+}
+
 // Reads the table along both axes and cell by cell, and expects the plain one's cells each time.
 fn expect_same(table: Subject, plain: Expected) {
   cells = plain.cells()
@@ -130,8 +139,8 @@ fn any_span<K: Key + Ordered + Copy + Owned>(edit rng: Rng, a: K, b: K) -> Span<
 // Its answer depends on the order of the values.
 fn mix(a: Int, b: Int) -> Int { (a * 31 + b) % 1_000_003 }
 
-fn expect_same_results(shape: Shape, edit rng: Rng, count: Int, other_count: Int) {
-  (cells, other_cells) = (shape.cells(edit rng, count), shape.cells(edit rng, other_count))
+fn expect_same_results(shape: Shape, edit rng: Rng, cells: [(Text, Int, Int)], other_count: Int) {
+  other_cells = shape.cells(edit rng, other_count)
   (table, plain) = (Subject.of(cells), Expected.of(cells))
   (other, plain_other) = (Subject.of(other_cells), Expected.of(other_cells))
   expect_same(table, plain)
@@ -178,13 +187,71 @@ test "every way of making a table from large ones matches the plain version" {
   set_time_limit(120s)
   var rng = random.new(4)
   (count, other_count) = each((5000, 3000), (3000, 40), (40, 3000))
-  expect_same_results(each(Shape.all), edit rng, count, other_count)
+  shape = each(Shape.all)
+  cells = shape.cells(edit rng, count)
+  expect_same_results(shape, edit rng, cells, other_count)
 }
 
 test "and so it does for generated ones" (shape: Shape, seed: u32, count: u8, other_count: u8) {
   set_time_limit(120s)
   var rng = random.new(seed)
-  expect_same_results(shape, edit rng, count, other_count)
+  cells = shape.cells(edit rng, count)
+  expect_same_results(shape, edit rng, cells, other_count)
+}
+
+type LargeCount = Int where 1000 <= it <= 3200
+
+test "and for generated ones that have an index or are built in parts" (
+  shape: Shape,
+  seed: u32,
+  count: LargeCount,
+) {
+  var rng = random.new(seed)
+  cells = shape.cells(edit rng, count)
+  other_count = rng.below(count)
+  expect_same_results(shape, edit rng, cells, other_count)
+
+  var table = Subject.of(cells), plain = Expected.of(cells)
+  for _ in 0..500 { edit_both(edit table, edit plain, shape, edit rng, 0.5) }
+  expect_same(table, plain)
+}
+
+// From these sizes on, a table is built in bulk, gets an index, and is built in parts.
+const turning_sizes = [32, 1024, 2048]
+
+test "and for tables at each size where the method changes, and on either side of it" {
+  set_time_limit(120s)
+  var rng = random.new(6)
+  shape = each(Shape.all)
+  cells = shape.distinct_cells(edit rng, each(turning_sizes) + each(-1, 0, 1))
+  expect_same_results(shape, edit rng, cells, 1)
+}
+
+test "at those lengths, a list's last cell replaces its first" {
+  set_time_limit(120s)
+  var rng = random.new(7)
+  var cells = each(Shape.all).cells(edit rng, each(turning_sizes) + each(-1, 0, 1))
+  cells[cells.size - 1] = (copy cells[0].0, cells[0].1, -1)
+  table = Subject.of(cells)
+  expect table.get(cells[0].0, cells[0].1) == -1
+  expect_same(table, Expected.of(cells))
+}
+
+test "large tables are equal exactly when their cells are, with an index or without" {
+  var rng = random.new(8)
+  cells = each(Shape.all).distinct_cells(edit rng, 1500)
+  indexed = Subject.of(cells)
+  var other = Subject.of(cells.reversed())
+  if each(true, false) { other = other.map((_, _, value) => value) }  // This has no index.
+  expect indexed == other and other == indexed
+
+  (row, column, value) = cells[700]
+  _ = other.put(row, column, value + 1)
+  expect indexed != other and other != indexed
+  _ = other.remove(row, column)
+  expect indexed != other and other != indexed
+  _ = other.put(row, column + 1, value)
+  expect indexed.size == other.size and indexed != other and other != indexed
 }
 
 test "regrouping and mapping call your functions row by row" {
