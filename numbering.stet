@@ -7,6 +7,22 @@ pub data Numbering<K> {
   ranks: List<u32>,  // For each cell, where its key is in `keys`.
 }
 
+pub spec fn ascend<K: Key + Ordered>(keys: [K]) -> Bool {
+  every j in 0..keys.size {
+    every i in 0..j { keys[i] < keys[j] }
+  }
+}
+
+// Whether `rank` is where `key` is in `keys`.
+pub spec fn is_rank<K: Key + Ordered>(keys: [K], rank: Int, key: K) -> Bool {
+  0 <= rank < keys.size and keys[rank] == key
+}
+
+// Whether it has a key for each of `count` cells.
+pub spec fn Numbering.is_valid<K: Key + Ordered>(self, count: Int) -> Bool {
+  ascend(@keys) and @ranks.size == count and every rank in @ranks { rank < @keys.size }
+}
+
 // Cells whose keys have all been numbered, in any order.
 pub data Numbered<A, B, V> { outer: Numbering<A>, inner: Numbering<B>, values: List<V> }
 
@@ -19,6 +35,9 @@ pub fn Numbering.of<K: Key + Ordered + Copy + Owned, T>(
   cells: [T],
   key_of: pure fn(T) -> read K,
 ) -> Numbering<K> {
+  claim result.is_valid(cells.size)
+  claim every at in 0..cells.size { is_rank(result.keys, result.ranks[at], key_of(cells[at])) }
+
   var ranks = List.filled(cells.size, u32(0))
   if cells.size < min_parallel_cells {
     keys = number_part<K, T>(edit ranks, cells, key_of)
@@ -49,8 +68,19 @@ fn number_part<K: Key + Ordered + Copy + Owned, T>(
   cells: [T],
   key_of: pure fn(T) -> read K,
 ) -> List<K> {
+  require ranks.size == cells.size
+  claim ascend(result)
+  claim every at in 0..cells.size { is_rank(result, ranks[at], key_of(cells[at])) }
+
   var seen = Map<K, ()>()
-  for at, cell in cells { ranks[at] = u32(seen.position_or_insert(key_of(cell), ())) }
+  for at, cell in cells {
+    invariant every i in 0..at {
+      ranks[i] < seen.size and seen.entry_list()[ranks[i]].key == key_of(cells[i])
+    }
+
+    ranks[at] = u32(seen.position_or_insert(key_of(cell), ()))
+  }
+
   (keys, new_ranks) = in_order(seen)
   renumber(edit ranks, new_ranks)
   keys
@@ -58,34 +88,102 @@ fn number_part<K: Key + Ordered + Copy + Owned, T>(
 
 // Returns a map's keys in order, and the rank of the key at each of its positions.
 pub fn in_order<K: Key + Ordered + Copy + Owned>(take seen: Map<K, ()>) -> (List<K>, List<u32>) {
+  spec entries = (old seen).entry_list()
+
+  claim ascend(result.0) and result.0.size == entries.size and result.1.size == entries.size
+  claim every at in 0..entries.size { is_rank(result.0, result.1[at], entries[at].key) }
+
   var found = List<(K, u32)>()
   found.reserve(seen.size)
-  for key, _ in take seen { found.push((key, u32(found.size))) }
+  for key, _ in take seen {
+    invariant every i in 0..found.size {
+      i < entries.size and found[i].0 == entries[i].key and found[i].1 == i
+    }
+
+    found.push((key, u32(found.size)))
+  }
+
+  prove found.size == entries.size
+  spec unsorted = found
   found.sort_with((a, b) => a.0 < b.0)
+  spec pairs = found
+  prove every j in 0..pairs.size {
+    every i in 0..j { pairs[i].0 < pairs[j].0 and pairs[i].1 != pairs[j].1 }
+  }
+
+  prove every pair in pairs { pair.1 < pairs.size }
+  prove every i in 0..unsorted.size { pairs.has(unsorted[i]) }
 
   var keys = List<K>(), ranks = List.filled(found.size, u32(0))
   keys.reserve(found.size)
-  for (key, position) in take found {
+  for done, (key, position) in take found {
+    invariant keys.size == done
+    invariant every i in 0..done { keys[i] == pairs[i].0 and ranks[pairs[i].1] == i }
+
     ranks[position] = u32(keys.size)
     keys.push(key)
   }
 
+  prove every i in 0..unsorted.size { is_rank(keys, ranks[unsorted[i].1], unsorted[i].0) }
   (keys, ranks)
 }
 
 pub fn renumber(edit ranks: [u32], new_ranks: [u32]) {
+  claim every at in 0..ranks.size {
+    (old ranks)[at] < new_ranks.size and ranks[at] == new_ranks[(old ranks)[at]]
+  }
+
   for edit rank in ranks { rank = new_ranks[rank] }
 }
 
 // The keys of two lists, and the rank that each list's keys have moved to.
 data Merge<K> { keys: List<K>, moves: [List<u32>; 2] }
 
+// Whether `moves` has the rank in `keys` of each of the first few of `part`.
+spec fn are_moved<K: Key + Ordered>(part: [K], moves: [u32], keys: [K]) -> Bool {
+  moves.size <= part.size and every at in 0..moves.size { is_rank(keys, moves[at], part[at]) }
+}
+
 fn merged<K: Key + Ordered + Copy + Owned>(take first: List<K>, take second: List<K>) -> Merge<K> {
+  spec firsts = old first
+  spec seconds = old second
+
+  proved require ascend(firsts), ascend(seconds)
+  claim ascend(result.keys)
+  claim result.moves[0].size == firsts.size and are_moved(firsts, result.moves[0], result.keys)
+  claim result.moves[1].size == seconds.size and are_moved(seconds, result.moves[1], result.keys)
+
   var keys = List<K>(), from_first = List<u32>(), from_second = List<u32>()
   keys.reserve(first.size + second.size)
   second.reverse()
-  for key in take first {
+  for done, key in take first {
+    invariant from_first.size == done and from_second.size + second.size == seconds.size
+    invariant every i in 0..second.size { second[i] == seconds[seconds.size - 1 - i] }
+    invariant ascend(keys),
+      are_moved(firsts, from_first, keys),
+      are_moved(seconds, from_second, keys)
+    invariant if done < firsts.size {
+      every each in keys { each < firsts[done] }
+    }
+
+    invariant if second.size > 0 {
+      every each in keys { each < seconds[from_second.size] }
+    }
+
     while second.last() is some(next) and not (key < next) {
+      invariant from_second.size + second.size == seconds.size
+      invariant every i in 0..second.size { second[i] == seconds[seconds.size - 1 - i] }
+      invariant ascend(keys), are_moved(firsts, from_first, keys)
+      invariant every i in 0..from_second.size {
+        is_rank(keys, from_second[i], seconds[i])
+          or (from_second[i] == keys.size and seconds[i] == key)
+      }
+
+      invariant every each in keys { each < key }
+      invariant if second.size > 0 {
+        every each in keys { each < seconds[from_second.size] }
+      }
+
       from_second.push(u32(keys.size))
       least = second.pop() else panic("it has a last key")
       if least != key { keys.push(least) }
@@ -96,6 +194,15 @@ fn merged<K: Key + Ordered + Copy + Owned>(take first: List<K>, take second: Lis
   }
 
   while second.pop() is some(key) {
+    invariant from_second.size + second.size == seconds.size
+    invariant every i in 0..second.size { second[i] == seconds[seconds.size - 1 - i] }
+    invariant ascend(keys),
+      are_moved(firsts, from_first, keys),
+      are_moved(seconds, from_second, keys)
+    invariant if second.size > 0 {
+      every each in keys { each < seconds[from_second.size] }
+    }
+
     from_second.push(u32(keys.size))
     keys.push(key)
   }
