@@ -22,6 +22,10 @@ pub fn arranged<A, B: Key + Ordered + Copy + Owned, V: Copy + Owned, T>(
   cells: [T],
   value_of: pure fn(T) -> read V,
 ) -> List<List<SortedMap<B, V>>> {
+  claim every batch in result {
+    every line in batch { line.is_valid() }
+  }
+
   line_count = outer.keys.size
   if cells.size < min_parallel_cells {
     members = List.filled_by(cells.size, at => Member<V> {
@@ -64,6 +68,8 @@ fn lines_of<B: Key + Ordered + Copy + Owned, V: Copy + Owned>(
   line_count: Int,
   keys: [B],
 ) -> List<SortedMap<B, V>> {
+  claim every line in result { line.is_valid() }
+
   var starts = List.filled(line_count + 1, 0), total = 0
   for piece in pieces {
     for member in piece { starts[member.line] += 1 }
@@ -97,6 +103,8 @@ fn line_of<B: Key + Ordered + Copy + Owned, V: Copy + Owned>(
   edit members: [Member<V>],
   keys: [B],
 ) -> SortedMap<B, V> {
+  claim result.is_valid()
+
   if not members.is_sorted_by(member => member.rank) { members.sort_by_int(member => member.rank) }
 
   var line = SortedMap<B, V>.new()

@@ -1,8 +1,10 @@
 // A table's cells, arranged along one axis. A line is a row or a column, so whatever is written
 // here serves both.
-import sorted { Entry, SortedMap }
+import sorted { Entry, SortedMap, index_of }
+import ./crossing { put_back, remove_from_each, take_out, total_of }
 import ./numbering { Numbering }
 import ./span { Span, narrow }
+import ./walks { has_reached, is_done, is_next }
 
 // Finding anything in a line takes several trips to memory, so even a few are worth sharing out.
 pub const min_parallel_lines = 16
@@ -12,12 +14,8 @@ pub const min_parallel_lines = 16
 pub type Lines<A: Key + Ordered + Copy + Owned, B: Key + Ordered + Copy + Owned, V: Copy + Owned> {
   pub readonly by_key: SortedMap<A, SortedMap<B, V>>,
 }
-
-// The maps are sound, and no line is empty.
-pub spec fn Lines.is_valid(self) -> Bool {
-  @by_key.is_valid()
-    and every line in @by_key.entries() { line.value.is_valid() and line.value.size > 0 }
-}
+  claim @by_key.is_valid()
+  claim every line in @by_key.entries() { line.value.is_valid() and line.value.size > 0 }
 
 // The value of a cell, or none.
 pub spec fn Lines.at(self, outer: A, inner: B) -> V? {
@@ -35,29 +33,33 @@ pub spec fn Lines.has_line(self, outer: A, line: SortedMap<B, V>?) -> Bool {
   }
 }
 
-pub proof fn Lines.finds_line(self, outer: A) {
-  require @is_valid()
-
-  claim @has_line(outer, @by_key.value_of(outer))
-}
+pub proof fn Lines.finds_line(self, outer: A) { claim @has_line(outer, @by_key.value_of(outer)) }
 
 // The number of cells.
-pub spec fn Lines.total(self) -> Int { @by_key.entries().sum(line => line.value.size) }
+pub spec fn Lines.total(self) -> Int { total_of(@by_key) }
 
 pub fn Lines.new() -> Lines<A, B, V> {
-  claim result.is_valid() and result.total() == 0
+  claim result.total() == 0
   claim every a: A, b: B { result.at(a, b) is none }
 
   Lines { by_key: SortedMap.new() }
 }
 
-// Puts each line under its key. The keys have to ascend, and no line may be empty.
-pub fn Lines.of(take keys: List<A>, take batches: List<List<SortedMap<B, V>>>) -> Lines<A, B, V> {
+// Puts each line under its key, unless it's empty. The keys have to ascend.
+internal fn Lines.of(
+  take keys: List<A>,
+  take batches: List<List<SortedMap<B, V>>>,
+) -> Lines<A, B, V> {
+  proved require every batch in batches {
+    every line in batch { line.is_valid() }
+  }
+
   var by_key = SortedMap<A, SortedMap<B, V>>.new()
   keys.reverse()
   for batch in take batches {
     for line in take batch {
-      _ = by_key.put(keys.pop() else panic("each line has a key"), line)
+      key = keys.pop() else panic("each line has a key")
+      if not line.is_empty() { _ = by_key.put(key, line) }
     }
   }
 
@@ -66,7 +68,7 @@ pub fn Lines.of(take keys: List<A>, take batches: List<List<SortedMap<B, V>>>) -
 
 pub fn Lines.get(self, outer: A, inner: B) -> read V? {
   from self
-  claim if @is_valid() { identical(result, @at(outer, inner)) }
+  claim identical(result, @at(outer, inner))
 
   (try @by_key.get(outer)).get(inner)
 }
@@ -77,28 +79,22 @@ pub fn Lines.get(self, outer: A, inner: B) -> read V? {
 // if they're both found first, and if the longer one's entries are moved while the other is
 // searched.
 pub fn Lines.put(edit self, edit across: Lines<B, A, V>, outer: A, inner: B, take value: V) -> V? {
-  claim if (old self).is_valid() {
-    @is_valid()
-      and identical(result, (old self).at(outer, inner))
-      and @total() == (old self).total() + (if result is none { 1 } else { 0 })
-      and every a: A, b: B {
-        identical(
-          @at(a, b),
-          if a == outer and b == inner { some(old value) } else { (old self).at(a, b) },
-        )
-      }
+  claim identical(result, (old self).at(outer, inner))
+  claim @total() == (old self).total() + (if result is none { 1 } else { 0 })
+  claim every a: A, b: B {
+    identical(
+      @at(a, b),
+      if a == outer and b == inner { some(old value) } else { (old self).at(a, b) },
+    )
   }
 
-  claim if (old across).is_valid() {
-    across.is_valid()
-      and across.total()
-        == (old across).total() + (if (old across).at(inner, outer) is none { 1 } else { 0 })
-      and every a: A, b: B {
-        identical(
-          across.at(b, a),
-          if a == outer and b == inner { some(old value) } else { (old across).at(b, a) },
-        )
-      }
+  claim across.total()
+    == (old across).total() + (if (old across).at(inner, outer) is none { 1 } else { 0 })
+  claim every a: A, b: B {
+    identical(
+      across.at(b, a),
+      if a == outer and b == inner { some(old value) } else { (old across).at(b, a) },
+    )
   }
 
   edit crossing = across.by_key.get_or_insert(inner, SortedMap.new())
@@ -116,13 +112,10 @@ pub fn Lines.put(edit self, edit across: Lines<B, A, V>, outer: A, inner: B, tak
 // Removes a cell from its line here and its line in `across`, in the same order as `put` stores
 // one.
 pub fn Lines.remove_from_both(edit self, edit across: Lines<B, A, V>, outer: A, inner: B) -> V? {
-  spec do_agree = (old self).is_valid()
-    and (old across).is_valid()
-    and identical((old self).at(outer, inner), (old across).at(inner, outer))
+  spec do_agree = identical((old self).at(outer, inner), (old across).at(inner, outer))
 
   claim if do_agree {
-    @is_valid()
-      and identical(result, (old self).at(outer, inner))
+    identical(result, (old self).at(outer, inner))
       and @total() == (old self).total() - (if result is none { 0 } else { 1 })
       and every a: A, b: B {
         identical(@at(a, b), if a == outer and b == inner { none } else { (old self).at(a, b) })
@@ -130,8 +123,7 @@ pub fn Lines.remove_from_both(edit self, edit across: Lines<B, A, V>, outer: A, 
   }
 
   claim if do_agree {
-    across.is_valid()
-      and across.total() == (old across).total() - (if result is none { 0 } else { 1 })
+    across.total() == (old across).total() - (if result is none { 0 } else { 1 })
       and every a: A, b: B {
         identical(
           across.at(b, a),
@@ -159,13 +151,10 @@ pub fn Lines.remove_from_both(edit self, edit across: Lines<B, A, V>, outer: A, 
 }
 
 pub fn Lines.remove(edit self, outer: A, inner: B) -> V? {
-  claim if (old self).is_valid() {
-    @is_valid()
-      and identical(result, (old self).at(outer, inner))
-      and @total() == (old self).total() - (if result is none { 0 } else { 1 })
-      and every a: A, b: B {
-        identical(@at(a, b), if a == outer and b == inner { none } else { (old self).at(a, b) })
-      }
+  claim identical(result, (old self).at(outer, inner))
+  claim @total() == (old self).total() - (if result is none { 0 } else { 1 })
+  claim every a: A, b: B {
+    identical(@at(a, b), if a == outer and b == inner { none } else { (old self).at(a, b) })
   }
 
   edit line = try @by_key.get(outer)
@@ -176,51 +165,59 @@ pub fn Lines.remove(edit self, outer: A, inner: B) -> V? {
 
 // Returns the line that was removed.
 pub fn Lines.remove_line(edit self, outer: A) -> SortedMap<B, V>? {
-  claim if (old self).is_valid() {
-    @is_valid()
-      and identical(result, (old @by_key).value_of(outer))
-      and @total() == (old self).total() - (if result is some(line) { line.size } else { 0 })
-      and every a: A, b: B {
-        identical(@at(a, b), if a == outer { none } else { (old self).at(a, b) })
-      }
+  claim identical(result, (old @by_key).value_of(outer))
+  claim if result is some(line) { line.is_valid() }
+  claim @total() == (old self).total() - (if result is some(line) { line.size } else { 0 })
+  claim every a: A, b: B {
+    identical(@at(a, b), if a == outer { none } else { (old self).at(a, b) })
   }
 
   @by_key.remove(outer)
 }
 
 // Removes the cells of a line that runs along the other axis.
-pub fn Lines.remove_crossing(edit self, inner: B, crossing: SortedMap<A, V>) {
-  spec is_crossing = (old self).is_valid()
-    and crossing.is_valid()
-    and every a: A { identical(crossing.value_of(a), (old self).at(a, inner)) }
+internal fn Lines.remove_crossing(edit self, inner: B, crossing: SortedMap<A, V>) {
+  spec cells = crossing.entries()
+  spec is_crossing = every a: A { identical(crossing.value_of(a), (old self).at(a, inner)) }
 
-  tested claim if is_crossing {
-    @is_valid() and @total() == (old self).total() - crossing.size and every a: A, b: B {
+  proved require crossing.is_valid()
+  claim if is_crossing {
+    @total() == (old self).total() - crossing.size and every a: A, b: B {
       identical(@at(a, b), if b == inner { none } else { (old self).at(a, b) })
     }
   }
 
   if crossing.size < min_parallel_lines {
-    for entry in crossing.iter() { _ = @remove(entry.key, inner) }
+    for done, entry in crossing.iter() {
+      invariant has_reached(_rest, cells, done)
+      invariant if is_crossing { @total() == (old self).total() - done }
+      invariant every a: A, b: B {
+        identical(
+          @at(a, b),
+          if b == inner and is_done(cells, done, a) { none } else { (old self).at(a, b) },
+        )
+      }
+
+      prove is_next(cells, done, entry)
+      _ = @remove(entry.key, inner)
+    }
+
     return
   }
 
   // The lines are taken out of their map for a moment, since threads can only edit a list's items.
-  var lines = List<SortedMap<B, V>>()
-  lines.reserve(crossing.size)
-  for entry in crossing.iter() {
-    edit line = @by_key.get(entry.key) else panic("a cell is in both of its lines")
-    lines.push(replace(edit line, SortedMap.new()))
+  var lines = take_out(edit @by_key, crossing)
+  spec taken = lines
+  prove if is_crossing {
+    every line in taken { line.value_of(inner) is not none }
   }
 
-  lines.parallel_each((_, edit line) => { _ = line.remove(inner) })
-  for at, entry in crossing.iter() {
-    if lines[at].is_empty() {
-      _ = @by_key.remove(entry.key)
-    } else {
-      edit line = @by_key.get(entry.key) else panic("its key stayed in the map")
-      swap(edit line, edit lines[at])
-    }
+  remove_from_each(edit lines, inner)
+  spec shortened = lines
+  put_back(edit @by_key, crossing, lines)
+  prove every a: A, b: B {
+    at = index_of(cells, a)
+    identical(@at(a, b), if at < 0 { (old self).at(a, b) } else { shortened[at].value_of(b) })
   }
 }
 

@@ -199,7 +199,7 @@ pub fn Table.remove(edit self, row: R, column: C) -> V? {
 
 // Removes a row and returns its values by column, or returns none if the row has no cells.
 pub fn Table.remove_row(edit self, row: R) -> SortedMap<C, V>? {
-  tested claim if (old self).is_valid() {
+  claim if (old self).is_valid() {
     @is_valid() and (old self).is_row(row, result) and every r: R, c: C {
       identical(@at(r, c), if r == row { none } else { (old self).at(r, c) })
     }
@@ -217,7 +217,7 @@ pub fn Table.remove_row(edit self, row: R) -> SortedMap<C, V>? {
 
 // Removes a column and returns its values by row, or returns none if the column has no cells.
 pub fn Table.remove_column(edit self, column: C) -> SortedMap<R, V>? {
-  tested claim if (old self).is_valid() {
+  claim if (old self).is_valid() {
     @is_valid() and (old self).is_column(column, result) and every r: R, c: C {
       identical(@at(r, c), if c == column { none } else { (old self).at(r, c) })
     }
@@ -483,9 +483,7 @@ fn Table.grid_of<R, C, V, T: Copy + Owned>(self, blank: T, convert: fn(V) -> T) 
 // The two copies of the cells agree, and `size` counts them. Every table that this package returns
 // is valid, and every edit keeps it so. This says nothing of the index.
 pub spec fn Table.is_valid(self) -> Bool {
-  @by_row.is_valid()
-    and @by_column.is_valid()
-    and @size == @by_row.total()
+  @size == @by_row.total()
     and @size == @by_column.total()
     and every r: R, c: C { identical(@by_row.at(r, c), @by_column.at(c, r)) }
 }
