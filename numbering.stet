@@ -1,5 +1,6 @@
 // Gives each cell's key a number, so that cells can be put in order without comparing their keys.
 import parallel
+import ./walks { last_index }
 
 // The keys that a list of cells has along one axis.
 pub data Numbering<K> {
@@ -23,8 +24,33 @@ pub spec fn Numbering.is_valid<K: Key + Ordered>(self, count: Int) -> Bool {
   ascend(@keys) and @ranks.size == count and every rank in @ranks { rank < @keys.size }
 }
 
+// Whether the cell at a position has this key.
+pub spec fn Numbering.has<K: Key + Ordered>(self, at: Int, key: K) -> Bool {
+  0 <= at < @ranks.size and is_rank(@keys, @ranks[at], key)
+}
+
+// The position of the last cell that has both keys, or -1.
+pub spec fn last_cell<A: Key + Ordered, B: Key + Ordered>(
+  outer: Numbering<A>,
+  inner: Numbering<B>,
+  a: A,
+  b: B,
+) -> Int {
+  last_index(0, outer.ranks.size, at => outer.has(at, a) and inner.has(at, b))
+}
+
 // Cells whose keys have all been numbered, in any order.
 pub data Numbered<A, B, V> { outer: Numbering<A>, inner: Numbering<B>, values: List<V> }
+
+pub spec fn Numbered.is_valid<A: Key + Ordered, B: Key + Ordered, V>(self) -> Bool {
+  @outer.is_valid(@values.size) and @inner.is_valid(@values.size)
+}
+
+// The value of the last cell that has both keys, or none.
+pub spec fn Numbered.at<A: Key + Ordered, B: Key + Ordered, V>(self, a: A, b: B) -> V? {
+  at = last_cell(@outer, @inner, a, b)
+  if 0 <= at < @values.size { some(@values[at]) } else { none }
+}
 
 // Below this many cells, a job takes less time than it would to share it among threads.
 pub const min_parallel_cells = 2048

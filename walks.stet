@@ -7,6 +7,18 @@ pub spec fn value_in<K: Key + Ordered, T>(entries: [Entry<K, T>], key: K) -> T? 
   if at < 0 { none } else { some(entries[at].value) }
 }
 
+// The last index in `first..end` that passes a test, or -1.
+pub spec fn last_index(first: Int, end: Int, passes: fn(Int) -> Bool) -> Int {
+  opaque
+
+  decreases end - first
+  claim result == -1 or (first <= result < end and passes(result))
+  claim every at in first..end { at <= result or not passes(at) }
+
+  if end <= first { return -1 }
+  if passes(end - 1) { end - 1 } else { last_index(first, end - 1, passes) }
+}
+
 // Whether `rest` is what's left of `entries` after the first `done`.
 pub spec fn has_reached<K: Key + Ordered, T>(
   rest: Iter<K, T>,
