@@ -1,6 +1,9 @@
 // Gathers lines into groups, and combines the cells that meet.
+import sorted { Entry, SortedMap }
 import ./lines { Lines }
-import ./numbering { Numbered, Numbering, in_order, renumber }
+import ./numbering { Numbered, Numbering, ascend, in_order, is_rank, rank_of, renumber }
+import ./regrouping { fed, gathered }
+import ./walks { has_reached, is_done, is_next, last_index }
 
 // Remembers which result is at each place, which is a group and an inner rank. A group's lines
 // usually come one after another. For as long as they do, a place can only have been fed if it's
@@ -9,34 +12,175 @@ type Places {
   groups: List<u32>,                 // For each result.
   ranks: List<u32>,                  // For each result.
   latest: List<Int>,                 // The last result at each inner rank, or -1.
-  run_start: Int = 0,                // The first result of the group that's being fed.
+  group: u32 = 0,                    // The group that's being fed.
+  run_start: Size = 0,               // That group's first result.
   all: Map<(u32, u32), ()>? = none,  // Every result's place, once any group has come up again.
 }
+  claim @groups.size == @ranks.size and every rank in @ranks { rank < @latest.size }
+  // No two results have the same place.
+  claim every j in 0..@groups.size {
+    every i in 0..j { @groups[i] != @groups[j] or @ranks[i] != @ranks[j] }
+  }
+  claim if @all is some(all) {
+    all.size == @groups.size
+      and every at in 0..all.size { all.entry_list()[at].key == (@groups[at], @ranks[at]) }
+  }
+  claim if @all is none {
+    @run_start <= @groups.size
+      and (every at in 0..@groups.size { (@groups[at] == @group) == (at >= @run_start) })
+      and (every at in @run_start..@groups.size {
+        @ranks[at] < @latest.size and @latest[@ranks[at]] == at
+      })
+      and every rank, at in @latest {
+        at < @groups.size and (at < @run_start or @ranks[at] == rank)
+      }
+  }
 
-// Says that the next line is in another group than the last one was.
-fn Places.change_group(edit self, is_new: Bool) {
+// The position of a place's result, or -1.
+spec fn position(groups: [u32], ranks: [u32], group: Int, rank: Int) -> Int {
+  last_index(
+    0,
+    groups.size,
+    at => 0 <= at < min(groups.size, ranks.size) and groups[at] == group and ranks[at] == rank,
+  )
+}
+
+// A place's result, or none.
+spec fn Places.result<V>(self, values: [V], group: Int, rank: Int) -> V? {
+  at = position(@groups, @ranks, group, rank)
+  if 0 <= at < values.size { some(values[at]) } else { none }
+}
+
+// Says which group the next line is in.
+fn Places.start_line(edit self, group: u32, is_new: Bool) {
+  proved require if is_new {
+    every each in @groups { each != group }
+  }
+
+  claim @group == group
+
+  if group == @group { return }
+  @group = group
   @run_start = @groups.size
   if is_new or @all is not none { return }
   var all = Map<(u32, u32), ()>()
-  for at, group in @groups { all[(group, @ranks[at])] = () }
+  for done, each in @groups {
+    invariant all.size == done
+    invariant every at in 0..done { all.entry_list()[at].key == (@groups[at], @ranks[at]) }
+
+    all[(each, @ranks[done])] = ()
+  }
+
   @all = all
 }
 
-// Returns the position of a place's result. A new place gets the next position.
-inline fn Places.find(edit self, group: u32, rank: u32) -> Int {
+// Returns the position of the group's result at a rank. A new place gets the next position.
+inline fn Places.find(edit self, rank: u32) -> Int {
+  spec known = position(old @groups, old @ranks, old @group, rank)
+
+  require rank < @latest.size
+  claim if known >= 0 {
+    result == known and @groups == old @groups and @ranks == old @ranks
+  } else {
+    result == old @groups.size
+      and @groups == old @groups + [@group]
+      and @ranks == old @ranks + [rank]
+  }
+
   at = if edit @all is some(all) {
-    all.position_or_insert((group, rank), ())
+    all.position_or_insert((@group, rank), ())
   } else {
     if @latest[rank] < @run_start { @latest[rank] = @groups.size }
     @latest[rank]
   }
 
   if at == @groups.size {
-    @groups.push(group)
+    @groups.push(@group)
     @ranks.push(rank)
   }
 
   at
+}
+
+// Feeds a value into the group's result at a rank.
+inline fn Places.feed<V: Copy + Owned, E>(
+  edit self,
+  edit values: List<V>,
+  rank: u32,
+  value: V,
+  combine: fn(take V, V) -> V fails E,
+) fails E {
+  proved require values.size == @groups.size
+  claim if succeeds { values.size == @groups.size and @has_only_fed(old self) }
+  claim if succeeds {
+    every g: Int, r: Int {
+      so_far = (old self).result(old values, g, r)
+      identical(
+        @result(values, g, r),
+        if g == @group and r == rank { fed(so_far, some(value), combine) } else { so_far },
+      )
+    }
+  }
+
+  if edit values.get(@find(rank)) is some(stored) {
+    // The result so far is moved out, since copying one that grows would take quadratic time.
+    so_far = replace(edit stored, value)
+    stored = combine(so_far, value)
+  } else {
+    values.push(value)
+  }
+}
+
+// Whether it has gained results in no other group than the one that's being fed.
+spec fn Places.has_only_fed(self, before: Places) -> Bool {
+  @group == before.group
+    and @latest.size == before.latest.size
+    and @groups.size >= before.groups.size
+    and every at, each in @groups {
+      each == if at < before.groups.size { before.groups[at] } else { @group }
+    }
+}
+
+// Feeds each of a line's cells into the group's result at its rank among `_keys`.
+inline fn Places.feed_line<B: Key + Ordered + Copy + Owned, V: Copy + Owned, E>(
+  edit self,
+  edit values: List<V>,
+  line: SortedMap<B, V>,
+  ranks: [u32],
+  _keys: [B],
+  combine: fn(take V, V) -> V fails E,
+) fails E {
+  spec cells = line.entries()
+
+  proved require values.size == @groups.size, line.is_valid(), ascend(_keys)
+  proved require ranks.size == cells.size
+    and every at, cell in cells { is_rank(_keys, ranks[at], cell.key) }
+  claim if succeeds { values.size == @groups.size and @has_only_fed(old self) }
+  claim if succeeds {
+    every g: Int, b: B {
+      so_far = (old self).result(old values, g, rank_of(_keys, b))
+      identical(
+        @result(values, g, rank_of(_keys, b)),
+        if g == @group { fed(so_far, line.value_of(b), combine) } else { so_far },
+      )
+    }
+  }
+
+  for done, cell in line.iter() {
+    invariant has_reached(_rest, cells, done), values.size == @groups.size, @has_only_fed(old self)
+    invariant every g: Int, b: B {
+      so_far = (old self).result(old values, g, rank_of(_keys, b))
+      is_fed = g == @group and is_done(cells, done, b)
+      identical(
+        @result(values, g, rank_of(_keys, b)),
+        if is_fed { fed(so_far, line.value_of(b), combine) } else { so_far },
+      )
+    }
+
+    prove is_next(cells, done, cell)
+    prove every b: B { (rank_of(_keys, b) == ranks[done]) == (b == cell.key) }
+    @feed(edit values, ranks[done], cell.value, combine)
+  }
 }
 
 // `size` is the number of cells in `lines`.
@@ -46,36 +190,74 @@ pub fn regrouped<A: Key + Ordered + Copy + Owned, B: Key + Ordered + Copy + Owne
   key_of: fn(A) -> K fails E,
   combine: fn(take V, V) -> V fails E,
 ) -> Numbered<K, B, V> fails E {
+  spec entries = lines.by_key.entries()
+
+  claim if succeeds {
+    result.is_valid() and every k: K, b: B {
+      identical(result.at(k, b), gathered(entries, entries.size, k, b, key_of, combine))
+    }
+  }
+
   cells = lines.entries(size)
   Numbering { keys, ranks } = Numbering<B>.of(cells, cell => cell.key)
 
-  var seen = Map<K, ()>(), values = List<V>(), done = 0, last_group = -1
+  spec var fed_count = 0
+  var seen = Map<K, ()>(), values = List<V>(), start = 0
   var places = Places { groups: [], ranks: [], latest: List.filled(keys.size, -1) }
-  for line in lines.by_key.iter() {
-    group_count = seen.size
-    group = seen.position_or_insert(key_of(line.key), ())
-    if group != last_group { places.change_group(is_new: group == group_count) }
-    last_group = group
-
-    for at in done..done + line.value.size {
-      value = cells[at].value
-      if edit values.get(places.find(u32(group), ranks[at])) is some(stored) {
-        // The result so far is moved out, since copying one that grows would take quadratic time.
-        so_far = replace(edit stored, value)
-        stored = combine(so_far, value)
-      } else {
-        values.push(value)
-      }
+  for done, line in lines.by_key.iter() {
+    invariant has_reached(_rest, entries, done),
+      start == lines.start(done),
+      values.size == places.groups.size
+    invariant every group in places.groups { group < seen.size }
+    invariant places.latest.size == keys.size, fed_count == done
+    invariant every k: K, b: B {
+      identical(
+        places.result(values, seen.position(k) else -1, rank_of(keys, b)),
+        gathered(entries, done, k, b, key_of, combine),
+      )
     }
 
-    done += line.value.size
+    prove is_next(entries, done, line)
+    group_count = seen.size
+    group = seen.position_or_insert(key_of(line.key), ())
+    places.start_line(u32(group), is_new: group == group_count)
+    end = start + line.value.size
+    places.feed_line(edit values, line.value, ranks[start..end], keys, combine)
+    start = end
+    spec fed_count += 1
   }
 
+  prove fed_count == entries.size
+  prove every k: K, b: B {
+    identical(
+      places.result(values, seen.position(k) else -1, rank_of(keys, b)),
+      gathered(entries, entries.size, k, b, key_of, combine),
+    )
+  }
+
+  places.numbered(seen, keys, values)
+}
+
+// Gives each result its keys. `seen` has each group's key, at that group's position.
+fn Places.numbered<K: Key + Ordered + Copy + Owned, B: Key + Ordered + Copy + Owned, V: Copy + Owned>(
+  take self,
+  take seen: Map<K, ()>,
+  take keys: List<B>,
+  take values: List<V>,
+) -> Numbered<K, B, V> {
+  proved require values.size == @groups.size, @latest.size == keys.size, ascend(keys)
+  proved require every group in @groups { group < seen.size }
+  claim result.is_valid()
+  claim every k: K, b: B {
+    identical(result.at(k, b), @result(values, seen.position(k) else -1, rank_of(keys, b)))
+  }
+
+  var Places { groups, ranks, .. } = take self
   (group_keys, group_ranks) = in_order(seen)
-  renumber(edit places.groups, group_ranks)
+  renumber(edit groups, group_ranks)
   Numbered {
-    outer: Numbering { keys: group_keys, ranks: places.groups },
-    inner: Numbering { keys, ranks: places.ranks },
+    outer: Numbering { keys: group_keys, ranks: groups },
+    inner: Numbering { keys, ranks },
     values,
   }
 }

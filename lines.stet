@@ -223,12 +223,42 @@ internal fn Lines.remove_crossing(edit self, inner: B, crossing: SortedMap<A, V>
 
 pub fn Lines.line_count(self, outer: Span<A>) -> Int { narrow(@by_key.iter(), outer).count() }
 
+// The number of cells in the first `count` lines.
+pub spec fn Lines.start(self, count: Int) -> Int {
+  decreases count
+  claim result >= 0
+
+  if not (0 < count <= @by_key.entries().size) { return 0 }
+  @start(count - 1) + @by_key.entries()[count - 1].value.size
+}
+
+// Whether `cells` has the cells of the first `count` lines, line by line.
+pub spec fn Lines.is_listed(self, count: Int, cells: [read Entry<B, V>]) -> Bool {
+  0 <= count <= @by_key.entries().size and cells.size == @start(count) and every rank in 0..count {
+    line = @by_key.entries()[rank].value.entries()
+    @start(rank) + line.size <= cells.size
+      and every at in 0..line.size { identical(cells[@start(rank) + at], line[at]) }
+  }
+}
+
 // Lends every cell's inner key and value, line by line. `size` is the number of them.
 pub fn Lines.entries(self, size: Size) -> List<read Entry<B, V>> {
+  claim @is_listed(@by_key.size, result)
+
   var entries = List<read Entry<B, V>>()
   entries.reserve(size)
-  for line in @by_key.iter() {
-    for entry in line.value.iter() { entries.push(entry) }
+  for done, line in @by_key.iter() {
+    invariant has_reached(_rest, @by_key.entries(), done), @is_listed(done, entries)
+
+    prove is_next(@by_key.entries(), done, line)
+    spec before = entries
+    for at, entry in line.value.iter() {
+      invariant has_reached(_rest, line.value.entries(), at), entries.size == before.size + at
+      invariant every i in 0..before.size { identical(entries[i], before[i]) }
+      invariant every i in 0..at { identical(entries[before.size + i], line.value.entries()[i]) }
+
+      entries.push(entry)
+    }
   }
 
   entries
@@ -236,7 +266,27 @@ pub fn Lines.entries(self, size: Size) -> List<read Entry<B, V>> {
 
 // The outer key of each cell, in the order of `entries`.
 pub fn Lines.numbering(self) -> Numbering<A> {
+  claim result.is_valid(@start(@by_key.size)) and @is_ranked(@by_key.size, result.ranks)
+  claim identical(result.keys, @by_key.entries().map(line => line.key))
+
   var ranks = List<u32>()
-  for rank, line in @by_key.iter() { ranks.grow_by(line.value.size, u32(rank)) }
+  for rank, line in @by_key.iter() {
+    invariant has_reached(_rest, @by_key.entries(), rank), @is_ranked(rank, ranks)
+
+    prove is_next(@by_key.entries(), rank, line)
+    ranks.grow_by(line.value.size, u32(rank))
+  }
+
+  proof @by_key.is_ascending_when_valid()
   Numbering { keys: @by_key.keys(), ranks }
+}
+
+// Whether `ranks` has the line of each cell in the first `count` lines.
+pub spec fn Lines.is_ranked(self, count: Int, ranks: [u32]) -> Bool {
+  ranks.size == @start(count)
+    and (every at, rank in ranks { rank < count and @start(rank) <= at < @start(rank + 1) })
+    and every rank in 0..count {
+      @start(rank + 1) <= ranks.size
+        and every at in @start(rank)..@start(rank + 1) { ranks[at] == rank }
+    }
 }

@@ -19,6 +19,16 @@ pub spec fn is_rank<K: Key + Ordered>(keys: [K], rank: Int, key: K) -> Bool {
   0 <= rank < keys.size and keys[rank] == key
 }
 
+// Where `key` is in `keys`, or -1.
+pub spec fn rank_of<K: Key + Ordered>(keys: [K], key: K) -> Int {
+  opaque
+
+  claim result == -1 or is_rank(keys, result, key)
+  claim every rank in 0..keys.size { rank <= result or keys[rank] != key }
+
+  last_index(0, keys.size, rank => is_rank(keys, rank, key))
+}
+
 // Whether it has a key for each of `count` cells.
 pub spec fn Numbering.is_valid<K: Key + Ordered>(self, count: Int) -> Bool {
   ascend(@keys) and @ranks.size == count and every rank in @ranks { rank < @keys.size }
