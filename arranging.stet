@@ -5,10 +5,8 @@
 // is sorted there.
 import parallel
 import sorted { SortedMap }
+import ./members { Member, lines_of }
 import ./numbering { Numbering, min_parallel_cells }
-
-// A cell, with its line's position in its batch and its key's rank in that line.
-data Member<V> { line: u32, rank: u32, value: read V }
 
 const cells_per_batch = min_parallel_cells / 2
 const max_batches = 128
@@ -16,12 +14,13 @@ const max_dealers = 16
 
 // Returns a line for each of `outer`'s keys, in batches. Of two cells with the same keys, it keeps
 // the later.
-pub fn arranged<A, B: Key + Ordered + Copy + Owned, V: Copy + Owned, T>(
+internal fn arranged<A: Key + Ordered, B: Key + Ordered + Copy + Owned, V: Copy + Owned, T>(
   outer: Numbering<A>,
   inner: Numbering<B>,
   cells: [T],
   value_of: pure fn(T) -> read V,
 ) -> List<List<SortedMap<B, V>>> {
+  proved require outer.is_valid(cells.size), inner.is_valid(cells.size)
   claim every batch in result {
     every line in batch { line.is_valid() }
   }
@@ -60,58 +59,4 @@ pub fn arranged<A, B: Key + Ordered + Copy + Owned, V: Copy + Owned, T>(
     pieces = dealt.map(batches => batches[batch][..])
     lines_of<B, V>(pieces, min(1 << shift, line_count - (batch << shift)), inner.keys)
   })
-}
-
-// Builds one batch's lines.
-fn lines_of<B: Key + Ordered + Copy + Owned, V: Copy + Owned>(
-  pieces: [[Member<V>]],
-  line_count: Int,
-  keys: [B],
-) -> List<SortedMap<B, V>> {
-  claim every line in result { line.is_valid() }
-
-  var starts = List.filled(line_count + 1, 0), total = 0
-  for piece in pieces {
-    for member in piece { starts[member.line] += 1 }
-  }
-
-  for edit start in starts {
-    total += start
-    start = total
-  }
-
-  // Each start is at its line's end now, and moves back as the line is filled.
-  filler = pieces.first_where(piece => not piece.is_empty())?.first() else return []
-  var members = List.filled(total, filler)
-  for piece in reverse pieces {
-    for member in reverse piece {
-      starts[member.line] -= 1
-      members[starts[member.line]] = member
-    }
-  }
-
-  List.filled_by(
-    line_count,
-    line => line_of<B, V>(edit members[starts[line]..starts[line + 1]], keys),
-  )
-}
-
-// How many cells ahead to ask for a key, so that it has come from memory when it's needed.
-const prefetch_distance = 16
-
-fn line_of<B: Key + Ordered + Copy + Owned, V: Copy + Owned>(
-  edit members: [Member<V>],
-  keys: [B],
-) -> SortedMap<B, V> {
-  claim result.is_valid()
-
-  if not members.is_sorted_by(member => member.rank) { members.sort_by_int(member => member.rank) }
-
-  var line = SortedMap<B, V>.new()
-  for at, member in members {
-    if members.get(at + prefetch_distance) is some(later) { keys.prefetch(later.rank) }
-    _ = line.put(keys[member.rank], member.value)
-  }
-
-  line
 }

@@ -93,6 +93,8 @@ pub fn Table.of(cells: [(R, C, V)]) -> Table<R, C, V> {
 const min_numbered_cells = 32
 
 fn Table.of_draft(take by_row: Draft<R, C, V>) -> Table<R, C, V> {
+  proved require by_row.is_whole()
+
   if by_row.values.size >= min_numbered_cells { return Table.of_rows(by_row.numbered()) }
 
   Draft { outer, inner, values } = take by_row
@@ -102,6 +104,8 @@ fn Table.of_draft(take by_row: Draft<R, C, V>) -> Table<R, C, V> {
 }
 
 fn Table.of_rows(take cells: Numbered<R, C, V>) -> Table<R, C, V> {
+  proved require cells.is_valid()
+
   Numbered { outer, inner, values } = take cells
   Table.arranged(outer, inner, values, value => value)
 }
@@ -112,6 +116,8 @@ fn Table.arranged<R, C, V, T>(
   cells: [T],
   value_of: pure fn(T) -> read V,
 ) -> Table<R, C, V> {
+  proved require rows.is_valid(cells.size), columns.is_valid(cells.size)
+
   row_lines = arranged<R, C, V, T>(rows, columns, cells, value_of)
   column_lines = arranged<C, R, V, T>(columns, rows, cells, value_of)
   Table {

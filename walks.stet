@@ -43,3 +43,10 @@ pub spec fn is_next<K: Key + Ordered, T>(
 ) -> Bool {
   index_of(entries, entry.key) == done and identical(entries[done], entry)
 }
+
+// The items of the first `count` lists, in order.
+pub spec fn joined<T: Exact>(lists: [[T]], count: Int) -> [T] {
+  decreases count
+
+  if 0 < count <= lists.size { joined(lists, count - 1) + lists[count - 1] } else { [] }
+}
