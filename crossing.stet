@@ -132,6 +132,6 @@ internal fn put_back<A: Key + Ordered + Copy + Owned, B: Key + Ordered + Copy + 
   }
 }
 
-spec fn unless_empty<B: Key + Ordered, V>(line: SortedMap<B, V>) -> SortedMap<B, V>? {
+pub spec fn unless_empty<B: Key + Ordered, V>(line: SortedMap<B, V>) -> SortedMap<B, V>? {
   if line.size == 0 { none } else { some(line) }
 }

@@ -24,7 +24,12 @@ pub spec fn Draft.is_whole(self) -> Bool {
 // The value of a cell in the lines that have been ended, or none.
 pub spec fn Draft.at(self, a: A, b: B) -> V? {
   opaque
-  at = last_index(0, @outer.ranks.size, i => @outer.has(i, a) and @has_inner(i, b))
+  @among_first(@outer.ranks.size, a, b)
+}
+
+// The same, of its first `count` cells.
+pub spec fn Draft.among_first(self, count: Int, a: A, b: B) -> V? {
+  at = last_index(0, count, i => @outer.has(i, a) and @has_inner(i, b))
   if 0 <= at < @values.size { some(@values[at]) } else { none }
 }
 

@@ -1,10 +1,12 @@
 // A table's cells, arranged along one axis. A line is a row or a column, so whatever is written
 // here serves both.
 import sorted { Entry, SortedMap, index_of }
-import ./crossing { put_back, remove_from_each, take_out, total_of }
-import ./numbering { Numbering }
+import ./crossing { put_back, remove_from_each, take_out, total_of, unless_empty }
+import ./numbering { Numbering, ascend, rank_of }
 import ./span { Span, narrow }
-import ./walks { has_reached, is_done, is_next }
+import ./walks {
+  count_in, has_reached, is_done, is_next, joined, keys_are_counted, list_is_in_joined,
+}
 
 // Finding anything in a line takes several trips to memory, so even a few are worth sharing out.
 pub const min_parallel_lines = 16
@@ -50,20 +52,132 @@ internal fn Lines.of(
   take keys: List<A>,
   take batches: List<List<SortedMap<B, V>>>,
 ) -> Lines<A, B, V> {
-  proved require every batch in batches {
-    every line in batch { line.is_valid() }
+  spec all_keys = old keys
+  spec all_batches = old batches
+  spec lines = joined(all_batches, all_batches.size)
+
+  proved require ascend(all_keys),
+    lines.size == all_keys.size,
+    every line in lines { line.is_valid() }
+  claim every a: A, b: B {
+    rank = rank_of(all_keys, a)
+    identical(result.at(a, b), if rank < 0 { none } else { lines[rank].value_of(b) })
   }
 
   var by_key = SortedMap<A, SortedMap<B, V>>.new()
   keys.reverse()
-  for batch in take batches {
-    for line in take batch {
+  for done, batch in take batches {
+    invariant is_filled(by_key, keys, all_keys, lines, joined(all_batches, done).size)
+
+    spec start = joined(all_batches, done).size
+    proof list_is_in_joined(all_batches, all_batches.size, done)
+    for at, line in take batch {
+      invariant is_filled(by_key, keys, all_keys, lines, start + at)
+
       key = keys.pop() else panic("each line has a key")
+      prove identical(line, lines[start + at]) and key == all_keys[start + at]
+      prove every a: A { (rank_of(all_keys, a) == start + at) == (a == key) }
       if not line.is_empty() { _ = by_key.put(key, line) }
     }
   }
 
+  prove every line in by_key.entries() { identical(by_key.value_of(line.key), some(line.value)) }
   Lines { by_key }
+}
+
+// Whether `by_key` has the first `count` lines, and `unused` has the other keys, last first.
+spec fn is_filled<A: Key + Ordered, B: Key + Ordered, V>(
+  by_key: SortedMap<A, SortedMap<B, V>>,
+  unused: [A],
+  keys: [A],
+  lines: [SortedMap<B, V>],
+  count: Int,
+) -> Bool {
+  by_key.is_valid()
+    and 0 <= count <= lines.size
+    and unused.size == keys.size - count
+    and (every at, key in unused { key == keys[keys.size - 1 - at] })
+    and every a: A {
+      rank = rank_of(keys, a)
+      identical(
+        by_key.value_of(a),
+        if 0 <= rank < count { unless_empty(lines[rank]) } else { none },
+      )
+    }
+}
+
+pub fn Lines.cell_count(self) -> Size {
+  claim result == @total()
+
+  var count: Size = 0
+  for done, line in @by_key.iter() {
+    invariant has_reached(_rest, @by_key.entries(), done)
+    invariant count == @by_key.entries()[..done].sum(each => each.value.size)
+
+    count += line.value.size
+  }
+
+  count
+}
+
+// The same cells come to the same total along either axis.
+pub proof fn Lines.totals_agree(self, across: Lines<B, A, V>) {
+  require every a: A, b: B { identical(@at(a, b), across.at(b, a)) }
+
+  claim @total() == across.total()
+
+  (lines, crossings) = (@by_key.entries(), across.by_key.entries())
+  prove every at in 0..lines.size {
+    lines[at].value.size == crossings.sum(crossing => @count_at(lines[at].key, crossing.key))
+  } by {
+    @size_counts_crossings(across, at)
+  }
+
+  prove every at in 0..crossings.size {
+    crossings[at].value.size == lines.sum(line => @count_at(line.key, crossings[at].key))
+  } by {
+    across.size_counts_crossings(self, at)
+    sum_same(
+      lines,
+      line => @count_at(line.key, crossings[at].key),
+      line => across.count_at(crossings[at].key, line.key),
+    )
+  }
+
+  sum_by_rows_or_columns(
+    lines,
+    crossings,
+    (line, crossing) => @count_at(line.key, crossing.key),
+    line => line.value.size,
+    crossing => crossing.value.size,
+  )
+}
+
+spec fn Lines.count_at(self, outer: A, inner: B) -> Int {
+  if @at(outer, inner) is none { 0 } else { 1 }
+}
+
+// A line has a cell for each line of the other axis that it meets.
+proof fn Lines.size_counts_crossings(self, across: Lines<B, A, V>, at: Int) {
+  require 0 <= at < @by_key.entries().size
+  require every a: A, b: B { identical(@at(a, b), across.at(b, a)) }
+
+  claim @by_key.entries()[at].value.size
+    == across.by_key.entries().sum(crossing => @count_at(@by_key.entries()[at].key, crossing.key))
+
+  line = @by_key.entries()[at]
+  prove every cell in line.value.entries() { across.at(cell.key, line.key) is not none }
+  keys_are_counted(
+    line.value.entries(),
+    line.value.size,
+    across.by_key.entries(),
+    across.by_key.size,
+  )
+  sum_same(
+    across.by_key.entries(),
+    crossing => @count_at(line.key, crossing.key),
+    crossing => count_in(line.value.entries(), crossing.key),
+  )
 }
 
 pub fn Lines.get(self, outer: A, inner: B) -> read V? {

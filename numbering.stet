@@ -39,6 +39,22 @@ pub spec fn Numbering.has<K: Key + Ordered>(self, at: Int, key: K) -> Bool {
   0 <= at < @ranks.size and is_rank(@keys, @ranks[at], key)
 }
 
+// The position of the last cell in `first..end` that has both ranks, or -1.
+pub spec fn last_with_ranks(
+  outer: [u32],
+  inner: [u32],
+  first: Int,
+  end: Int,
+  line: Int,
+  rank: Int,
+) -> Int {
+  last_index(
+    first,
+    end,
+    at => 0 <= at < min(outer.size, inner.size) and outer[at] == line and inner[at] == rank,
+  )
+}
+
 // The position of the last cell that has both keys, or -1.
 pub spec fn last_cell<A: Key + Ordered, B: Key + Ordered>(
   outer: Numbering<A>,
@@ -46,7 +62,74 @@ pub spec fn last_cell<A: Key + Ordered, B: Key + Ordered>(
   a: A,
   b: B,
 ) -> Int {
+  opaque
+  spec count = outer.ranks.size
+
+  claim if outer.is_valid(count) and inner.is_valid(count) {
+    (line, rank) = (rank_of(outer.keys, a), rank_of(inner.keys, b))
+    result == last_with_ranks(outer.ranks, inner.ranks, 0, count, line, rank)
+  }
+
   last_index(0, outer.ranks.size, at => outer.has(at, a) and inner.has(at, b))
+}
+
+// Borrowed cells, and the ranks of each one's keys.
+pub data Ranked<T> { outer: [u32], inner: [u32], cells: [T] }
+  where outer.size == cells.size and inner.size == cells.size
+
+// The value of the last cell in `first..end` that has both ranks, or none.
+pub spec fn Ranked.last_value<T, V>(
+  self,
+  value_of: pure fn(T) -> read V,
+  first: Int,
+  end: Int,
+  line: Int,
+  rank: Int,
+) -> V? {
+  opaque
+  value_at<T, V>(@cells, value_of, last_with_ranks(@outer, @inner, first, end, line, rank))
+}
+
+pub spec fn value_at<T, V>(cells: [T], value_of: pure fn(T) -> read V, at: Int) -> V? {
+  if 0 <= at < cells.size { some(value_of(cells[at])) } else { none }
+}
+
+pub proof fn Ranked.next_cell_wins<T, V>(
+  self,
+  value_of: pure fn(T) -> read V,
+  first: Int,
+  at: Int,
+  line: Int,
+  rank: Int,
+) {
+  spec earlier = @last_value<V>(value_of, first, at, line, rank)
+
+  require 0 <= first <= at < @cells.size
+
+  claim identical(
+    @last_value<V>(value_of, first, at + 1, line, rank),
+    if @outer[at] == line and @inner[at] == rank {
+      value_at<T, V>(@cells, value_of, at)
+    } else {
+      earlier
+    },
+  )
+}
+
+pub proof fn Ranked.later_cells_win<T, V>(
+  self,
+  value_of: pure fn(T) -> read V,
+  middle: Int,
+  end: Int,
+  line: Int,
+  rank: Int,
+) {
+  spec earlier = @last_value<V>(value_of, 0, middle, line, rank)
+  spec later = @last_value<V>(value_of, middle, end, line, rank)
+
+  require 0 <= middle <= end
+
+  claim identical(@last_value<V>(value_of, 0, end, line, rank), later else earlier)
 }
 
 // Cells whose keys have all been numbered, in any order.

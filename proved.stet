@@ -8,7 +8,7 @@ pub type Edit = put(Text, Int, Int) | remove(Text, Int) | remove_row(Text) | rem
 
 // The other laws are about a valid table, and no series of edits makes any other.
 pub fn after_edits(start: [(Text, Int, Int)], edits: [Edit]) -> Marks {
-  tested claim result.is_valid()
+  claim result.is_valid()
 
   var marks = Marks.of(start)
   for step in edits {

@@ -9,7 +9,7 @@ import ./draft { Draft }
 import ./groups { regrouped }
 import ./index { Index, is_worth_indexing }
 import ./lines { Lines }
-import ./numbering { Numbered, Numbering }
+import ./numbering { Numbered, Numbering, Ranked, last_cell, value_at }
 import ./regrouping { gathered }
 import ./span
 import ./spread { is_covered, spread }
@@ -61,19 +61,31 @@ pub fn Table.new() -> Table<R, C, V> {
 // Returns a table with the given (row, column, value) cells. If two have the same keys, the later
 // one is kept.
 pub fn Table.of(cells: [(R, C, V)]) -> Table<R, C, V> {
-  tested claim result.is_valid()
-  tested claim every r: R, c: C {
+  claim result.is_valid()
+  claim every r: R, c: C { identical(result.at(r, c), last_listed(cells, r, c)) }
+  claim every r: R, c: C {
     (result.at(r, c) is not none) == cells.any(cell => cell.0 == r and cell.1 == c)
   }
 
   if cells.size < min_numbered_cells {
     var table = Table<R, C, V>.new()
-    for (row, column, value) in cells { _ = table.put(row, column, value) }
+    for done, (row, column, value) in cells {
+      invariant table.is_valid()
+      invariant every r: R, c: C { identical(table.at(r, c), last_listed(cells[..done], r, c)) }
+
+      _ = table.put(row, column, value)
+    }
+
     return table
   }
 
   rows = Numbering<R>.of(cells, cell => cell.0)
   columns = Numbering<C>.of(cells, cell => cell.1)
+  prove every r: R, c: C {
+    last_cell(rows, columns, r, c)
+      == (cells.find_last_where(cell => cell.0 == r and cell.1 == c) else -1)
+  }
+
   if not is_worth_indexing(cells.size) {
     return Table.arranged(rows, columns, cells, cell => cell.2)
   }
@@ -94,17 +106,28 @@ const min_numbered_cells = 32
 
 fn Table.of_draft(take by_row: Draft<R, C, V>) -> Table<R, C, V> {
   proved require by_row.is_whole()
+  claim result.is_valid()
+  claim every r: R, c: C { identical(result.at(r, c), by_row.at(r, c)) }
 
   if by_row.values.size >= min_numbered_cells { return Table.of_rows(by_row.numbered()) }
 
+  spec draft = by_row
   Draft { outer, inner, values } = take by_row
   var table = Table<R, C, V>.new()
-  for at, value in take values { _ = table.put(outer.keys[outer.ranks[at]], inner[at], value) }
+  for at, value in take values {
+    invariant table.is_valid()
+    invariant every r: R, c: C { identical(table.at(r, c), draft.among_first(at, r, c)) }
+
+    _ = table.put(outer.keys[outer.ranks[at]], inner[at], value)
+  }
+
   table
 }
 
 fn Table.of_rows(take cells: Numbered<R, C, V>) -> Table<R, C, V> {
   proved require cells.is_valid()
+  claim result.is_valid()
+  claim every r: R, c: C { identical(result.at(r, c), cells.at(r, c)) }
 
   Numbered { outer, inner, values } = take cells
   Table.arranged(outer, inner, values, value => value)
@@ -117,14 +140,37 @@ fn Table.arranged<R, C, V, T>(
   value_of: pure fn(T) -> read V,
 ) -> Table<R, C, V> {
   proved require rows.is_valid(cells.size), columns.is_valid(cells.size)
-
-  row_lines = arranged<R, C, V, T>(rows, columns, cells, value_of)
-  column_lines = arranged<C, R, V, T>(columns, rows, cells, value_of)
-  Table {
-    size: row_lines.sum(batch => batch.sum(line => line.size)),
-    by_row: Lines.of(rows.keys, row_lines),
-    by_column: Lines.of(columns.keys, column_lines),
+  claim result.is_valid() and result.index is none
+  claim every r: R, c: C {
+    identical(result.at(r, c), value_at<T, V>(cells, value_of, last_cell(rows, columns, r, c)))
   }
+
+  along_rows = Ranked { outer: rows.ranks, inner: columns.ranks, cells }
+  along_columns = Ranked { outer: columns.ranks, inner: rows.ranks, cells }
+  row_lines = arranged<C, V, T>(along_rows, value_of, rows.keys.size, columns.keys)
+  column_lines = arranged<R, V, T>(along_columns, value_of, columns.keys.size, rows.keys)
+  by_row = Lines.of(rows.keys, row_lines)
+  by_column = Lines.of(columns.keys, column_lines)
+  prove every r: R, c: C {
+    identical(
+      by_row.at(r, c),
+      value_at<T, V>(cells, value_of, last_cell(old rows, old columns, r, c)),
+    )
+  }
+
+  prove every r: R, c: C {
+    identical(
+      by_column.at(c, r),
+      value_at<T, V>(cells, value_of, last_cell(old columns, old rows, c, r)),
+    )
+  }
+
+  prove every r: R, c: C {
+    last_cell(old rows, old columns, r, c) == last_cell(old columns, old rows, c, r)
+  }
+
+  proof by_row.totals_agree(by_column)
+  Table { size: by_row.cell_count(), by_row, by_column }
 }
 
 // Replaces the index if the table has shrunk far below it.
@@ -298,7 +344,7 @@ pub fn Table.cells(self) -> List<Cell<R, C, V>> {
 
 // Returns a new table with the cells whose row is in `rows` and whose column is in `columns`.
 pub fn Table.within(self, rows: Span<R>, columns: Span<C>) -> Table<R, C, V> {
-  tested claim if @is_valid() {
+  claim if @is_valid() {
     result.is_valid() and every r: R, c: C {
       identical(result.at(r, c), if rows.has(r) and columns.has(c) { @at(r, c) } else { none })
     }
@@ -335,7 +381,7 @@ pub fn Table.regroup_rows<R, C, V, K: Key + Ordered + Copy + Owned, E>(
 ) -> Table<K, C, V> fails E {
   spec rows = @rows().entries()
 
-  tested claim if succeeds and @is_valid() {
+  claim if succeeds and @is_valid() {
     result.is_valid()
       and (every k: K, c: C {
         identical(result.at(k, c), gathered(rows, rows.size, k, c, key_of, combine))
@@ -357,7 +403,7 @@ pub fn Table.regroup_columns<R, C, V, K: Key + Ordered + Copy + Owned, E>(
 ) -> Table<R, K, V> fails E {
   spec columns = @columns().entries()
 
-  tested claim if succeeds and @is_valid() {
+  claim if succeeds and @is_valid() {
     result.is_valid()
       and (every r: R, k: K {
         identical(result.at(r, k), gathered(columns, columns.size, k, r, key_of, combine))
@@ -375,7 +421,7 @@ pub fn Table.regroup_columns<R, C, V, K: Key + Ordered + Copy + Owned, E>(
 // another type, such as a total and a count.
 pub fn Table.map<R, C, V, U: Copy + Owned, E>(self, f: fn(R, C, V) -> U fails E) -> Table<R, C, U>
     fails E {
-  tested claim if succeeds and @is_valid() {
+  claim if succeeds and @is_valid() {
     result.is_valid() and every r: R, c: C {
       if @at(r, c) is some(v) {
         f(r, c, v) returns u and identical(result.at(r, c), some(u))
@@ -395,7 +441,7 @@ pub fn Table.combine_shared<R, C, V, W: Copy + Owned, U: Copy + Owned, E>(
   other: Table<R, C, W>,
   combine: fn(V, W) -> U fails E,
 ) -> Table<R, C, U> fails E {
-  tested claim if succeeds and @is_valid() and other.is_valid() {
+  claim if succeeds and @is_valid() and other.is_valid() {
     result.is_valid() and every r: R, c: C {
       if @at(r, c) is some(v) and other.at(r, c) is some(w) {
         combine(v, w) returns u and identical(result.at(r, c), some(u))
@@ -417,7 +463,7 @@ pub fn Table.combine_all<R, C, V, W: Copy + Owned, U: Copy + Owned, E>(
   other: Table<R, C, W>,
   combine: fn(V?, W?) -> U fails E,
 ) -> Table<R, C, U> fails E {
-  tested claim if succeeds and @is_valid() and other.is_valid() {
+  claim if succeeds and @is_valid() and other.is_valid() {
     result.is_valid() and every r: R, c: C {
       (v, w) = (@at(r, c), other.at(r, c))
       if v is none and w is none {
@@ -496,6 +542,12 @@ pub spec fn Table.is_valid(self) -> Bool {
 
 // The value of a cell, as `get` returns it.
 pub spec fn Table.at(self, row: R, column: C) -> V? { @by_row.at(row, column) }
+
+// The value of the last of `cells` that has these keys, or none.
+pub spec fn last_listed<R: Key, C: Key, V>(cells: [(R, C, V)], row: R, column: C) -> V? {
+  found = cells.find_last_where(cell => cell.0 == row and cell.1 == column)
+  if found is some(at) { some(cells[at].2) } else { none }
+}
 
 // Whether `values` has just the cells of `row`, and is none exactly when there aren't any.
 pub spec fn Table.is_row(self, row: R, values: SortedMap<C, V>?) -> Bool {

@@ -50,3 +50,48 @@ pub spec fn joined<T: Exact>(lists: [[T]], count: Int) -> [T] {
 
   if 0 < count <= lists.size { joined(lists, count - 1) + lists[count - 1] } else { [] }
 }
+
+// Each list's items come straight after those of the lists before it.
+pub proof fn list_is_in_joined<T: Exact>(lists: [[T]], count: Int, at: Int) {
+  spec start = joined(lists, at).size
+
+  require 0 <= at < count <= lists.size
+  decreases count
+
+  claim start + lists[at].size <= joined(lists, count).size
+    and every i, item in lists[at] { identical(joined(lists, count)[start + i], item) }
+
+  if at + 1 < count { list_is_in_joined(lists, count - 1, at) }
+}
+
+// 1 if an entry has this key, and otherwise 0.
+pub spec fn count_in<K: Key + Ordered, T>(entries: [Entry<K, T>], key: K) -> Int {
+  if index_of(entries, key) < 0 { 0 } else { 1 }
+}
+
+// If the first `count` of `all` have just the first `found` of the keys of `part`, counting them
+// finds that many.
+pub proof fn keys_are_counted<K: Key + Ordered, T, U>(
+  part: [Entry<K, T>],
+  found: Int,
+  all: [Entry<K, U>],
+  count: Int,
+) {
+  require has_distinct_keys(part),
+    has_distinct_keys(all),
+    0 <= found <= part.size,
+    0 <= count <= all.size
+  require every at, entry in part {
+    index_of(all, entry.key) >= 0 and is_done(all, count, entry.key) == (at < found)
+  }
+
+  decreases count
+
+  claim all[..count].sum(entry => count_in(part, entry.key)) == found
+
+  if found > 0 { prove is_done(all, count, part[found - 1].key) }
+  if count == 0 { return }
+  last = index_of(part, all[count - 1].key)
+  prove last < 0 or last == found - 1
+  keys_are_counted(part, found - count_in(part, all[count - 1].key), all, count - 1)
+}
