@@ -6,7 +6,7 @@ type Marks = Table<Text, Int, Int>
 
 pub type Edit = put(Text, Int, Int) | remove(Text, Int) | remove_row(Text) | remove_column(Int)
 
-// The other laws are about a valid table, and no series of edits makes any other.
+// No series of edits leaves a table's rows, columns and size at odds.
 pub fn after_edits(start: [(Text, Int, Int)], edits: [Edit]) -> Marks {
   claim result.is_valid()
 
@@ -24,8 +24,6 @@ pub fn after_edits(start: [(Text, Int, Int)], edits: [Edit]) -> Marks {
 }
 
 pub proof fn rows_and_columns_agree(marks: Marks, row: Text, column: Int) {
-  require marks.is_valid()
-
   claim marks.row(row)?.get(column) == marks.at(row, column)
   claim marks.column(column)?.get(row) == marks.at(row, column)
   claim marks.rows().get(row)?.get(column) == marks.at(row, column)
@@ -33,17 +31,13 @@ pub proof fn rows_and_columns_agree(marks: Marks, row: Text, column: Int) {
 }
 
 pub fn has_row(marks: Marks, row: Text) -> Bool {
-  claim if marks.is_valid() {
-    result == any column: Int { marks.at(row, column) is not none }
-  }
+  claim result == any column: Int { marks.at(row, column) is not none }
 
   marks.row(row) is not none
 }
 
 pub fn has_column(marks: Marks, column: Int) -> Bool {
-  claim if marks.is_valid() {
-    result == any row: Text { marks.at(row, column) is not none }
-  }
+  claim result == any row: Text { marks.at(row, column) is not none }
 
   marks.column(column) is not none
 }

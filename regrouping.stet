@@ -2,7 +2,11 @@
 import sorted { Entry, SortedMap }
 
 // What a cell holds once `value`, if there is one, has been fed into it.
-pub spec fn fed<V: Copy + Owned>(so_far: V?, value: V?, combine: fn(take V, V) -> V) -> V? {
+pub spec fn fed<V: Copy + Owned, E>(
+  so_far: V?,
+  value: V?,
+  combine: fn(take V, V) -> V fails E,
+) -> V? {
   if so_far is none { return value }
   if so_far is some(a) and value is some(b) and combine(a, b) returns combined {
     return some(combined)
@@ -13,13 +17,13 @@ pub spec fn fed<V: Copy + Owned>(so_far: V?, value: V?, combine: fn(take V, V) -
 
 // What the cell at (key, inner) holds once the first `count` lines have been regrouped. Each line
 // is fed in once if `key_of` gives it that key, and otherwise not at all.
-pub spec fn gathered<A: Key + Ordered, B: Key + Ordered, V: Copy + Owned, K: Key>(
+pub spec fn gathered<A: Key + Ordered, B: Key + Ordered, V: Copy + Owned, K: Key, E>(
   lines: [Entry<A, SortedMap<B, V>>],
   count: Int,
   key: K,
   inner: B,
-  key_of: fn(A) -> K,
-  combine: fn(take V, V) -> V,
+  key_of: fn(A) -> K fails E,
+  combine: fn(take V, V) -> V fails E,
 ) -> V? {
   decreases count
   claim if count <= lines.size {

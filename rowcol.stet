@@ -26,6 +26,7 @@ pub type Table<R: Key + Ordered + Copy + Owned, C: Key + Ordered + Copy + Owned,
   index: Index<R, C, V>? = none,
   pub readonly size: Size,  // The number of cells.
 }
+  claim @is_valid()
 
 // Two tables are equal if they have the same cells, however they came by them.
 Table<R, C, V: Equal> is Equal {
@@ -52,7 +53,7 @@ pub type Bound<K> = span.Bound<K>
 
 // Returns a table with no cells.
 pub fn Table.new() -> Table<R, C, V> {
-  claim result.is_valid() and result.size == 0
+  claim result.size == 0
   claim every r: R, c: C { result.at(r, c) is none }
 
   Table { by_row: Lines.new(), by_column: Lines.new(), size: 0 }
@@ -61,7 +62,6 @@ pub fn Table.new() -> Table<R, C, V> {
 // Returns a table with the given (row, column, value) cells. If two have the same keys, the later
 // one is kept.
 pub fn Table.of(cells: [(R, C, V)]) -> Table<R, C, V> {
-  claim result.is_valid()
   claim every r: R, c: C { identical(result.at(r, c), last_listed(cells, r, c)) }
   claim every r: R, c: C {
     (result.at(r, c) is not none) == cells.any(cell => cell.0 == r and cell.1 == c)
@@ -70,7 +70,6 @@ pub fn Table.of(cells: [(R, C, V)]) -> Table<R, C, V> {
   if cells.size < min_numbered_cells {
     var table = Table<R, C, V>.new()
     for done, (row, column, value) in cells {
-      invariant table.is_valid()
       invariant every r: R, c: C { identical(table.at(r, c), last_listed(cells[..done], r, c)) }
 
       _ = table.put(row, column, value)
@@ -106,7 +105,6 @@ const min_numbered_cells = 32
 
 fn Table.of_draft(take by_row: Draft<R, C, V>) -> Table<R, C, V> {
   proved require by_row.is_whole()
-  claim result.is_valid()
   claim every r: R, c: C { identical(result.at(r, c), by_row.at(r, c)) }
 
   if by_row.values.size >= min_numbered_cells { return Table.of_rows(by_row.numbered()) }
@@ -115,7 +113,6 @@ fn Table.of_draft(take by_row: Draft<R, C, V>) -> Table<R, C, V> {
   Draft { outer, inner, values } = take by_row
   var table = Table<R, C, V>.new()
   for at, value in take values {
-    invariant table.is_valid()
     invariant every r: R, c: C { identical(table.at(r, c), draft.among_first(at, r, c)) }
 
     _ = table.put(outer.keys[outer.ranks[at]], inner[at], value)
@@ -126,7 +123,6 @@ fn Table.of_draft(take by_row: Draft<R, C, V>) -> Table<R, C, V> {
 
 fn Table.of_rows(take cells: Numbered<R, C, V>) -> Table<R, C, V> {
   proved require cells.is_valid()
-  claim result.is_valid()
   claim every r: R, c: C { identical(result.at(r, c), cells.at(r, c)) }
 
   Numbered { outer, inner, values } = take cells
@@ -140,7 +136,7 @@ fn Table.arranged<R, C, V, T>(
   value_of: pure fn(T) -> read V,
 ) -> Table<R, C, V> {
   proved require rows.is_valid(cells.size), columns.is_valid(cells.size)
-  claim result.is_valid() and result.index is none
+  claim result.index is none
   claim every r: R, c: C {
     identical(result.at(r, c), value_at<T, V>(cells, value_of, last_cell(rows, columns, r, c)))
   }
@@ -191,29 +187,26 @@ pub fn Table.is_empty(self) -> Bool { @size == 0 }
 // Returns a cell's value, or none if there's no such cell.
 pub fn Table.get(self, row: R, column: C) -> read V? {
   from self
-  tested claim if @is_valid() { identical(result, @at(row, column)) }
+  tested claim identical(result, @at(row, column))
 
   if @index is some(index) { index.get(row, column) } else { @by_row.get(row, column) }
 }
 
 pub fn Table.has(self, row: R, column: C) -> Bool {
-  tested claim if @is_valid() { result == (@at(row, column) is not none) }
+  tested claim result == (@at(row, column) is not none)
 
   @get(row, column) is not none
 }
 
 // Stores a value. Returns the one that it replaces, or none if the cell is new.
 pub fn Table.put(edit self, row: R, column: C, take value: V) -> V? {
-  claim if (old self).is_valid() {
-    @is_valid()
-      and identical(result, (old self).at(row, column))
-      and @size == old @size + (if result is none { 1 } else { 0 })
-      and every r: R, c: C {
-        identical(
-          @at(r, c),
-          if r == row and c == column { some(old value) } else { (old self).at(r, c) },
-        )
-      }
+  claim identical(result, (old self).at(row, column))
+  claim @size == old @size + (if result is none { 1 } else { 0 })
+  claim every r: R, c: C {
+    identical(
+      @at(r, c),
+      if r == row and c == column { some(old value) } else { (old self).at(r, c) },
+    )
   }
 
   if @index is some(index) { index.prefetch(row, column) }
@@ -232,13 +225,10 @@ pub fn Table.put(edit self, row: R, column: C, take value: V) -> V? {
 
 // Removes a cell and returns its value, or returns none if there's no such cell.
 pub fn Table.remove(edit self, row: R, column: C) -> V? {
-  claim if (old self).is_valid() {
-    @is_valid()
-      and identical(result, (old self).at(row, column))
-      and @size == old @size - (if result is none { 0 } else { 1 })
-      and every r: R, c: C {
-        identical(@at(r, c), if r == row and c == column { none } else { (old self).at(r, c) })
-      }
+  claim identical(result, (old self).at(row, column))
+  claim @size == old @size - (if result is none { 0 } else { 1 })
+  claim every r: R, c: C {
+    identical(@at(r, c), if r == row and c == column { none } else { (old self).at(r, c) })
   }
 
   if @index is some(index) { index.prefetch(row, column) }
@@ -251,12 +241,9 @@ pub fn Table.remove(edit self, row: R, column: C) -> V? {
 
 // Removes a row and returns its values by column, or returns none if the row has no cells.
 pub fn Table.remove_row(edit self, row: R) -> SortedMap<C, V>? {
-  claim if (old self).is_valid() {
-    @is_valid() and (old self).is_row(row, result) and every r: R, c: C {
-      identical(@at(r, c), if r == row { none } else { (old self).at(r, c) })
-    }
-  } by {
-    (old @by_row).finds_line(row)
+  claim (old self).is_row(row, result) by { (old @by_row).finds_line(row) }
+  claim every r: R, c: C {
+    identical(@at(r, c), if r == row { none } else { (old self).at(r, c) })
   }
 
   removed = try @by_row.remove_line(row)
@@ -269,12 +256,9 @@ pub fn Table.remove_row(edit self, row: R) -> SortedMap<C, V>? {
 
 // Removes a column and returns its values by row, or returns none if the column has no cells.
 pub fn Table.remove_column(edit self, column: C) -> SortedMap<R, V>? {
-  claim if (old self).is_valid() {
-    @is_valid() and (old self).is_column(column, result) and every r: R, c: C {
-      identical(@at(r, c), if c == column { none } else { (old self).at(r, c) })
-    }
-  } by {
-    (old @by_column).finds_line(column)
+  claim (old self).is_column(column, result) by { (old @by_column).finds_line(column) }
+  claim every r: R, c: C {
+    identical(@at(r, c), if c == column { none } else { (old self).at(r, c) })
   }
 
   removed = try @by_column.remove_line(column)
@@ -288,7 +272,7 @@ pub fn Table.remove_column(edit self, column: C) -> SortedMap<R, V>? {
 // Returns a row's values by column, without copying them, or none if the row has no cells.
 pub fn Table.row(self, row: R) -> read SortedMap<C, V>? {
   from self
-  claim if @is_valid() { @is_row(row, result) } by { @by_row.finds_line(row) }
+  claim @is_row(row, result) by { @by_row.finds_line(row) }
 
   @by_row.by_key.get(row)
 }
@@ -296,7 +280,7 @@ pub fn Table.row(self, row: R) -> read SortedMap<C, V>? {
 // Returns a column's values by row, without copying them, or none if the column has no cells.
 pub fn Table.column(self, column: C) -> read SortedMap<R, V>? {
   from self
-  claim if @is_valid() { @is_column(column, result) } by { @by_column.finds_line(column) }
+  claim @is_column(column, result) by { @by_column.finds_line(column) }
 
   @by_column.by_key.get(column)
 }
@@ -306,28 +290,16 @@ pub fn Table.column(self, column: C) -> read SortedMap<R, V>? {
 //     for (student, marks) in table.rows().pairs() { … }
 //     students = table.rows().keys()
 pub fn Table.rows(self) -> read SortedMap<R, SortedMap<C, V>> {
-  claim if @is_valid() { result.is_valid() }
-  claim if @is_valid() {
-    every r: R { @is_row(r, result.value_of(r)) }
-  } by {
-    prove every r: R { @by_row.has_line(r, @by_row.by_key.value_of(r)) } by {
-      @by_row.finds_line(r)
-    }
-  }
+  claim result.is_valid()
+  claim every r: R { @is_row(r, result.value_of(r)) } by { @by_row.finds_line(r) }
 
   @by_row.by_key
 }
 
 // Returns all the columns by their keys, without copying them.
 pub fn Table.columns(self) -> read SortedMap<C, SortedMap<R, V>> {
-  claim if @is_valid() { result.is_valid() }
-  claim if @is_valid() {
-    every c: C { @is_column(c, result.value_of(c)) }
-  } by {
-    prove every c: C { @by_column.has_line(c, @by_column.by_key.value_of(c)) } by {
-      @by_column.finds_line(c)
-    }
-  }
+  claim result.is_valid()
+  claim every c: C { @is_column(c, result.value_of(c)) } by { @by_column.finds_line(c) }
 
   @by_column.by_key
 }
@@ -344,10 +316,8 @@ pub fn Table.cells(self) -> List<Cell<R, C, V>> {
 
 // Returns a new table with the cells whose row is in `rows` and whose column is in `columns`.
 pub fn Table.within(self, rows: Span<R>, columns: Span<C>) -> Table<R, C, V> {
-  claim if @is_valid() {
-    result.is_valid() and every r: R, c: C {
-      identical(result.at(r, c), if rows.has(r) and columns.has(c) { @at(r, c) } else { none })
-    }
+  claim every r: R, c: C {
+    identical(result.at(r, c), if rows.has(r) and columns.has(c) { @at(r, c) } else { none })
   }
 
   // Each line in a span takes a search, even if it has no cell in the rectangle. So a narrow strip
@@ -362,9 +332,7 @@ pub fn Table.within(self, rows: Span<R>, columns: Span<C>) -> Table<R, C, V> {
 // Returns the table with its rows as columns and its columns as rows. That takes constant time,
 // unless the caller still uses the original, which then has to be copied.
 pub fn Table.transposed(take self) -> Table<C, R, V> {
-  claim if (old self).is_valid() {
-    result.is_valid() and every r: R, c: C { identical(result.at(c, r), (old self).at(r, c)) }
-  }
+  claim every r: R, c: C { identical(result.at(c, r), (old self).at(r, c)) }
 
   Table { by_row, by_column, index, size } = take self
   Table { by_row: by_column, by_column: by_row, index: (take index)?.transposed(), size }
@@ -381,15 +349,17 @@ pub fn Table.regroup_rows<R, C, V, K: Key + Ordered + Copy + Owned, E>(
 ) -> Table<K, C, V> fails E {
   spec rows = @rows().entries()
 
-  claim if succeeds and @is_valid() {
-    result.is_valid()
-      and (every k: K, c: C {
-        identical(result.at(k, c), gathered(rows, rows.size, k, c, key_of, combine))
-      })
-      // No cell is left without a result.
-      and every r: R, c: C {
-        if @at(r, c) is not none and key_of(r) returns k { result.at(k, c) is not none }
-      }
+  claim if succeeds {
+    every k: K, c: C {
+      identical(result.at(k, c), gathered(rows, rows.size, k, c, key_of, combine))
+    }
+  }
+
+  // No cell is left without a result.
+  claim if succeeds {
+    every r: R, c: C {
+      if @at(r, c) is not none and key_of(r) returns k { result.at(k, c) is not none }
+    }
   }
 
   Table.of_rows(regrouped(@by_row, @size, key_of, combine))
@@ -403,15 +373,17 @@ pub fn Table.regroup_columns<R, C, V, K: Key + Ordered + Copy + Owned, E>(
 ) -> Table<R, K, V> fails E {
   spec columns = @columns().entries()
 
-  claim if succeeds and @is_valid() {
-    result.is_valid()
-      and (every r: R, k: K {
-        identical(result.at(r, k), gathered(columns, columns.size, k, r, key_of, combine))
-      })
-      // No cell is left without a result.
-      and every r: R, c: C {
-        if @at(r, c) is not none and key_of(c) returns k { result.at(r, k) is not none }
-      }
+  claim if succeeds {
+    every r: R, k: K {
+      identical(result.at(r, k), gathered(columns, columns.size, k, r, key_of, combine))
+    }
+  }
+
+  // No cell is left without a result.
+  claim if succeeds {
+    every r: R, c: C {
+      if @at(r, c) is not none and key_of(c) returns k { result.at(r, k) is not none }
+    }
   }
 
   Table.of_rows(regrouped(@by_column, @size, key_of, combine)).transposed()
@@ -421,8 +393,8 @@ pub fn Table.regroup_columns<R, C, V, K: Key + Ordered + Copy + Owned, E>(
 // another type, such as a total and a count.
 pub fn Table.map<R, C, V, U: Copy + Owned, E>(self, f: fn(R, C, V) -> U fails E) -> Table<R, C, U>
     fails E {
-  claim if succeeds and @is_valid() {
-    result.is_valid() and every r: R, c: C {
+  claim if succeeds {
+    every r: R, c: C {
       if @at(r, c) is some(v) {
         f(r, c, v) returns u and identical(result.at(r, c), some(u))
       } else {
@@ -441,8 +413,8 @@ pub fn Table.combine_shared<R, C, V, W: Copy + Owned, U: Copy + Owned, E>(
   other: Table<R, C, W>,
   combine: fn(V, W) -> U fails E,
 ) -> Table<R, C, U> fails E {
-  claim if succeeds and @is_valid() and other.is_valid() {
-    result.is_valid() and every r: R, c: C {
+  claim if succeeds {
+    every r: R, c: C {
       if @at(r, c) is some(v) and other.at(r, c) is some(w) {
         combine(v, w) returns u and identical(result.at(r, c), some(u))
       } else {
@@ -463,8 +435,8 @@ pub fn Table.combine_all<R, C, V, W: Copy + Owned, U: Copy + Owned, E>(
   other: Table<R, C, W>,
   combine: fn(V?, W?) -> U fails E,
 ) -> Table<R, C, U> fails E {
-  claim if succeeds and @is_valid() and other.is_valid() {
-    result.is_valid() and every r: R, c: C {
+  claim if succeeds {
+    every r: R, c: C {
       (v, w) = (@at(r, c), other.at(r, c))
       if v is none and w is none {
         result.at(r, c) is none
@@ -480,10 +452,8 @@ pub fn Table.combine_all<R, C, V, W: Copy + Owned, U: Copy + Owned, E>(
 // Returns a dense grid, with none wherever the table has no cell. It takes memory for every pair of
 // a row and a column, so narrow a large table with `within` first.
 pub fn Table.to_grid(self) -> Grid<R, C, V?> {
-  claim if @is_valid() {
-    @fits(result) and every i, r in result.row_keys {
-      every j, c in result.column_keys { identical(result.values[i][j], @at(r, c)) }
-    }
+  claim @fits(result) and every i, r in result.row_keys {
+    every j, c in result.column_keys { identical(result.values[i][j], @at(r, c)) }
   }
 
   @grid_of(none, value => some(value))
@@ -491,21 +461,17 @@ pub fn Table.to_grid(self) -> Grid<R, C, V?> {
 
 // Like `to_grid`, but with `blank` wherever the table has no cell.
 pub fn Table.to_grid_filled(self, blank: V) -> Grid<R, C, V> {
-  claim if @is_valid() {
-    @fits(result) and every i, r in result.row_keys {
-      every j, c in result.column_keys { identical(result.values[i][j], @at(r, c) else blank) }
-    }
+  claim @fits(result) and every i, r in result.row_keys {
+    every j, c in result.column_keys { identical(result.values[i][j], @at(r, c) else blank) }
   }
 
   @grid_of(blank, value => value)
 }
 
 fn Table.grid_of<R, C, V, T: Copy + Owned>(self, blank: T, convert: fn(V) -> T) -> Grid<R, C, T> {
-  claim if @is_valid() {
-    @fits(result) and every i, r in result.row_keys {
-      every j, c in result.column_keys {
-        identical(result.values[i][j], if @at(r, c) is some(v) { convert(v) } else { blank })
-      }
+  claim @fits(result) and every i, r in result.row_keys {
+    every j, c in result.column_keys {
+      identical(result.values[i][j], if @at(r, c) is some(v) { convert(v) } else { blank })
     }
   }
 
@@ -513,17 +479,15 @@ fn Table.grid_of<R, C, V, T: Copy + Owned>(self, blank: T, convert: fn(V) -> T) 
   spec rows = @rows().entries()
   var values = List<List<T>>()
   for done, row in @rows().iter() {
-    invariant if @is_valid() { has_reached(_rest, rows, done) and values.size == done }
-    invariant if @is_valid() {
-      every i, dense in values {
-        every j, c in column_keys {
-          identical(dense[j], if rows[i].value.value_of(c) is some(v) { convert(v) } else { blank })
-        }
+    invariant has_reached(_rest, rows, done) and values.size == done
+    invariant every i, dense in values {
+      every j, c in column_keys {
+        identical(dense[j], if rows[i].value.value_of(c) is some(v) { convert(v) } else { blank })
       }
     }
 
-    prove if @is_valid() { is_next(rows, done, row) }
-    proof if @is_valid() { @columns_cover(done, column_keys) }
+    prove is_next(rows, done, row)
+    proof @columns_cover(done, column_keys)
     values.push(spread(row.value, column_keys, blank, convert))
   }
 
@@ -532,8 +496,8 @@ fn Table.grid_of<R, C, V, T: Copy + Owned>(self, blank: T, convert: fn(V) -> T) 
 
 // The claims above are written in terms of these definitions, which are never compiled.
 
-// The two copies of the cells agree, and `size` counts them. Every table that this package returns
-// is valid, and every edit keeps it so. This says nothing of the index.
+// The two copies of the cells agree, and `size` counts them. That's true of every table, by the
+// claim on its type. This says nothing of the index.
 pub spec fn Table.is_valid(self) -> Bool {
   @size == @by_row.total()
     and @size == @by_column.total()
@@ -581,7 +545,7 @@ pub spec fn Table.fits<R, C, V, T>(self, grid: Grid<R, C, T>) -> Bool {
 
 // Each of a row's cells has its column among the table's, which are in order.
 proof fn Table.columns_cover(self, at: Int, keys: [C]) {
-  require @is_valid(), 0 <= at < @by_row.by_key.entries().size
+  require 0 <= at < @by_row.by_key.entries().size
   require identical(keys, @by_column.by_key.entries().map(column => column.key))
 
   claim is_covered(@by_row.by_key.entries()[at].value, keys)
