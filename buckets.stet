@@ -121,6 +121,25 @@ pub fn Buckets.remove(edit self, tag: Tag) {
   }
 }
 
+// How many tags ahead to ask for a bucket, so that it has come from memory when it's needed.
+pub const prefetch_distance = 16
+
+pub fn Buckets.remove_all(edit self, tags: [Tag]) {
+  claim every tag: Tag {
+    identical(@at(tag), if tags.has(tag) { none } else { (old self).at(tag) })
+  }
+
+  for tag in tags.first_items(prefetch_distance) { @prefetch(tag) }
+  for done, tag in tags {
+    invariant every other: Tag {
+      identical(@at(other), if tags[..done].has(other) { none } else { (old self).at(other) })
+    }
+
+    if tags.get(done + prefetch_distance) is some(later) { @prefetch(later) }
+    @remove(tag)
+  }
+}
+
 // A tag's home keeps its order among the others, so this reads and writes memory in order.
 pub fn Buckets.grow(edit self, capacity: Size) {
   claim every tag: Tag { identical(@at(tag), (old self).at(tag)) }

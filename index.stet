@@ -1,84 +1,131 @@
 // A third copy of a large table's values, in a hash table. Finding a cell in the sorted maps takes
 // ten or so trips to memory, one after another, and finding it here takes two or three.
 import sorted { SortedMap }
-import ./buckets { Buckets, Tag }
-import ./numbering { Numbering }
+import ./buckets { Buckets, Tag, prefetch_distance }
+import ./numbering { Numbering, Ranked, ascend, last_cell, rank_of, value_at }
+import ./walks { has_reached, is_done, is_next }
 
 // A smaller table stays in the processor's cache, and is quick without an index.
 const min_indexed_cells = 1024
 
-// Gives each key of one axis a half of a tag, which is the high half or the low one. A key stays
-// here after its last cell has gone, since taking it out would change another's position.
-type Halves<K: Key + Copy + Owned> { keys: Map<K, ()>, shift: Shift }
-type Shift = Int where 0 <= it <= 32
+// A cell's tag is made of its keys' positions in `rows` and `columns`. A key stays there after its
+// last cell has gone, since taking it out would change another's position.
+pub type Index<R: Key + Ordered + Copy + Owned, C: Key + Ordered + Copy + Owned, V: Copy + Owned> {
+  rows: Map<R, ()>,
+  columns: Map<C, ()>,
+  is_transposed: Bool = false,
+  values: Buckets<V>,
+}
+  // No value is waiting at a position that a new key would be given.
+  claim every row: Position, column: Position {
+    if row >= @rows.size or column >= @columns.size {
+      @values.at(tag_at(row, column, @is_transposed)) is none
+    }
+  }
 
-fn Halves.of(keys: [K], shift: Shift) -> Halves<K> {
-  var halves = Halves<K> { keys: Map(), shift }
-  halves.keys.reserve(keys.size)
-  for key in keys { halves.keys[key] = () }
-  halves
+// A Map holds fewer than 2^32 keys.
+type Position = Int where 0 <= it < (1 << 32) - 1
+
+inline fn tag_at(row: Position, column: Position, is_transposed: Bool) -> Tag {
+  (high, low) = if is_transposed { (column, row) } else { (row, column) }
+  u64(high) * (1 << 32) + u64(low) + 1
 }
 
-inline fn Halves.at(self, position: Int) -> Tag { u64(u32(position + 1)) << @shift }
-inline fn Halves.find(self, key: K) -> Tag? { @at(try @keys.position(key)) }
-fn Halves.find_or_add(edit self, key: K) -> Tag { @at(@keys.position_or_insert(key, ())) }
-
-pub type Index<R: Key + Ordered + Copy + Owned, C: Key + Ordered + Copy + Owned, V: Copy + Owned> {
-  rows: Halves<R>,
-  columns: Halves<C>,
-  values: Buckets<V>,
+// The value of a cell, or none.
+pub spec fn Index.at(self, row: R, column: C) -> V? {
+  opaque
+  if @tag(row, column) is some(tag) { @values.at(tag) } else { none }
 }
 
 // Whether a table of this many cells gains from an index.
 pub fn is_worth_indexing(size: Int) -> Bool { size >= min_indexed_cells }
 
-// How many cells ahead to ask for a bucket, so that it has come from memory when it's needed.
-const prefetch_distance = 16
-
 // Of two cells with the same keys, it keeps the later.
-pub fn Index.of<R, C, V, T>(
+internal fn Index.of<R, C, V, T>(
   rows: Numbering<R>,
   columns: Numbering<C>,
   cells: [T],
   value_of: pure fn(T) -> read V,
 ) -> Index<R, C, V> {
-  var index = Index<R, C, V> {
-    rows: Halves.of(rows.keys, 32),
-    columns: Halves.of(columns.keys, 0),
-    values: Buckets.new(cells.size),
+  proved require rows.is_valid(cells.size), columns.is_valid(cells.size)
+  claim every r: R, c: C {
+    identical(result.at(r, c), value_at<T, V>(cells, value_of, last_cell(rows, columns, r, c)))
   }
 
-  for at, cell in cells {
-    later = at + prefetch_distance
-    if later < cells.size {
-      index.values.prefetch(index.tag_at(rows.ranks[later], columns.ranks[later]))
-    }
-
-    index.values.put(index.tag_at(rows.ranks[at], columns.ranks[at]), value_of(cell))
+  Index {
+    rows: positions_of(rows.keys),
+    columns: positions_of(columns.keys),
+    values: tagged<V, T>(Ranked { outer: rows.ranks, inner: columns.ranks, cells }, value_of),
   }
-
-  index
 }
 
-inline fn Index.tag_at(self, row: Int, column: Int) -> Tag { @rows.at(row) | @columns.at(column) }
+// Returns a map in which each key's position is its rank.
+fn positions_of<K: Key + Ordered + Copy + Owned>(keys: [K]) -> Map<K, ()> {
+  proved require ascend(keys)
+  claim result.size == keys.size
+  claim every key: K { (result.position(key) else -1) == rank_of(keys, key) }
+
+  var positions = Map<K, ()>()
+  positions.reserve(keys.size)
+  for done, key in keys {
+    invariant positions.size == done
+    invariant every at in 0..done { positions.entry_list()[at].key == keys[at] }
+
+    positions[key] = ()
+  }
+
+  positions
+}
+
+// Stores each value under the tag of its ranks.
+fn tagged<V: Copy + Owned, T>(ranked: Ranked<T>, value_of: pure fn(T) -> read V) -> Buckets<V> {
+  claim every row: Position, column: Position {
+    identical(
+      result.at(tag_at(row, column, false)),
+      ranked.last_value<V>(value_of, 0, ranked.cells.size, row, column),
+    )
+  }
+
+  var values = Buckets<V>.new(ranked.cells.size)
+  for at, cell in ranked.cells {
+    invariant every row: Position, column: Position {
+      identical(
+        values.at(tag_at(row, column, false)),
+        ranked.last_value<V>(value_of, 0, at, row, column),
+      )
+    }
+
+    later = at + prefetch_distance
+    if later < ranked.cells.size {
+      values.prefetch(tag_at(ranked.outer[later], ranked.inner[later], false))
+    }
+
+    values.put(tag_at(ranked.outer[at], ranked.inner[at], false), value_of(cell))
+  }
+
+  values
+}
 
 inline fn Index.tag(self, row: R, column: C) -> Tag? {
-  (try @rows.find(row)) | (try @columns.find(column))
+  tag_at(try @rows.position(row), try @columns.position(column), @is_transposed)
 }
 
 // Makes sure that it has room for `size` cells.
 pub fn Index.make_room(edit self, size: Size) {
+  claim every r: R, c: C { identical(@at(r, c), (old self).at(r, c)) }
+
   if size > @values.capacity() * 5 / 4 { @values.grow(size * 3 / 2) }
 }
 
 // Whether most of its memory is for cells or keys that a table of `size` cells no longer has. It
 // takes more than that many removals to make this true, which pays for making another.
 pub fn Index.is_wasteful(self, size: Size) -> Bool {
-  max(@values.capacity(), @rows.keys.size + @columns.keys.size) > size * 8
+  max(@values.capacity(), @rows.size + @columns.size) > size * 8
 }
 
 pub inline fn Index.get(self, row: R, column: C) -> read V? {
   from self
+  claim identical(result, @at(row, column))
 
   @values.get(try @tag(row, column))
 }
@@ -87,34 +134,99 @@ pub inline fn Index.get(self, row: R, column: C) -> read V? {
 pub fn Index.prefetch(self, row: R, column: C) { @values.prefetch(@tag(row, column) else return) }
 
 pub fn Index.put(edit self, row: R, column: C, take value: V) {
-  @values.put(@rows.find_or_add(row) | @columns.find_or_add(column), value)
-}
-
-pub fn Index.remove(edit self, row: R, column: C) { @values.remove(@tag(row, column) else return) }
-
-pub fn Index.remove_row(edit self, row: R, cells: SortedMap<C, V>) {
-  remove_line(edit @values, @rows.find(row) else return, @columns, cells)
-}
-
-pub fn Index.remove_column(edit self, column: C, cells: SortedMap<R, V>) {
-  remove_line(edit @values, @columns.find(column) else return, @rows, cells)
-}
-
-fn remove_line<K: Key + Ordered + Copy + Owned, V: Copy + Owned>(
-  edit values: Buckets<V>,
-  line: Tag,
-  across: Halves<K>,
-  cells: SortedMap<K, V>,
-) {
-  tags = cells.iter().filter_map((key, _) => line | (try across.find(key)))
-  for tag in tags.first_items(prefetch_distance) { values.prefetch(tag) }
-  for at, tag in tags {
-    if tags.get(at + prefetch_distance) is some(later) { values.prefetch(later) }
-    values.remove(tag)
+  claim every r: R, c: C {
+    identical(
+      @at(r, c),
+      if r == row and c == column { some(old value) } else { (old self).at(r, c) },
+    )
   }
+
+  @values.put(
+    tag_at(find_or_add(edit @rows, row), find_or_add(edit @columns, column), @is_transposed),
+    value,
+  )
+}
+
+inline fn find_or_add<K: Key + Copy + Owned>(edit keys: Map<K, ()>, key: K) -> Position {
+  claim result == ((old keys).position(key) else old keys.size)
+  claim keys.size == max(old keys.size, result + 1)
+  claim every other: K {
+    keys.position(other)
+      == if other == key { some(Int(result)) } else { (old keys).position(other) }
+  }
+
+  keys.position_or_insert(key, ())
+}
+
+pub fn Index.remove(edit self, row: R, column: C) {
+  claim every r: R, c: C {
+    identical(@at(r, c), if r == row and c == column { none } else { (old self).at(r, c) })
+  }
+
+  @values.remove(@tag(row, column) else return)
+}
+
+// Removes those of a row's cells that are in `cells`.
+internal fn Index.remove_row(edit self, row: R, cells: SortedMap<C, V>) {
+  proved require cells.is_valid()
+  claim every r: R, c: C {
+    identical(
+      @at(r, c),
+      if r == row and cells.value_of(c) is not none { none } else { (old self).at(r, c) },
+    )
+  }
+
+  line = @rows.position(row) else return
+  @values.remove_all(tags_of_line(line, @columns, @is_transposed, cells))
+}
+
+internal fn Index.remove_column(edit self, column: C, cells: SortedMap<R, V>) {
+  proved require cells.is_valid()
+  claim every r: R, c: C {
+    identical(
+      @at(r, c),
+      if c == column and cells.value_of(r) is not none { none } else { (old self).at(r, c) },
+    )
+  }
+
+  line = @columns.position(column) else return
+  @values.remove_all(tags_of_line(line, @rows, not @is_transposed, cells))
+}
+
+fn tags_of_line<K: Key + Ordered + Copy + Owned, V: Copy + Owned>(
+  line: Position,
+  across: Map<K, ()>,
+  is_transposed: Bool,
+  cells: SortedMap<K, V>,
+) -> List<Tag> {
+  proved require cells.is_valid()
+  claim every other: Position, key: K {
+    if across.position(key) is some(at) {
+      result.has(tag_at(other, at, is_transposed))
+        == (other == line and cells.value_of(key) is not none)
+    }
+  }
+
+  var tags = List<Tag>()
+  for done, cell in cells.iter() {
+    invariant has_reached(_rest, cells.entries(), done)
+    invariant every other: Position, key: K {
+      if across.position(key) is some(at) {
+        tags.has(tag_at(other, at, is_transposed))
+          == (other == line and is_done(cells.entries(), done, key))
+      }
+    }
+
+    prove is_next(cells.entries(), done, cell)
+    if across.position(cell.key) is some(at) { tags.push(tag_at(line, at, is_transposed)) }
+  }
+
+  tags
 }
 
 pub fn Index.transposed(take self) -> Index<C, R, V> {
-  Index { rows, columns, values } = take self
-  Index { rows: columns, columns: rows, values }
+  claim every r: R, c: C { identical(result.at(c, r), (old self).at(r, c)) }
+
+  Index { rows, columns, is_transposed, values } = take self
+  Index { rows: columns, columns: rows, is_transposed: not is_transposed, values }
 }

@@ -2,7 +2,7 @@
 // here serves both.
 import sorted { Entry, SortedMap, index_of }
 import ./crossing { put_back, remove_from_each, take_out, total_of, unless_empty }
-import ./numbering { Numbering, ascend, rank_of }
+import ./numbering { Numbering, ascend, last_cell, rank_of }
 import ./span { Span, narrow }
 import ./walks {
   count_in, has_reached, is_done, is_next, joined, keys_are_counted, list_is_in_joined,
@@ -403,4 +403,41 @@ pub spec fn Lines.is_ranked(self, count: Int, ranks: [u32]) -> Bool {
       @start(rank + 1) <= ranks.size
         and every at in @start(rank)..@start(rank + 1) { ranks[at] == rank }
     }
+}
+
+// Looking a cell up by its numbered keys, among `entries()`, finds what's in the lines.
+pub proof fn Lines.listing_has_cell(
+  self,
+  cells: [read Entry<B, V>],
+  outer: Numbering<A>,
+  inner: Numbering<B>,
+  a: A,
+  b: B,
+) {
+  spec lines = @by_key.entries()
+  spec found = last_cell(outer, inner, a, b)
+
+  require @is_listed(lines.size, cells), @is_ranked(lines.size, outer.ranks)
+  require identical(outer.keys, lines.map(line => line.key))
+  require every at, cell in cells { inner.has(at, cell.key) }
+
+  claim if @at(a, b) is some(value) {
+    0 <= found < cells.size and identical(cells[found].value, value)
+  } else {
+    found < 0
+  }
+
+  if found >= 0 {
+    rank = outer.ranks[found]
+    prove rank < lines.size and lines[rank].key == a
+    place = found - @start(rank)
+    prove 0 <= place < lines[rank].value.entries().size
+    prove identical(cells[found], lines[rank].value.entries()[place])
+    prove identical(@at(a, b), some(cells[found].value))
+  } else if @at(a, b) is not none {
+    rank = index_of(lines, a)
+    at = @start(rank) + index_of(lines[rank].value.entries(), b)
+    prove @start(rank) <= at < @start(rank + 1)
+    prove outer.has(at, a) and inner.has(at, b)
+  }
 }

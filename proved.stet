@@ -1,17 +1,34 @@
 // The rules of SPEC.md that span several calls, stated through the calls that a user makes. This
 // file is only here for its proofs.
-import ./rowcol { Table }
+import ./rowcol { Table, last_listed }
 
 type Marks = Table<Text, Int, Int>
 
 pub type Edit = put(Text, Int, Int) | remove(Text, Int) | remove_row(Text) | remove_column(Int)
 
-// No series of edits leaves a table's rows, columns and size at odds.
+// What a cell should hold, going just by the last edit that touched it.
+spec fn last_stored(start: [(Text, Int, Int)], edits: [Edit], row: Text, column: Int) -> Int? {
+  latest = edits.last() else return last_listed(start, row, column)
+  match latest {
+    :put(r, c, value) if r == row and c == column => value
+    :remove(r, c) if r == row and c == column => none
+    :remove_row(r) if r == row => none
+    :remove_column(c) if c == column => none
+    else => last_stored(start, edits[..edits.size - 1], row, column)
+  }
+}
+
+// After any series of edits, I get back what I last stored.
 pub fn after_edits(start: [(Text, Int, Int)], edits: [Edit]) -> Marks {
   claim result.is_valid()
+  claim every row: Text, column: Int {
+    result.get(row, column) == last_stored(start, edits, row, column)
+  }
 
   var marks = Marks.of(start)
-  for step in edits {
+  for done, step in edits {
+    invariant every r: Text, c: Int { marks.at(r, c) == last_stored(start, edits[..done], r, c) }
+
     match step {
       :put(row, column, value) => _ = marks.put(row, column, value)
       :remove(row, column) => _ = marks.remove(row, column)
@@ -24,10 +41,11 @@ pub fn after_edits(start: [(Text, Int, Int)], edits: [Edit]) -> Marks {
 }
 
 pub proof fn rows_and_columns_agree(marks: Marks, row: Text, column: Int) {
-  claim marks.row(row)?.get(column) == marks.at(row, column)
-  claim marks.column(column)?.get(row) == marks.at(row, column)
-  claim marks.rows().get(row)?.get(column) == marks.at(row, column)
-  claim marks.columns().get(column)?.get(row) == marks.at(row, column)
+  claim marks.get(row, column) == marks.at(row, column)
+  claim marks.row(row)?.get(column) == marks.get(row, column)
+  claim marks.column(column)?.get(row) == marks.get(row, column)
+  claim marks.rows().get(row)?.get(column) == marks.get(row, column)
+  claim marks.columns().get(column)?.get(row) == marks.get(row, column)
 }
 
 pub fn has_row(marks: Marks, row: Text) -> Bool {

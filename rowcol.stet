@@ -179,7 +179,13 @@ fn Table.reindex(edit self) {
   if not is_worth_indexing(@size) { return }
   cells = @by_row.entries(@size)
   columns = Numbering<C>.of(cells, cell => cell.key)
-  @index = Index<R, C, V>.of(@by_row.numbering(), columns, cells, cell => cell.value)
+  rows = @by_row.numbering()
+  index = Index<R, C, V>.of(rows, columns, cells, cell => cell.value)
+  prove every r: R, c: C { identical(index.at(r, c), @by_row.at(r, c)) } by {
+    @by_row.listing_has_cell(cells, rows, columns, r, c)
+  }
+
+  @index = index
 }
 
 pub fn Table.is_empty(self) -> Bool { @size == 0 }
@@ -187,13 +193,13 @@ pub fn Table.is_empty(self) -> Bool { @size == 0 }
 // Returns a cell's value, or none if there's no such cell.
 pub fn Table.get(self, row: R, column: C) -> read V? {
   from self
-  tested claim identical(result, @at(row, column))
+  claim identical(result, @at(row, column))
 
   if @index is some(index) { index.get(row, column) } else { @by_row.get(row, column) }
 }
 
 pub fn Table.has(self, row: R, column: C) -> Bool {
-  tested claim result == (@at(row, column) is not none)
+  claim result == (@at(row, column) is not none)
 
   @get(row, column) is not none
 }
@@ -496,12 +502,15 @@ fn Table.grid_of<R, C, V, T: Copy + Owned>(self, blank: T, convert: fn(V) -> T) 
 
 // The claims above are written in terms of these definitions, which are never compiled.
 
-// The two copies of the cells agree, and `size` counts them. That's true of every table, by the
-// claim on its type. This says nothing of the index.
+// The rows, the columns and any index have the same cells, and `size` counts them. That's true of
+// every table, by the claim on its type.
 pub spec fn Table.is_valid(self) -> Bool {
   @size == @by_row.total()
     and @size == @by_column.total()
     and every r: R, c: C { identical(@by_row.at(r, c), @by_column.at(c, r)) }
+    and if @index is some(index) {
+      every r: R, c: C { identical(index.at(r, c), @by_row.at(r, c)) }
+    }
 }
 
 // The value of a cell, as `get` returns it.
