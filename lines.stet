@@ -3,6 +3,7 @@
 import sorted { Entry, SortedMap, index_of }
 import ./crossing { put_back, remove_from_each, take_out, total_of, unless_empty }
 import ./numbering { Numbering, ascend, last_cell, rank_of }
+import ./pairing { Union, have_same_entries }
 import ./span { Span, narrow }
 import ./walks {
   count_in, has_reached, is_done, is_next, joined, keys_are_counted, list_is_in_joined,
@@ -122,7 +123,7 @@ pub fn Lines.cell_count(self) -> Size {
 
 // The same cells come to the same total along either axis.
 pub proof fn Lines.totals_agree(self, across: Lines<B, A, V>) {
-  require every a: A, b: B { identical(@at(a, b), across.at(b, a)) }
+  require every a: A, b: B { (@at(a, b) is none) == (across.at(b, a) is none) }
 
   claim @total() == across.total()
 
@@ -160,7 +161,7 @@ spec fn Lines.count_at(self, outer: A, inner: B) -> Int {
 // A line has a cell for each line of the other axis that it meets.
 proof fn Lines.size_counts_crossings(self, across: Lines<B, A, V>, at: Int) {
   require 0 <= at < @by_key.entries().size
-  require every a: A, b: B { identical(@at(a, b), across.at(b, a)) }
+  require every a: A, b: B { (@at(a, b) is none) == (across.at(b, a) is none) }
 
   claim @by_key.entries()[at].value.size
     == across.by_key.entries().sum(crossing => @count_at(@by_key.entries()[at].key, crossing.key))
@@ -185,6 +186,26 @@ pub fn Lines.get(self, outer: A, inner: B) -> read V? {
   claim identical(result, @at(outer, inner))
 
   (try @by_key.get(outer)).get(inner)
+}
+
+pub fn Lines.has_same_cells<A, B, V: Equal>(self, other: Lines<A, B, V>) -> Bool {
+  claim result == every a: A, b: B { @at(a, b) == other.at(a, b) }
+
+  for line in Union.of(@by_key, other.by_key) {
+    invariant _rest.is_from(@by_key, other.by_key)
+    invariant every a: A, b: B { _rest.is_to_come(a) or @at(a, b) == other.at(a, b) }
+
+    // A line that only one of them has isn't empty.
+    proof {
+      @finds_line(line.key())
+      other.finds_line(line.key())
+    }
+
+    :both(our, their) = line else return false
+    if not have_same_entries(our.value, their.value) { return false }
+  }
+
+  true
 }
 
 // Stores a value in its line here and its line in `across`, and returns the one that it replaces.

@@ -265,3 +265,25 @@ pub Union<K, V, W> is Iterator {
     sides
   }
 }
+
+internal fn have_same_entries<K: Key + Ordered, V: Equal>(
+  ours: SortedMap<K, V>,
+  theirs: SortedMap<K, V>,
+) -> Bool {
+  proved require ours.is_valid(), theirs.is_valid()
+  claim result == every key: K { ours.value_of(key) == theirs.value_of(key) }
+
+  for sides in Union.of(ours, theirs) {
+    invariant _rest.is_from(ours, theirs)
+    invariant every key: K {
+      _rest.is_to_come(key) or ours.value_of(key) == theirs.value_of(key)
+    }
+
+    prove identical(sides.our_value(), ours.value_of(sides.key()))
+    prove identical(sides.their_value(), theirs.value_of(sides.key()))
+    :both(our, their) = sides else return false
+    if our.value != their.value { return false }
+  }
+
+  true
+}

@@ -65,3 +65,9 @@ pub fn transposed_twice(marks: Marks) -> Marks {
 
   marks.transposed().transposed()
 }
+
+pub fn are_equal(marks: Marks, other: Marks) -> Bool {
+  claim result == every row: Text, column: Int { marks.at(row, column) == other.at(row, column) }
+
+  marks == other
+}

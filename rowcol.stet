@@ -13,7 +13,7 @@ import ./numbering { Numbered, Numbering, Ranked, last_cell, value_at }
 import ./regrouping { gathered }
 import ./span
 import ./spread { is_covered, spread }
-import ./walks { has_reached, is_next }
+import ./walks { has_reached, is_done, is_next }
 
 // A table with row keys R, column keys C and values V.
 //
@@ -31,9 +31,17 @@ pub type Table<R: Key + Ordered + Copy + Owned, C: Key + Ordered + Copy + Owned,
 // Two tables are equal if they have the same cells, however they came by them.
 Table<R, C, V: Equal> is Equal {
   fn equals(self, other: Self) -> Bool {
-    @size == other.size and @rows().iter().all((row, values) => {
-      values.iter().all((column, value) => other.get(row, column) is some(found) and found == value)
-    })
+    claim result == every r: R, c: C { @at(r, c) == other.at(r, c) }
+
+    if @size != other.size {
+      proof if every r: R, c: C { @at(r, c) == other.at(r, c) } {
+        @by_row.totals_agree(other.by_column)
+      }
+
+      return false
+    }
+
+    @by_row.has_same_cells(other.by_row)
   }
 }
 
@@ -188,7 +196,12 @@ fn Table.reindex(edit self) {
   @index = index
 }
 
-pub fn Table.is_empty(self) -> Bool { @size == 0 }
+pub fn Table.is_empty(self) -> Bool {
+  claim result == every r: R, c: C { @at(r, c) is none }
+
+  proof if @by_row.by_key.entries().first() is some(row) { @by_row.finds_line(row.key) }
+  @size == 0
+}
 
 // Returns a cell's value, or none if there's no such cell.
 pub fn Table.get(self, row: R, column: C) -> read V? {
@@ -312,12 +325,77 @@ pub fn Table.columns(self) -> read SortedMap<C, SortedMap<R, V>> {
 
 // Returns copies of all the cells, ordered by row and then by column.
 pub fn Table.cells(self) -> List<Cell<R, C, V>> {
+  claim result.size == @size and are_in_order(result)
+  claim every cell in result { identical(@at(cell.row, cell.column), some(cell.value)) }
+  claim every r: R, c: C { @at(r, c) is none or is_listed(result, r, c) }
+
+  spec rows = @by_row.by_key.entries()
   var cells = List<Cell<R, C, V>>()
-  for (row, values) in @rows().pairs() {
-    for (column, value) in values.pairs() { cells.push(Cell { row, column, value }) }
+  for done, row in @by_row.by_key.iter() {
+    invariant has_reached(_rest, rows, done), are_in_order(cells)
+    invariant cells.size == rows[..done].sum(each => each.value.size)
+    invariant if done < rows.size {
+      every cell in cells { cell.row < rows[done].key }
+    }
+
+    invariant every cell in cells { identical(@at(cell.row, cell.column), some(cell.value)) }
+    invariant every r: R, c: C {
+      if is_done(rows, done, r) and @at(r, c) is not none { is_listed(cells, r, c) }
+    }
+
+    prove is_next(rows, done, row)
+    add_row(edit cells, row.key, row.value)
   }
 
   cells
+}
+
+inline fn add_row<R: Key + Ordered + Copy + Owned, C: Key + Ordered + Copy + Owned, V: Copy + Owned>(
+  edit cells: List<Cell<R, C, V>>,
+  row: R,
+  values: SortedMap<C, V>,
+) {
+  spec entries = values.entries()
+  spec start = old cells.size
+
+  proved require values.is_valid(), are_in_order(cells), every cell in cells { cell.row < row }
+  claim cells.size == start + values.size and are_in_order(cells)
+  claim every cell in cells { cell.row <= row }
+  claim every at, cell in cells {
+    if at < start {
+      identical(cell, (old cells)[at])
+    } else {
+      cell.row == row and identical(values.value_of(cell.column), some(cell.value))
+    }
+  }
+
+  claim every r: R, c: C {
+    if is_listed(old cells, r, c) or (r == row and values.value_of(c) is not none) {
+      is_listed(cells, r, c)
+    }
+  }
+
+  for done, entry in values.iter() {
+    invariant has_reached(_rest, entries, done), cells.size == start + done, are_in_order(cells)
+    invariant every at, cell in cells {
+      if at < start {
+        identical(cell, (old cells)[at])
+      } else {
+        cell.row == row
+          and cell.column == entries[at - start].key
+          and identical(cell.value, entries[at - start].value)
+      }
+    }
+
+    invariant every r: R, c: C {
+      if is_listed(old cells, r, c) or (r == row and is_done(entries, done, c)) {
+        is_listed(cells, r, c)
+      }
+    }
+
+    prove is_next(entries, done, entry)
+    cells.push(Cell { row, column: entry.key, value: entry.value })
+  }
 }
 
 // Returns a new table with the cells whose row is in `rows` and whose column is in `columns`.
@@ -515,6 +593,23 @@ pub spec fn Table.is_valid(self) -> Bool {
 
 // The value of a cell, as `get` returns it.
 pub spec fn Table.at(self, row: R, column: C) -> V? { @by_row.at(row, column) }
+
+// Whether cells are ordered by row and then by column, so that none is there twice.
+pub spec fn are_in_order<R: Key + Ordered, C: Key + Ordered, V>(cells: [Cell<R, C, V>]) -> Bool {
+  opaque
+  every j in 0..cells.size {
+    every i in 0..j {
+      cells[i].row < cells[j].row
+        or (cells[i].row == cells[j].row and cells[i].column < cells[j].column)
+    }
+  }
+}
+
+// Whether one of `cells` has these keys.
+pub spec fn is_listed<R: Key, C: Key, V>(cells: [Cell<R, C, V>], row: R, column: C) -> Bool {
+  opaque
+  any cell in cells { cell.row == row and cell.column == column }
+}
 
 // The value of the last of `cells` that has these keys, or none.
 pub spec fn last_listed<R: Key, C: Key, V>(cells: [(R, C, V)], row: R, column: C) -> V? {
