@@ -5,8 +5,9 @@
 // is sorted there.
 import parallel
 import sorted { SortedMap }
-import ./members { Member, last_at, later_members_win, lines_of }
-import ./numbering { Ranked, ascend, min_parallel_cells, rank_of, value_at }
+import ./lines { cell_in }
+import ./members { Member, are_in_range, last_at, later_members_win, lines_of }
+import ./numbering { Numbering, Ranked, ascend, last_cell, min_parallel_cells, rank_of, value_at }
 import ./walks { joined }
 
 const cells_per_batch = min_parallel_cells / 2
@@ -15,62 +16,98 @@ const max_dealers = 16
 
 type Shift = Int where 0 <= it <= 56
 
+// Returns a line for each of `outer`'s keys, in batches. Of two cells with the same keys, it keeps
+// the later.
+internal fn arranged<A: Key + Ordered, B: Key + Ordered + Copy + Owned, V: Copy + Owned, T>(
+  outer: Numbering<A>,
+  inner: Numbering<B>,
+  cells: [T],
+  value_of: pure fn(T) -> read V,
+) -> List<List<SortedMap<B, V>>> {
+  proved require outer.is_valid(cells.size), inner.is_valid(cells.size)
+  claim joined(result, result.size).size == outer.keys.size
+  claim every line in joined(result, result.size) { line.is_valid() }
+  claim every a: A, b: B {
+    identical(
+      cell_in(outer.keys, joined(result, result.size), a, b),
+      value_at<T, V>(cells, value_of, last_cell(outer, inner, a, b)),
+    )
+  }
+
+  ranked = Ranked { outer: outer.ranks, inner: inner.ranks, cells }
+  arranged_by_rank<B, V, T>(ranked, value_of, outer.keys.size, inner.keys)
+}
+
 // Returns a line for each outer rank below `line_count`, in batches. `keys` has the key of each
 // inner rank. Of two cells with the same ranks, it keeps the later.
-internal fn arranged<B: Key + Ordered + Copy + Owned, V: Copy + Owned, T>(
+fn arranged_by_rank<B: Key + Ordered + Copy + Owned, V: Copy + Owned, T>(
   ranked: Ranked<T>,
   value_of: pure fn(T) -> read V,
   line_count: Size,
   keys: [B],
 ) -> List<List<SortedMap<B, V>>> {
-  proved require ascend(keys), every rank in ranked.outer { rank < line_count }
+  proved require ascend(keys), ranked.is_in_range(line_count, keys.size)
   claim joined(result, result.size).size == line_count
   claim are_lines<B, V, T>(joined(result, result.size), 0, ranked, value_of, keys)
 
-  size = ranked.cells.size
-  if size < min_parallel_cells {
+  if ranked.cells.size < min_parallel_cells {
     return [all_lines<B, V, T>(ranked, value_of, line_count, keys)]
   }
 
-  // A batch has 2^shift lines.
-  shift: Shift = ((line_count - 1) / min(size / cells_per_batch, max_batches)).bit_width()
-  batch_count = ((line_count - 1) >> shift) + 1
-  dealer_count = min(size / cells_per_batch, max_dealers)
-  bounds = even_bounds(size, dealer_count)
-  dealt = parallel.filled_by(dealer_count, dealer => {
-    deal<V, T>(ranked, value_of, bounds[dealer], bounds[dealer + 1], shift, batch_count)
-  })
-
+  prove ranked.outer[0] < line_count
+  (shift, batch_count) = batching(line_count, ranked.cells.size)
+  dealt = deal_all<V, T>(ranked, value_of, shift, batch_count)
   batches = parallel.filled_by(batch_count, batch => {
-    lines_of<B, V>(pieces_of(dealt, batch), min(1 << shift, line_count - (batch << shift)), keys)
+    batch_lines<B, V, T>(pieces_of(dealt, batch), batch, shift, line_count, keys, ranked, value_of)
   })
-
-  prove every batch, lines in batches {
-    are_lines<B, V, T>(lines, batch << shift, ranked, value_of, keys)
-  } by {
-    pieces_join_up<V, T>(
-      pieces_of(dealt, batch),
-      dealer_count,
-      batch,
-      shift,
-      bounds,
-      ranked,
-      value_of,
-    )
-  }
 
   proof batches_join_up<B, V, T>(batches, batch_count, shift, line_count, ranked, value_of, keys)
   batches
 }
 
+// Returns a shift, such that a batch has 2^shift lines, and the number of batches.
+fn batching(line_count: Size, cell_count: Size) -> (Shift, Size) {
+  require line_count > 0, cell_count >= min_parallel_cells
+  claim line_count <= result.1 << result.0
+  claim every batch in 0..result.1 { batch << result.0 < line_count }
+  claim every rank: u32 { rank >= line_count or Int(rank) >> result.0 < result.1 }
+
+  shift: Shift = ((line_count - 1) / min(cell_count / cells_per_batch, max_batches)).bit_width()
+  (shift, ((line_count - 1) >> shift) + 1)
+}
+
+// Builds one batch's lines. The last two arguments say what was dealt, which only the proof needs.
+fn batch_lines<B: Key + Ordered + Copy + Owned, V: Copy + Owned, T>(
+  pieces: [[Member<V>]],
+  batch: Size,
+  shift: Shift,
+  line_count: Size,
+  keys: [B],
+  _ranked: Ranked<T>,
+  _value_of: pure fn(T) -> read V,
+) -> List<SortedMap<B, V>> {
+  spec members = joined(pieces, pieces.size)
+
+  proved require ascend(keys),
+    _ranked.is_in_range(line_count, keys.size),
+    batch << shift < line_count
+  proved require every piece in pieces { are_from(piece, batch, shift, _ranked) }
+  proved require is_dealt<V, T>(members, batch, shift, _ranked, _value_of, 0, _ranked.cells.size)
+  claim result.size == min(1 << shift, line_count - (batch << shift))
+  claim are_lines<B, V, T>(result, batch << shift, _ranked, _value_of, keys)
+
+  lines_of<B, V>(pieces, min(1 << shift, line_count - (batch << shift)), keys)
+}
+
 // Whether each of `lines` has just the cells of its outer rank, counting from `first`.
-pub spec fn are_lines<B: Key + Ordered, V, T>(
+spec fn are_lines<B: Key + Ordered, V, T>(
   lines: [SortedMap<B, V>],
   first: Int,
   ranked: Ranked<T>,
   value_of: pure fn(T) -> read V,
   keys: [B],
 ) -> Bool {
+  opaque
   every at, line in lines {
     line.is_valid() and every b: B {
       identical(
@@ -88,12 +125,13 @@ fn all_lines<B: Key + Ordered + Copy + Owned, V: Copy + Owned, T>(
   line_count: Size,
   keys: [B],
 ) -> List<SortedMap<B, V>> {
-  proved require ascend(keys)
+  proved require ascend(keys), ranked.is_in_range(line_count, keys.size)
   claim result.size == line_count and are_lines<B, V, T>(result, 0, ranked, value_of, keys)
 
   var members = List<Member<V>>()
   members.reserve_exact(ranked.cells.size)
   for at, cell in ranked.cells {
+    invariant are_in_range(members, line_count, keys.size)
     invariant every line: Int, rank: Int {
       identical(last_at(members, line, rank), ranked.last_value<V>(value_of, 0, at, line, rank))
     }
@@ -160,6 +198,57 @@ spec fn is_dealt<V, T>(
   }
 }
 
+// Whether each member has a line of this batch, and ranks that some cells have.
+spec fn are_from<V, T>(members: [Member<V>], batch: Int, shift: Shift, ranked: Ranked<T>) -> Bool {
+  opaque
+  every member in members {
+    member.line < 1 << shift
+      and ranked.inner.has(member.rank)
+      and any rank in ranked.outer { rank == (batch << shift) + member.line }
+  }
+}
+
+// Splits the cells among some dealers, and returns the batches that each one dealt.
+fn deal_all<V: Copy + Owned, T>(
+  ranked: Ranked<T>,
+  value_of: pure fn(T) -> read V,
+  shift: Shift,
+  batch_count: Size,
+) -> List<List<List<Member<V>>>> {
+  proved require every rank in ranked.outer { Int(rank) >> shift < batch_count }
+  claim every batches in result {
+    batches.size == batch_count
+      and every batch, members in batches { are_from(members, batch, shift, ranked) }
+  }
+
+  claim every batch in 0..batch_count {
+    members = joined(shares(result, batch), result.size)
+    is_dealt<V, T>(members, batch, shift, ranked, value_of, 0, ranked.cells.size)
+  }
+
+  dealer_count = (ranked.cells.size / cells_per_batch).clamp(1, max_dealers)
+  bounds = even_bounds(ranked.cells.size, dealer_count)
+  dealt = parallel.filled_by(dealer_count, dealer => {
+    deal<V, T>(ranked, value_of, bounds[dealer], bounds[dealer + 1], shift, batch_count)
+  })
+
+  prove every batch in 0..batch_count {
+    is_dealt<V, T>(
+      joined(shares(dealt, batch), dealt.size),
+      batch,
+      shift,
+      ranked,
+      value_of,
+      0,
+      ranked.cells.size,
+    )
+  } by {
+    pieces_join_up<V, T>(shares(dealt, batch), dealt.size, batch, shift, bounds, ranked, value_of)
+  }
+
+  dealt
+}
+
 // Deals the cells in `first..end` into their batches.
 fn deal<V: Copy + Owned, T>(
   ranked: Ranked<T>,
@@ -169,13 +258,17 @@ fn deal<V: Copy + Owned, T>(
   shift: Shift,
   batch_count: Size,
 ) -> List<List<Member<V>>> {
+  proved require first <= end <= ranked.cells.size
+  proved require every rank in ranked.outer { Int(rank) >> shift < batch_count }
   claim result.size == batch_count
+  claim every batch, members in result { are_from(members, batch, shift, ranked) }
   claim every batch, members in result {
     is_dealt<V, T>(members, batch, shift, ranked, value_of, first, end)
   }
 
   var batches = empty_batches<V>(ranked.outer[first..end], shift, batch_count)
   for at in first..end {
+    invariant every batch, members in batches { are_from(members, batch, shift, ranked) }
     invariant every batch, members in batches {
       is_dealt<V, T>(members, batch, shift, ranked, value_of, first, at)
     }
@@ -243,6 +336,7 @@ fn empty_batches<V: Copy + Owned>(
   shift: Shift,
   count: Size,
 ) -> List<List<Member<V>>> {
+  proved require every rank in outer { Int(rank) >> shift < count }
   claim result.size == count and every members in result { members.is_empty() }
 
   var sizes = List.filled(count, 0)
@@ -270,12 +364,14 @@ inline fn batch_and_line(rank: u32, shift: Shift) -> (Size, u32) {
 
 // Returns what each dealer gave to one batch.
 fn pieces_of<V>(dealt: [List<List<Member<V>>>], batch: Size) -> List<[Member<V>]> {
-  claim result.size == dealt.size
-  claim every dealer, piece in result {
-    batch < dealt[dealer].size and identical(piece, dealt[dealer][batch])
-  }
+  proved require every batches in dealt { batch < batches.size }
+  claim identical(result, shares(dealt, batch))
 
   dealt.map(batches => batches[batch][..])
+}
+
+spec fn shares<V>(dealt: [List<List<Member<V>>>], batch: Int) -> [[Member<V>]] {
+  dealt.map(batches => if 0 <= batch < batches.size { batches[batch] } else { [] })
 }
 
 // The first `count` dealers' pieces together have the batch's share of all of their cells.

@@ -39,10 +39,12 @@ pub spec fn Buckets.at(self, tag: Tag) -> V? {
   if slot < bucket_size { bucket.values[slot] } else { @spill.get(tag) }
 }
 
+pub type Capacity = Int where it >= 0
+
 // With five tags to a bucket, about one in twenty is spilled.
 const usual_fill = 5
 
-pub fn Buckets.new(capacity: Size) -> Buckets<V> {
+pub fn Buckets.new(capacity: Capacity) -> Buckets<V> {
   claim every tag: Tag { result.at(tag) is none }
 
   empty = Bucket<V> { tags: [0; bucket_size], spilled: 0, values: [none; bucket_size] }
@@ -57,7 +59,14 @@ inline fn home(tag: Tag, count: Size) -> Int {
   claim if count > 0 { 0 <= result < count }
 
   mixed = tag *% 0x9e37_79b9_7f4a_7c15
-  Int(((mixed ^ (mixed >> 32)) *% 0xd6e8_feb8_6659_fd93).mul_high(u64(count)))
+  scaled((mixed ^ (mixed >> 32)) *% 0xd6e8_feb8_6659_fd93, count)
+}
+
+// Takes the same share of `count` as `hash` is of 2^64.
+inline fn scaled(hash: u64, count: Size) -> Int {
+  claim if count > 0 { 0 <= result < count }
+
+  Int(hash.mul_high(u64(count)))
 }
 
 // Returns `bucket_size` if no slot has the tag. It has no branches, since a wrong guess at one
@@ -141,7 +150,7 @@ pub fn Buckets.remove_all(edit self, tags: [Tag]) {
 }
 
 // A tag's home keeps its order among the others, so this reads and writes memory in order.
-pub fn Buckets.grow(edit self, capacity: Size) {
+pub fn Buckets.grow(edit self, capacity: Capacity) {
   claim every tag: Tag { identical(@at(tag), (old self).at(tag)) }
 
   spec before = self
@@ -161,7 +170,7 @@ pub fn Buckets.grow(edit self, capacity: Size) {
     invariant every tag: Tag { identical(spill.get(tag) else @at(tag), before.at(tag)) }
 
     tag = spill.key_at(spill.size - 1)
-    @put(tag, spill.swap_remove(tag) else never)
+    @put(tag, spill.swap_remove(tag) else panic("it has that tag"))
   }
 }
 

@@ -3,7 +3,7 @@
 import parallel
 import sorted { Entry, Iter, SortedMap }
 import ./lines { Lines, min_parallel_lines }
-import ./numbering { Numbered, Numbering }
+import ./numbering { Numbered, Numbering, added, as_rank }
 import ./pairing { Match, Union, are_matches, is_found, matches }
 import ./span { Span, narrow }
 import ./walks { has_reached, is_done, is_next, last_index, value_in }
@@ -94,7 +94,7 @@ fn Draft.end_line(edit self, key: A) {
   }
 
   if @values.size == @outer.ranks.size { return }
-  @outer.ranks.grow_to(@values.size, u32(@outer.keys.size))
+  @outer.ranks.grow_to(@values.size, as_rank(@outer.keys.size))
   @outer.keys.push(key)
 }
 
@@ -169,8 +169,10 @@ pub fn Draft.within(lines: Lines<A, B, V>, outer: Span<A>, inner: Span<B>) -> Dr
     whole.push(line.value.iter())
   }
 
+  prove whole.size == entries.size
   inside = map_lines(whole, cells => narrow(cells, inner))
-  var draft = Draft<A, B, V>.new(inside.sum(cells => cells.count()))
+  prove inside.size == entries.size
+  var draft = Draft<A, B, V>.new(count_all(inside))
   for done, line in crossed {
     invariant has_reached(_rest, entries, done), draft.is_ready(entries, done)
     invariant every a: A, b: B {
@@ -397,4 +399,10 @@ spec fn is_joined<U, V, W, E>(
 
 inline fn map_lines<T, U>(lines: [T], f: pure fn(T) -> U) -> List<U> {
   if lines.size < min_parallel_lines { lines.map(f) } else { parallel.map(lines, f) }
+}
+
+fn count_all<K: Key + Ordered, V>(lines: [Iter<K, V>]) -> Int {
+  var count: Size = 0
+  for cells in lines { count = added(count, cells.count()) }
+  count
 }

@@ -1,7 +1,7 @@
 // Gathers lines into groups, and combines the cells that meet.
 import sorted { Entry, SortedMap }
 import ./lines { Lines }
-import ./numbering { Numbered, Numbering, ascend, in_order, is_rank, rank_of, renumber }
+import ./numbering { Numbered, Numbering, as_rank, ascend, in_order, is_rank, rank_of, renumber }
 import ./regrouping { fed, gathered }
 import ./walks { has_reached, is_done, is_next, last_index }
 
@@ -78,7 +78,7 @@ fn Places.start_line(edit self, group: u32, is_new: Bool) {
 inline fn Places.find(edit self, rank: u32) -> Int {
   spec known = position(old @groups, old @ranks, old @group, rank)
 
-  require rank < @latest.size
+  proved require rank < @latest.size
   claim if known >= 0 {
     result == known and @groups == old @groups and @ranks == old @ranks
   } else {
@@ -110,7 +110,7 @@ inline fn Places.feed<V: Copy + Owned, E>(
   value: V,
   combine: fn(take V, V) -> V fails E,
 ) fails E {
-  proved require values.size == @groups.size
+  proved require values.size == @groups.size, rank < @latest.size
   claim if succeeds { values.size == @groups.size and @has_only_fed(old self) }
   claim if succeeds {
     every g: Int, r: Int {
@@ -152,7 +152,8 @@ inline fn Places.feed_line<B: Key + Ordered + Copy + Owned, V: Copy + Owned, E>(
 ) fails E {
   spec cells = line.entries()
 
-  proved require values.size == @groups.size, line.is_valid(), ascend(_keys)
+  proved require values.size == @groups.size, line.is_valid()
+  proved require ascend(_keys), @latest.size == _keys.size
   proved require ranks.size == cells.size
     and every at, cell in cells { is_rank(_keys, ranks[at], cell.key) }
   claim if succeeds { values.size == @groups.size and @has_only_fed(old self) }
@@ -220,7 +221,7 @@ pub fn regrouped<A: Key + Ordered + Copy + Owned, B: Key + Ordered + Copy + Owne
     prove is_next(entries, done, line)
     group_count = seen.size
     group = seen.position_or_insert(key_of(line.key), ())
-    places.start_line(u32(group), is_new: group == group_count)
+    places.start_line(as_rank(group), is_new: group == group_count)
     end = start + line.value.size
     places.feed_line(edit values, line.value, ranks[start..end], keys, combine)
     start = end

@@ -23,8 +23,12 @@ pub type Index<R: Key + Ordered + Copy + Owned, C: Key + Ordered + Copy + Owned,
     }
   }
 
-// A Map holds fewer than 2^32 keys.
-type Position = Int where 0 <= it < (1 << 32) - 1
+// The most keys that a Map can hold.
+const max_keys = (1 << 32) - 1
+
+type Position = Int where 0 <= it < max_keys
+
+inline fn find<K: Key>(keys: Map<K, ()>, key: K) -> Position? { Position(try keys.position(key)) }
 
 inline fn tag_at(row: Position, column: Position, is_transposed: Bool) -> Tag {
   (high, low) = if is_transposed { (column, row) } else { (row, column) }
@@ -79,6 +83,8 @@ fn positions_of<K: Key + Ordered + Copy + Owned>(keys: [K]) -> Map<K, ()> {
 
 // Stores each value under the tag of its ranks.
 fn tagged<V: Copy + Owned, T>(ranked: Ranked<T>, value_of: pure fn(T) -> read V) -> Buckets<V> {
+  proved require every rank in ranked.outer { rank < max_keys }
+  proved require every rank in ranked.inner { rank < max_keys }
   claim every row: Position, column: Position {
     identical(
       result.at(tag_at(row, column, false)),
@@ -107,7 +113,7 @@ fn tagged<V: Copy + Owned, T>(ranked: Ranked<T>, value_of: pure fn(T) -> read V)
 }
 
 inline fn Index.tag(self, row: R, column: C) -> Tag? {
-  tag_at(try @rows.position(row), try @columns.position(column), @is_transposed)
+  tag_at(try find(@rows, row), try find(@columns, column), @is_transposed)
 }
 
 // Makes sure that it has room for `size` cells.
@@ -176,7 +182,7 @@ internal fn Index.remove_row(edit self, row: R, cells: SortedMap<C, V>) {
     )
   }
 
-  line = @rows.position(row) else return
+  line = find(@rows, row) else return
   @values.remove_all(tags_of_line(line, @columns, @is_transposed, cells))
 }
 
@@ -189,7 +195,7 @@ internal fn Index.remove_column(edit self, column: C, cells: SortedMap<R, V>) {
     )
   }
 
-  line = @columns.position(column) else return
+  line = find(@columns, column) else return
   @values.remove_all(tags_of_line(line, @rows, not @is_transposed, cells))
 }
 
@@ -218,7 +224,7 @@ fn tags_of_line<K: Key + Ordered + Copy + Owned, V: Copy + Owned>(
     }
 
     prove is_next(cells.entries(), done, cell)
-    if across.position(cell.key) is some(at) { tags.push(tag_at(line, at, is_transposed)) }
+    if find(across, cell.key) is some(at) { tags.push(tag_at(line, at, is_transposed)) }
   }
 
   tags

@@ -2,7 +2,7 @@
 // here serves both.
 import sorted { Entry, SortedMap, index_of }
 import ./crossing { put_back, remove_from_each, take_out, total_of, unless_empty }
-import ./numbering { Numbering, ascend, last_cell, rank_of }
+import ./numbering { Numbering, added, as_rank, ascend, last_cell, rank_of }
 import ./pairing { Union, have_same_entries }
 import ./span { Span, narrow }
 import ./walks {
@@ -60,10 +60,7 @@ internal fn Lines.of(
   proved require ascend(all_keys),
     lines.size == all_keys.size,
     every line in lines { line.is_valid() }
-  claim every a: A, b: B {
-    rank = rank_of(all_keys, a)
-    identical(result.at(a, b), if rank < 0 { none } else { lines[rank].value_of(b) })
-  }
+  claim every a: A, b: B { identical(result.at(a, b), cell_in(all_keys, lines, a, b)) }
 
   var by_key = SortedMap<A, SortedMap<B, V>>.new()
   keys.reverse()
@@ -84,6 +81,18 @@ internal fn Lines.of(
 
   prove every line in by_key.entries() { identical(by_key.value_of(line.key), some(line.value)) }
   Lines { by_key }
+}
+
+// The value of a cell, where each of `lines` goes with the same one of `keys`.
+pub spec fn cell_in<A: Key + Ordered, B: Key + Ordered, V>(
+  keys: [A],
+  lines: [SortedMap<B, V>],
+  a: A,
+  b: B,
+) -> V? {
+  opaque
+  rank = rank_of(keys, a)
+  if 0 <= rank < lines.size { lines[rank].value_of(b) } else { none }
 }
 
 // Whether `by_key` has the first `count` lines, and `unused` has the other keys, last first.
@@ -115,7 +124,7 @@ pub fn Lines.cell_count(self) -> Size {
     invariant has_reached(_rest, @by_key.entries(), done)
     invariant count == @by_key.entries()[..done].sum(each => each.value.size)
 
-    count += line.value.size
+    count = added(count, line.value.size)
   }
 
   count
@@ -234,6 +243,10 @@ pub fn Lines.put(edit self, edit across: Lines<B, A, V>, outer: A, inner: B, tak
 
   edit crossing = across.by_key.get_or_insert(inner, SortedMap.new())
   edit line = @by_key.get_or_insert(outer, SortedMap.new())
+
+  // Each line has the cell just if its axis had, which is what decides the totals.
+  prove crossing.is_valid() and identical(crossing.value_of(outer), (old across).at(inner, outer))
+  prove line.is_valid() and identical(line.value_of(inner), (old self).at(outer, inner))
   if line.size < crossing.size {
     _ = crossing.put(outer, value)
     return line.put(inner, value)
@@ -409,7 +422,7 @@ pub fn Lines.numbering(self) -> Numbering<A> {
     invariant has_reached(_rest, @by_key.entries(), rank), @is_ranked(rank, ranks)
 
     prove is_next(@by_key.entries(), rank, line)
-    ranks.grow_by(line.value.size, u32(rank))
+    ranks.grow_by(line.value.size, as_rank(rank))
   }
 
   proof @by_key.is_ascending_when_valid()

@@ -1,6 +1,6 @@
 // Makes the lines of one batch, by sorting its cells by line and then by rank.
 import sorted { SortedMap }
-import ./numbering { ascend, rank_of }
+import ./numbering { added, ascend, rank_of }
 import ./walks { joined }
 
 // A cell, with its line's position in its batch and its key's rank in that line.
@@ -32,6 +32,11 @@ pub proof fn later_members_win<V>(earlier: [Member<V>], later: [Member<V>], line
   filter_join(in_line(earlier, line), in_line(later, line), member => member.rank == rank)
 }
 
+// Whether each member has one of the batch's lines and one of the keys.
+pub spec fn are_in_range<V>(members: [Member<V>], line_count: Int, key_count: Int) -> Bool {
+  every member in members { member.line < line_count and member.rank < key_count }
+}
+
 // Returns `line_count` lines. Of two members with the same line and rank, it keeps the later.
 internal fn lines_of<B: Key + Ordered + Copy + Owned, V: Copy + Owned>(
   pieces: [[Member<V>]],
@@ -40,12 +45,16 @@ internal fn lines_of<B: Key + Ordered + Copy + Owned, V: Copy + Owned>(
 ) -> List<SortedMap<B, V>> {
   spec all = joined(pieces, pieces.size)
 
-  proved require ascend(keys)
+  proved require ascend(keys), every piece in pieces { are_in_range(piece, line_count, keys.size) }
   claim result.size == line_count
   claim every at, line in result {
     line.is_valid() and every b: B {
       identical(line.value_of(b), last_at(all, at, rank_of(keys, b)))
     }
+  }
+
+  prove every count in 0..pieces.size + 1 {
+    are_in_range(joined(pieces, count), line_count, keys.size)
   }
 
   var (members, bounds) = sorted_by_line(pieces, line_count)
@@ -90,6 +99,10 @@ proof fn lines_are_apart<V>(all: [Member<V>], line: Int) {
 // A stable counting sort. It also returns where each line starts, and where the last one ends.
 fn sorted_by_line<V>(pieces: [[Member<V>]], line_count: Size) -> (List<Member<V>>, List<Int>) {
   spec all = joined(pieces, pieces.size)
+
+  proved require every piece in pieces {
+    every member in piece { member.line < line_count }
+  }
 
   claim result.1.size == line_count + 1 and are_placed(all, all, result.0, result.1)
   claim every line in 0..line_count + 1 {
@@ -192,11 +205,15 @@ proof fn part_has_fewer<V>(pieces: [[Member<V>]], count: Int, done: Int, at: Int
 fn empty_bounds<V>(pieces: [[Member<V>]], line_count: Size) -> (List<Int>, Int) {
   spec all = joined(pieces, pieces.size)
 
+  proved require every piece in pieces {
+    every member in piece { member.line < line_count }
+  }
+
   claim result.0.size == line_count + 1 and result.0[0] == 0
   claim every line in 0..line_count { result.0[line + 1] == start(all, line) }
   claim result.1 == start(all, line_count)
 
-  var bounds = List.filled(line_count + 1, 0), total = 0
+  var bounds = List.filled(line_count + 1, 0), total: Size = 0
   for done, piece in pieces {
     invariant bounds[0] == 0
     invariant every line in 0..line_count {
@@ -220,7 +237,9 @@ fn empty_bounds<V>(pieces: [[Member<V>]], line_count: Size) -> (List<Int>, Int) 
       bounds[line + 1] == if line < done { start(all, line) } else { in_line(all, line).size }
     }
 
-    total += replace(edit bounds[done + 1], total)
+    size = bounds[done + 1]
+    bounds[done + 1] = total
+    total = added(total, size)
   }
 
   (bounds, total)
@@ -233,7 +252,7 @@ fn line_of<B: Key + Ordered + Copy + Owned, V: Copy + Owned>(
   edit members: [Member<V>],
   keys: [B],
 ) -> SortedMap<B, V> {
-  proved require ascend(keys)
+  proved require ascend(keys), every member in members { member.rank < keys.size }
   claim result.is_valid()
   claim every b: B {
     identical(result.value_of(b), last_of_rank(old members, rank_of(keys, b)))

@@ -8,6 +8,16 @@ pub data Numbering<K> {
   ranks: List<u32>,  // For each cell, where its key is in `keys`.
 }
 
+// This is where the limit on an axis's keys is tested (NOTES.md).
+pub inline fn as_rank(position: Int) -> u32 {
+  u32.of(position) else panic("an axis has fewer than 2^32 keys")
+}
+
+// Adds two numbers of cells.
+pub inline fn added(a: Int, b: Int) -> Size {
+  Size.of(i128(a) + b) else panic("cells that are in memory can be counted")
+}
+
 pub spec fn ascend<K: Key + Ordered>(keys: [K]) -> Bool {
   every j in 0..keys.size {
     every i in 0..j { keys[i] < keys[j] }
@@ -76,6 +86,10 @@ pub spec fn last_cell<A: Key + Ordered, B: Key + Ordered>(
 // Borrowed cells, and the ranks of each one's keys.
 pub data Ranked<T> { outer: [u32], inner: [u32], cells: [T] }
   where outer.size == cells.size and inner.size == cells.size
+
+pub spec fn Ranked.is_in_range(self, outer_count: Int, inner_count: Int) -> Bool {
+  (every rank in @outer { rank < outer_count }) and every rank in @inner { rank < inner_count }
+}
 
 // The value of the last cell in `first..end` that has both ranks, or none.
 pub spec fn Ranked.last_value<T, V>(
@@ -163,22 +177,73 @@ pub fn Numbering.of<K: Key + Ordered + Copy + Owned, T>(
     return Numbering { keys, ranks }
   }
 
-  bounds = List.filled_by(5, part => cells.size * part / 4)
-  var quarters = parallel.map_parts(edit ranks, bounds, (part, edit own) => {
+  quarters = number_quarters<K, T>(edit ranks, cells, key_of)
+  (keys, moves) = merged_quarters(quarters)
+  renumber_quarters(edit ranks, moves)
+  Numbering { keys, ranks }
+}
+
+// Where each quarter of a list starts, and where the last one ends.
+inline fn quarter_bounds(size: Size) -> [Int; 5] { [0, size / 4, size / 2, size * 3 / 4, size] }
+
+// The quarter that a position is in.
+spec fn quarter_of(at: Int, size: Int) -> Int {
+  opaque
+
+  claim 0 <= result < 4
+
+  if at < size / 4 { 0 } else if at < size / 2 { 1 } else if at < size * 3 / 4 { 2 } else { 3 }
+}
+
+// Ranks each quarter's keys among themselves, and returns those keys.
+fn number_quarters<K: Key + Ordered + Copy + Owned, T>(
+  edit ranks: [u32],
+  cells: [T],
+  key_of: pure fn(T) -> read K,
+) -> List<List<K>> {
+  require ranks.size == cells.size
+  claim result.size == 4 and every keys in result { ascend(keys) }
+  claim every at in 0..cells.size {
+    is_rank(result[quarter_of(at, cells.size)], ranks[at], key_of(cells[at]))
+  }
+
+  bounds = quarter_bounds(cells.size)
+  parallel.map_parts(edit ranks, bounds, (part, edit own) => {
     number_part<K, T>(edit own, cells[bounds[part]..bounds[part + 1]], key_of)
   })
+}
+
+// Returns all the keys in order, and the ranks that each quarter's keys have moved to.
+fn merged_quarters<K: Key + Ordered + Copy + Owned>(
+  take quarters: List<List<K>>,
+) -> (List<K>, List<List<u32>>) {
+  require quarters.size == 4
+  proved require every keys in quarters { ascend(keys) }
+  claim ascend(result.0) and result.1.size == 4
+  claim every part, keys in old quarters {
+    result.1[part].size == keys.size and are_moved(keys, result.1[part], result.0)
+  }
 
   var halves = parallel.map_parts(
     edit quarters,
     [0, 2, 4],
     (_, edit pair) => merged(pair[0].take(), pair[1].take()),
   )
-  Merge { keys, moves } = merged(halves[0].keys.take(), halves[1].keys.take())
-  parallel.parts(edit ranks, bounds, (part, edit own) => {
-    renumber(edit own, halves[part / 2].moves[part % 2].map(rank => moves[part / 2][rank]))
+  whole = merged(halves[0].keys.take(), halves[1].keys.take())
+  moves = parallel.filled_by(4, part => {
+    halves[part / 2].moves[part % 2].map(rank => whole.moves[part / 2][rank])
   })
 
-  Numbering { keys, ranks }
+  (whole.keys, moves)
+}
+
+fn renumber_quarters(edit ranks: [u32], moves: [List<u32>]) {
+  require moves.size == 4
+  proved require every at, rank in ranks { rank < moves[quarter_of(at, ranks.size)].size }
+  claim every at, rank in old ranks { ranks[at] == moves[quarter_of(at, ranks.size)][rank] }
+
+  bounds = quarter_bounds(ranks.size)
+  parallel.parts(edit ranks, bounds, (part, edit own) => renumber(edit own, moves[part]))
 }
 
 // Ranks some cells' keys among themselves, and returns those keys in order.
@@ -197,7 +262,7 @@ fn number_part<K: Key + Ordered + Copy + Owned, T>(
       ranks[i] < seen.size and seen.entry_list()[ranks[i]].key == key_of(cells[i])
     }
 
-    ranks[at] = u32(seen.position_or_insert(key_of(cell), ()))
+    ranks[at] = as_rank(seen.position_or_insert(key_of(cell), ()))
   }
 
   (keys, new_ranks) = in_order(seen)
@@ -219,7 +284,7 @@ pub fn in_order<K: Key + Ordered + Copy + Owned>(take seen: Map<K, ()>) -> (List
       i < entries.size and found[i].0 == entries[i].key and found[i].1 == i
     }
 
-    found.push((key, u32(found.size)))
+    found.push((key, as_rank(found.size)))
   }
 
   prove found.size == entries.size
@@ -239,7 +304,7 @@ pub fn in_order<K: Key + Ordered + Copy + Owned>(take seen: Map<K, ()>) -> (List
     invariant keys.size == done
     invariant every i in 0..done { keys[i] == pairs[i].0 and ranks[pairs[i].1] == i }
 
-    ranks[position] = u32(keys.size)
+    ranks[position] = as_rank(keys.size)
     keys.push(key)
   }
 
@@ -247,12 +312,17 @@ pub fn in_order<K: Key + Ordered + Copy + Owned>(take seen: Map<K, ()>) -> (List
   (keys, ranks)
 }
 
-pub fn renumber(edit ranks: [u32], new_ranks: [u32]) {
+internal fn renumber(edit ranks: [u32], new_ranks: [u32]) {
+  proved require every rank in ranks { rank < new_ranks.size }
   claim every at in 0..ranks.size {
     (old ranks)[at] < new_ranks.size and ranks[at] == new_ranks[(old ranks)[at]]
   }
 
-  for edit rank in ranks { rank = new_ranks[rank] }
+  for done, edit rank in ranks {
+    invariant every at in done..ranks.size { ranks[at] == (old ranks)[at] }
+
+    rank = new_ranks[rank]
+  }
 }
 
 // The keys of two lists, and the rank that each list's keys have moved to.
@@ -303,12 +373,12 @@ fn merged<K: Key + Ordered + Copy + Owned>(take first: List<K>, take second: Lis
         every each in keys { each < seconds[from_second.size] }
       }
 
-      from_second.push(u32(keys.size))
+      from_second.push(as_rank(keys.size))
       least = second.pop() else panic("it has a last key")
       if least != key { keys.push(least) }
     }
 
-    from_first.push(u32(keys.size))
+    from_first.push(as_rank(keys.size))
     keys.push(key)
   }
 
@@ -322,7 +392,7 @@ fn merged<K: Key + Ordered + Copy + Owned>(take first: List<K>, take second: Lis
       every each in keys { each < seconds[from_second.size] }
     }
 
-    from_second.push(u32(keys.size))
+    from_second.push(as_rank(keys.size))
     keys.push(key)
   }
 

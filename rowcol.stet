@@ -9,7 +9,7 @@ import ./draft { Draft }
 import ./groups { regrouped }
 import ./index { Index, is_worth_indexing }
 import ./lines { Lines }
-import ./numbering { Numbered, Numbering, Ranked, last_cell, value_at }
+import ./numbering { Numbered, Numbering, last_cell, value_at }
 import ./regrouping { gathered }
 import ./span
 import ./spread { is_covered, spread }
@@ -149,10 +149,8 @@ fn Table.arranged<R, C, V, T>(
     identical(result.at(r, c), value_at<T, V>(cells, value_of, last_cell(rows, columns, r, c)))
   }
 
-  along_rows = Ranked { outer: rows.ranks, inner: columns.ranks, cells }
-  along_columns = Ranked { outer: columns.ranks, inner: rows.ranks, cells }
-  row_lines = arranged<C, V, T>(along_rows, value_of, rows.keys.size, columns.keys)
-  column_lines = arranged<R, V, T>(along_columns, value_of, columns.keys.size, rows.keys)
+  row_lines = arranged<R, C, V, T>(rows, columns, cells, value_of)
+  column_lines = arranged<C, R, V, T>(columns, rows, cells, value_of)
   by_row = Lines.of(rows.keys, row_lines)
   by_column = Lines.of(columns.keys, column_lines)
   prove every r: R, c: C {
