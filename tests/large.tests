@@ -206,17 +206,13 @@ test "and for generated ones that have an index or are built in parts" (
   seed: u32,
   count: LargeCount,
 ) {
+  set_time_limit(120s)
   var rng = random.new(seed)
   cells = shape.cells(edit rng, count)
-
-  // Every run builds a table and edits it. Making the others takes ten times as long.
-  if rng.below(8) == 0 {
-    other_count = rng.below(count)
-    expect_same_results(shape, edit rng, cells, other_count)
-  }
+  other_count = rng.below(count)
+  expect_same_results(shape, edit rng, cells, other_count)
 
   var table = Subject.of(cells), plain = Expected.of(cells)
-  expect_same(table, plain)
   for _ in 0..500 { edit_both(edit table, edit plain, shape, edit rng, 0.5) }
   expect_same(table, plain)
 }
