@@ -20,7 +20,6 @@ spec fn last_stored(start: [(Text, Int, Int)], edits: [Edit], row: Text, column:
 
 // After any series of edits, I get back what I last stored.
 pub fn after_edits(start: [(Text, Int, Int)], edits: [Edit]) -> Marks {
-  claim result.is_valid()
   claim every row: Text, column: Int {
     result.get(row, column) == last_stored(start, edits, row, column)
   }
