@@ -62,7 +62,7 @@ pair of a row and a column.
 
 Large tables are built on several threads. The functions that you pass are only called on yours.
 
-bench/load/main.stet runs TICKET.md's load on two tables of 2 million cells. These times are from
+bench/load/main.stet runs a mixed load on two tables of 2 million cells. These times are from
 four cores of a shared machine, where they varied by a quarter or more. The peak was 800 MB.
 
 | Seconds | Text keys | Int keys |
@@ -82,26 +82,43 @@ slower times are for tables that have only a cell or two in each row or column. 
 a table of three cells takes about a microsecond.
 
 ## What's proved
-These are proved of a *valid* table, which is one whose rows and columns hold the same cells, with
-none of them empty, and whose `size` counts those cells. They're about the cells in the rows and
-columns, and say nothing of the index.
-- `Table.new()` is valid, and `put`, `remove` and `transposed` keep a table valid.
-- `put` and `remove` change just the cell that they name, and return what was there.
-- Reading by rows and reading by columns give the same cells.
+These hold for tables of any size, however they were made.
+- `get` and `has` find what you last stored, after any series of edits. The index is never stale.
+- `of` stores just the cells that you list, and keeps the later of two that have the same keys.
+- `put`, `remove`, `remove_row` and `remove_column` change just the cells that they name, and return
+  what was there.
+- Reading by rows, reading by columns and `get` all give the same cells.
 - A row or a column exists exactly while it holds a cell.
+- `cells()` lists each cell once, in order, and `size` and `is_empty()` agree with it. Two tables are
+  `==` exactly when they have the same cells.
+- A rectangle has every cell inside it, and no other.
 - Transposing swaps each cell's keys, and doing it twice restores the table.
+- Each result of regrouping is `combine` of just the cells that move there, once each, in the order
+  of their old keys. No cell is left without a result.
+- `map`, `combine_shared` and `combine_all` have a cell just where the table above says, and its
+  value is your function's.
 - A grid has the table's keys in order, with each value in its place and blanks elsewhere.
+- No index, conversion or other guard in the package's own code fails, apart from the overflow tests
+  on counts (guards/main.stet). `stet add` doesn't use the claims, so it still reports 49 unproved
+  guards, and they're still tested at run time.
 
-The proofs are checked for the Int and Text keys that this project uses. They rely on the claims of
-the `sorted` package. They cover the calls that return, so they don't rule out a panic.
+Where the proofs stop:
+- They're checked for the types that this project's programs use, whose keys are Ints and Texts, and
+  they rely on std and the `sorted` package. The guards are proved for a `Table<Text, Int, Int>`.
+- Those on `map`, regrouping and combining are checked for the functions that those programs pass.
+  They don't cover a function that has effects, or a call in which it fails.
+- They cover the calls that return. That every loop ends isn't proved.
+- A few things are checked at run time, by a `panic` that says what it assumes. Two are limits: an
+  axis has fewer than 2^32 keys, and a count of cells fits in a `Size`. The others say that a key or
+  a line is where the code has just put or seen it. A full Map or a lack of memory panics too.
 
 ## What's only tested
-- That `get` and `has` find what's in the rows and columns.
-- That `of`, `remove_row`, `remove_column`, `within`, regrouping, `map` and combining give the right
-  cells, and a valid table.
-- Other types of key and value, `cells`, `is_empty`, `==`, how often your functions are called, and
-  what happens when one fails.
+- Other types of key and value.
+- How often and in what order your functions are called, and what happens when one fails.
+- That the calls end, and reach none of those panics.
+- When a table gains or loses its index.
 
-tests/model.tests compares small tables with a plain list of cells, and tests/large.tests compares
-large ones with a plain version of the package. test/load.sh checks the full-size load's totals.
-Speed is only measured.
+tests/model.tests compares small tables with a plain list of cells. tests/large.tests compares large
+ones with a plain version of the package, on generated tables and on each side of the sizes where
+the method changes: 32, 1,024 and 2,048 cells. test/load.sh checks the full-size load's totals, on
+real threads. Speed is only measured.
