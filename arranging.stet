@@ -54,7 +54,6 @@ fn arranged_by_rank<B: Key + Ordered + Copy + Owned, V: Copy + Owned, T>(
     return [all_lines<B, V, T>(ranked, value_of, line_count, keys)]
   }
 
-  prove ranked.outer[0] < line_count
   (shift, batch_count) = batching(line_count, ranked.cells.size)
   dealt = deal_all<V, T>(ranked, value_of, shift, batch_count)
   batches = parallel.filled_by(batch_count, batch => {
@@ -131,7 +130,6 @@ fn all_lines<B: Key + Ordered + Copy + Owned, V: Copy + Owned, T>(
   var members = List<Member<V>>()
   members.reserve_exact(ranked.cells.size)
   for at, cell in ranked.cells {
-    invariant are_in_range(members, line_count, keys.size)
     invariant every line: Int, rank: Int {
       identical(last_at(members, line, rank), ranked.last_value<V>(value_of, 0, at, line, rank))
     }
@@ -268,7 +266,6 @@ fn deal<V: Copy + Owned, T>(
 
   var batches = empty_batches<V>(ranked.outer[first..end], shift, batch_count)
   for at in first..end {
-    invariant every batch, members in batches { are_from(members, batch, shift, ranked) }
     invariant every batch, members in batches {
       is_dealt<V, T>(members, batch, shift, ranked, value_of, first, at)
     }
@@ -325,8 +322,6 @@ proof fn one_more_is_dealt<V, T>(
         ranked.last_value<V>(value_of, first, at + 1, (batch << shift) + line, rank),
       )
     }
-  } by {
-    ranked.next_cell_wins<V>(value_of, first, at, (batch << shift) + line, rank)
   }
 }
 
@@ -342,11 +337,7 @@ fn empty_batches<V: Copy + Owned>(
   var sizes = List.filled(count, 0)
   for line in outer { sizes[Int(line) >> shift] += 1 }
   var batches = List.filled(count, List<Member<V>>())
-  for batch, size in sizes {
-    invariant every members in batches { members.is_empty() }
-
-    batches[batch].reserve_exact(size)
-  }
+  for batch, size in sizes { batches[batch].reserve_exact(size) }
 
   batches
 }

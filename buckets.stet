@@ -190,10 +190,6 @@ fn Buckets.put_all(edit self, take bucket: Bucket<V>) {
   }
 
   for done in 0..bucket_size {
-    invariant every slot in done..bucket_size {
-      identical(bucket.values[slot], (old bucket).values[slot])
-    }
-
     invariant every tag: Tag {
       slot = slot_of(bucket.tags, tag)
       identical(

@@ -121,7 +121,6 @@ inline fn Draft.add_line<A, B, V, W, E>(
   proof cells.is_ascending_when_valid()
   for done, cell in copy cells {
     invariant has_reached(_rest, cells.entries(), done), @can_end(key)
-    invariant every a: A, b: B { identical(@at(a, b), (old self).at(a, b)) }
     invariant every b: B {
       if is_done(cells.entries(), done, b) and value_in(cells.entries(), b) is some(w) {
         f(b, w) returns v and identical(@pending(b), some(v))
@@ -281,7 +280,6 @@ inline fn Draft.add_shared<A, B, U, V, W, E>(
 
   for done, cell in cells {
     invariant @can_end(line.key)
-    invariant every a: A, b: B { identical(@at(a, b), (old self).at(a, b)) }
     invariant every b: B {
       if is_found(cells, done, b) {
         is_shared(@pending(b), line.ours.value_of(b), line.theirs.value_of(b), combine)
@@ -366,7 +364,6 @@ inline fn Draft.add_joined<A, B, U, V: Copy + Owned, W: Copy + Owned, E>(
 
   for cell in Union.of(ours, theirs) {
     invariant _rest.is_from(ours, theirs), @can_end(key)
-    invariant every a: A, b: B { identical(@at(a, b), (old self).at(a, b)) }
     invariant every b: B {
       _rest.is_to_come(b) or is_joined(@pending(b), ours.value_of(b), theirs.value_of(b), combine)
     }

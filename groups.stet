@@ -64,12 +64,7 @@ fn Places.start_line(edit self, group: u32, is_new: Bool) {
   @run_start = @groups.size
   if is_new or @all is not none { return }
   var all = Map<(u32, u32), ()>()
-  for done, each in @groups {
-    invariant all.size == done
-    invariant every at in 0..done { all.entry_list()[at].key == (@groups[at], @ranks[at]) }
-
-    all[(each, @ranks[done])] = ()
-  }
+  for done, each in @groups { all[(each, @ranks[done])] = () }
 
   @all = all
 }

@@ -223,7 +223,6 @@ fn tags_of_line<K: Key + Ordered + Copy + Owned, V: Copy + Owned>(
       }
     }
 
-    prove is_next(cells.entries(), done, cell)
     if find(across, cell.key) is some(at) { tags.push(tag_at(line, at, is_transposed)) }
   }
 

@@ -73,13 +73,10 @@ internal fn Lines.of(
       invariant is_filled(by_key, keys, all_keys, lines, start + at)
 
       key = keys.pop() else panic("each line has a key")
-      prove identical(line, lines[start + at]) and key == all_keys[start + at]
-      prove every a: A { (rank_of(all_keys, a) == start + at) == (a == key) }
       if not line.is_empty() { _ = by_key.put(key, line) }
     }
   }
 
-  prove every line in by_key.entries() { identical(by_key.value_of(line.key), some(line.value)) }
   Lines { by_key }
 }
 
@@ -147,11 +144,6 @@ pub proof fn Lines.totals_agree(self, across: Lines<B, A, V>) {
     crossings[at].value.size == lines.sum(line => @count_at(line.key, crossings[at].key))
   } by {
     across.size_counts_crossings(self, at)
-    sum_same(
-      lines,
-      line => @count_at(line.key, crossings[at].key),
-      line => across.count_at(crossings[at].key, line.key),
-    )
   }
 
   sum_by_rows_or_columns(
@@ -176,7 +168,6 @@ proof fn Lines.size_counts_crossings(self, across: Lines<B, A, V>, at: Int) {
     == across.by_key.entries().sum(crossing => @count_at(@by_key.entries()[at].key, crossing.key))
 
   line = @by_key.entries()[at]
-  prove every cell in line.value.entries() { across.at(cell.key, line.key) is not none }
   keys_are_counted(
     line.value.entries(),
     line.value.size,
@@ -355,10 +346,6 @@ internal fn Lines.remove_crossing(edit self, inner: B, crossing: SortedMap<A, V>
 
   // The lines are taken out of their map for a moment, since threads can only edit a list's items.
   var lines = take_out(edit @by_key, crossing)
-  spec taken = lines
-  prove if is_crossing {
-    every line in taken { line.value_of(inner) is not none }
-  }
 
   remove_from_each(edit lines, inner)
   spec shortened = lines
@@ -463,15 +450,11 @@ pub proof fn Lines.listing_has_cell(
 
   if found >= 0 {
     rank = outer.ranks[found]
-    prove rank < lines.size and lines[rank].key == a
     place = found - @start(rank)
-    prove 0 <= place < lines[rank].value.entries().size
     prove identical(cells[found], lines[rank].value.entries()[place])
-    prove identical(@at(a, b), some(cells[found].value))
   } else if @at(a, b) is not none {
     rank = index_of(lines, a)
     at = @start(rank) + index_of(lines[rank].value.entries(), b)
     prove @start(rank) <= at < @start(rank + 1)
-    prove outer.has(at, a) and inner.has(at, b)
   }
 }

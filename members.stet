@@ -27,9 +27,6 @@ pub proof fn later_members_win<V>(earlier: [Member<V>], later: [Member<V>], line
     last_at(earlier + later, line, rank),
     last_at(later, line, rank) else last_at(earlier, line, rank),
   )
-
-  filter_join(earlier, later, member => member.line == line)
-  filter_join(in_line(earlier, line), in_line(later, line), member => member.rank == rank)
 }
 
 // Whether each member has one of the batch's lines and one of the keys.
@@ -63,15 +60,10 @@ internal fn lines_of<B: Key + Ordered + Copy + Owned, V: Copy + Owned>(
   lines.reserve_exact(line_count)
   for done in 0..line_count {
     invariant lines.size == done and members.size == by_line.size
-    invariant every at in start(all, done)..members.size { identical(members[at], by_line[at]) }
-    invariant every at, line in lines {
-      line.is_valid() and every b: B {
-        identical(line.value_of(b), last_at(all, at, rank_of(keys, b)))
-      }
-    }
 
-    prove bounds[done] == start(all, done)
-      and bounds[done + 1] == bounds[done] + in_line(all, done).size
+    // Sorting one line leaves the later ones' members alone.
+    invariant every at in start(all, done)..members.size { identical(members[at], by_line[at]) }
+
     prove identical(members[bounds[done]..bounds[done + 1]], in_line(all, done))
     lines.push(line_of<B, V>(edit members[bounds[done]..bounds[done + 1]], keys))
   }
@@ -111,19 +103,18 @@ fn sorted_by_line<V>(pieces: [[Member<V>]], line_count: Size) -> (List<Member<V>
 
   // Each line's end is at its start for now, and moves on as the line is filled.
   var (bounds, total) = empty_bounds(pieces, line_count)
-  proof lines_are_apart(all, line_count)
   var members = List<Member<V>>()
   for done, piece in pieces {
+    // Each line has its members so far, in the order that they came. That makes the sort stable.
     invariant bounds.size == line_count + 1, are_placed(joined(pieces, done), all, members, bounds)
-    invariant members.size == total or (members.size == 0 and joined(pieces, done).size == 0)
 
     if piece.first() is some(filler) { members.grow_to(total, filler) }
     for at, member in piece {
+      // The same, partway through a piece.
       invariant bounds.size == line_count + 1,
         are_placed(joined(pieces, done) + piece[..at], all, members, bounds)
 
       spec placed = joined(pieces, done) + piece[..at]
-      prove identical(joined(pieces, done) + piece[..at + 1], placed + [member])
       prove every line in 0..line_count {
         in_line(placed + [member], line).size <= in_line(all, line).size
       } by {
@@ -136,12 +127,6 @@ fn sorted_by_line<V>(pieces: [[Member<V>]], line_count: Size) -> (List<Member<V>
       end += 1
       proof one_more_is_placed(placed, member, all, members_before, bounds_before, members, bounds)
     }
-
-    prove identical(joined(pieces, done) + piece[..piece.size], joined(pieces, done + 1))
-  }
-
-  prove if all.size == 0 {
-    every line in 0..line_count + 1 { start(all, line) == 0 }
   }
 
   (members, bounds)
@@ -185,8 +170,6 @@ proof fn one_more_is_placed<V>(
   lines_are_apart(all, member.line)
   prove every line in member.line + 1..bounds.size - 1 {
     bounds[member.line + 1] < start(all, line)
-  } by {
-    lines_are_apart(all, line)
   }
 }
 
@@ -215,13 +198,7 @@ fn empty_bounds<V>(pieces: [[Member<V>]], line_count: Size) -> (List<Int>, Int) 
 
   var bounds = List.filled(line_count + 1, 0), total: Size = 0
   for done, piece in pieces {
-    invariant bounds[0] == 0
-    invariant every line in 0..line_count {
-      bounds[line + 1] == in_line(joined(pieces, done), line).size
-    }
-
     for at, member in piece {
-      invariant bounds[0] == 0
       invariant every line in 0..line_count {
         bounds[line + 1]
           == in_line(joined(pieces, done), line).size + in_line(piece[..at], line).size
@@ -310,6 +287,5 @@ proof fn last_stays_last<V>(after: [Member<V>], before: [Member<V>], rank: Int) 
 
   (i, j) = (last_position(before, rank), last_position(after, rank))
   permutation_has_same_items(after, before)
-  prove (i < 0) == (j < 0)
   prove if i >= 0 { identical(after[j], before[i]) }
 }

@@ -108,28 +108,6 @@ pub spec fn value_at<T, V>(cells: [T], value_of: pure fn(T) -> read V, at: Int) 
   if 0 <= at < cells.size { some(value_of(cells[at])) } else { none }
 }
 
-pub proof fn Ranked.next_cell_wins<T, V>(
-  self,
-  value_of: pure fn(T) -> read V,
-  first: Int,
-  at: Int,
-  line: Int,
-  rank: Int,
-) {
-  spec earlier = @last_value<V>(value_of, first, at, line, rank)
-
-  require 0 <= first <= at < @cells.size
-
-  claim identical(
-    @last_value<V>(value_of, first, at + 1, line, rank),
-    if @outer[at] == line and @inner[at] == rank {
-      value_at<T, V>(@cells, value_of, at)
-    } else {
-      earlier
-    },
-  )
-}
-
 pub proof fn Ranked.later_cells_win<T, V>(
   self,
   value_of: pure fn(T) -> read V,
@@ -287,16 +265,8 @@ pub fn in_order<K: Key + Ordered + Copy + Owned>(take seen: Map<K, ()>) -> (List
     found.push((key, as_rank(found.size)))
   }
 
-  prove found.size == entries.size
-  spec unsorted = found
   found.sort_with((a, b) => a.0 < b.0)
   spec pairs = found
-  prove every j in 0..pairs.size {
-    every i in 0..j { pairs[i].0 < pairs[j].0 and pairs[i].1 != pairs[j].1 }
-  }
-
-  prove every pair in pairs { pair.1 < pairs.size }
-  prove every i in 0..unsorted.size { pairs.has(unsorted[i]) }
 
   var keys = List<K>(), ranks = List.filled(found.size, u32(0))
   keys.reserve(found.size)
@@ -308,7 +278,6 @@ pub fn in_order<K: Key + Ordered + Copy + Owned>(take seen: Map<K, ()>) -> (List
     keys.push(key)
   }
 
-  prove every i in 0..unsorted.size { is_rank(keys, ranks[unsorted[i].1], unsorted[i].0) }
   (keys, ranks)
 }
 
@@ -318,11 +287,7 @@ internal fn renumber(edit ranks: [u32], new_ranks: [u32]) {
     (old ranks)[at] < new_ranks.size and ranks[at] == new_ranks[(old ranks)[at]]
   }
 
-  for done, edit rank in ranks {
-    invariant every at in done..ranks.size { ranks[at] == (old ranks)[at] }
-
-    rank = new_ranks[rank]
-  }
+  for edit rank in ranks { rank = new_ranks[rank] }
 }
 
 // The keys of two lists, and the rank that each list's keys have moved to.
@@ -361,14 +326,12 @@ fn merged<K: Key + Ordered + Copy + Owned>(take first: List<K>, take second: Lis
 
     while second.last() is some(next) and not (key < next) {
       invariant from_second.size + second.size == seconds.size
-      invariant every i in 0..second.size { second[i] == seconds[seconds.size - 1 - i] }
       invariant ascend(keys), are_moved(firsts, from_first, keys)
       invariant every i in 0..from_second.size {
         is_rank(keys, from_second[i], seconds[i])
           or (from_second[i] == keys.size and seconds[i] == key)
       }
 
-      invariant every each in keys { each < key }
       invariant if second.size > 0 {
         every each in keys { each < seconds[from_second.size] }
       }
@@ -383,11 +346,6 @@ fn merged<K: Key + Ordered + Copy + Owned>(take first: List<K>, take second: Lis
   }
 
   while second.pop() is some(key) {
-    invariant from_second.size + second.size == seconds.size
-    invariant every i in 0..second.size { second[i] == seconds[seconds.size - 1 - i] }
-    invariant ascend(keys),
-      are_moved(firsts, from_first, keys),
-      are_moved(seconds, from_second, keys)
     invariant if second.size > 0 {
       every each in keys { each < seconds[from_second.size] }
     }

@@ -174,11 +174,7 @@ inline fn Cursor.skip_to(edit self, least: K) {
   claim every key: K { key < least or identical(@at(key), (old self).at(key)) }
   claim if @entry is some(first) { least <= first.key }
 
-  while @entry is some(first) and first.key < least {
-    invariant every key: K { key < least or identical(@at(key), (old self).at(key)) }
-
-    @advance()
-  }
+  while @entry is some(first) and first.key < least { @advance() }
 }
 
 // This is `rest.next()`, with claims in terms of keys.
@@ -198,7 +194,6 @@ inline fn first_of<K: Key + Ordered, V>(edit rest: Iter<K, V>) -> read Entry<K, 
     )
   }
 
-  proof rest.is_ascending_when_valid()
   rest.next()
 }
 
@@ -279,8 +274,6 @@ internal fn have_same_entries<K: Key + Ordered, V: Equal>(
       _rest.is_to_come(key) or ours.value_of(key) == theirs.value_of(key)
     }
 
-    prove identical(sides.our_value(), ours.value_of(sides.key()))
-    prove identical(sides.their_value(), theirs.value_of(sides.key()))
     :both(our, their) = sides else return false
     if our.value != their.value { return false }
   }

@@ -653,9 +653,7 @@ proof fn Table.columns_cover(self, at: Int, keys: [C]) {
   claim is_covered(@by_row.by_key.entries()[at].value, keys)
 
   row = @by_row.by_key.entries()[at]
-  columns = @by_column.by_key.entries()
   @by_column.by_key.is_ascending_when_valid()
-  prove every j in 0..keys.size { keys[j] == columns[j].key }
   prove every j in 0..keys.size {
     every i in 0..j { keys[i] < keys[j] }
   }
