@@ -136,19 +136,24 @@ spec fn Places.has_only_fed(self, before: Places) -> Bool {
     }
 }
 
-// Feeds each of a line's cells into the group's result at its rank among `_keys`.
+// Feeds each of a line's cells into the group's result at its rank among `_keys`. It reads
+// them from a flat list, since walking a short line again would wait for memory. Only the proof
+// needs `_line` and `_keys`.
 inline fn Places.feed_line<B: Key + Ordered + Copy + Owned, V: Copy + Owned, E>(
   edit self,
   edit values: List<V>,
-  line: SortedMap<B, V>,
+  listed: [read Entry<B, V>],
   ranks: [u32],
+  _line: SortedMap<B, V>,
   _keys: [B],
   combine: fn(take V, V) -> V fails E,
 ) fails E {
-  spec cells = line.entries()
+  spec cells = _line.entries()
 
-  proved require values.size == @groups.size, line.is_valid()
+  proved require values.size == @groups.size, _line.is_valid()
   proved require ascend(_keys), @latest.size == _keys.size
+  proved require listed.size == cells.size
+    and every at, cell in listed { identical(cell, cells[at]) }
   proved require ranks.size == cells.size
     and every at, cell in cells { is_rank(_keys, ranks[at], cell.key) }
   claim if succeeds { values.size == @groups.size and @has_only_fed(old self) }
@@ -157,19 +162,19 @@ inline fn Places.feed_line<B: Key + Ordered + Copy + Owned, V: Copy + Owned, E>(
       so_far = (old self).result(old values, g, rank_of(_keys, b))
       identical(
         @result(values, g, rank_of(_keys, b)),
-        if g == @group { fed(so_far, line.value_of(b), combine) } else { so_far },
+        if g == @group { fed(so_far, _line.value_of(b), combine) } else { so_far },
       )
     }
   }
 
-  for done, cell in line.iter() {
-    invariant has_reached(_rest, cells, done), values.size == @groups.size, @has_only_fed(old self)
+  for done, cell in listed {
+    invariant values.size == @groups.size, @has_only_fed(old self)
     invariant every g: Int, b: B {
       so_far = (old self).result(old values, g, rank_of(_keys, b))
       is_fed = g == @group and is_done(cells, done, b)
       identical(
         @result(values, g, rank_of(_keys, b)),
-        if is_fed { fed(so_far, line.value_of(b), combine) } else { so_far },
+        if is_fed { fed(so_far, _line.value_of(b), combine) } else { so_far },
       )
     }
 
@@ -218,7 +223,7 @@ pub fn regrouped<A: Key + Ordered + Copy + Owned, B: Key + Ordered + Copy + Owne
     group = seen.position_or_insert(key_of(line.key), ())
     places.start_line(as_rank(group), is_new: group == group_count)
     end = start + line.value.size
-    places.feed_line(edit values, line.value, ranks[start..end], keys, combine)
+    places.feed_line(edit values, cells[start..end], ranks[start..end], line.value, keys, combine)
     start = end
     spec fed_count += 1
   }
