@@ -4,6 +4,7 @@ import rowcol { Span, Table }
 
 type Numbers = Table<Int, Int, Int>
 
+const small_size = 20_000
 const large_size = 2_000_000
 
 // A search of a large table takes a few more steps, and a pass over it takes many times this.
@@ -12,32 +13,100 @@ const max_slowdown = 5
 // Every cell has a row and a column of its own.
 fn diagonal(size: Size) -> Numbers { Numbers.of(List.filled_by(size, n => (n, n, 1))) }
 
-// Returns the best time of many short runs, so that a busy machine doesn't change it. `call`
-// returns the number of cells that it found, which has to be 1.
-fn best_time(call: fn() -> Int) -> Duration {
-  var best = 1h
-  for _ in 0..200 {
-    start = Clock.monotonic()
-    for _ in 0..100 {
-      if call() != 1 { panic("each call finds one cell") }
-    }
-
-    best = min(best, Clock.monotonic() - start)
+// `call` returns the number of cells that it found, which has to be 1.
+fn time_of(call: fn() -> Int) -> Duration {
+  start = Clock.monotonic()
+  for _ in 0..100 {
+    if call() != 1 { panic("each call finds one cell") }
   }
 
-  best
+  Clock.monotonic() - start
 }
 
-fn is_quick(name: Str, time: Duration, usual: Duration) -> Bool {
+// Compares the best of many short runs, taken in turns, so that a busy machine doesn't decide it.
+fn is_quick(name: Str, call: fn() -> Int, usual_call: fn() -> Int) -> Bool {
+  var time = 1h, usual = 1h
+  for _ in 0..200 {
+    time = min(time, time_of(call))
+    usual = min(usual, time_of(usual_call))
+  }
+
   is_in_time = time <= usual * max_slowdown
   Console.print("{if is_in_time { "ok" } else { "TOO SLOW" }}: {name}, {time} against {usual}")
   is_in_time
 }
 
+type Call =
+  | get
+  | row
+  | column
+  | first_row
+  | first_column
+  | small_rectangle
+  | strip_of_rows
+  | strip_of_columns
+  | row_from_a_column_on
+  | column_from_a_row_on
+  | shared_with_a_cell
+  | cell_shared_with_it
+  | compare_with_a_cell
+  | replace
+  | remove
+  | remove_row
+  | remove_column
+  | transpose
+
+// The calls all use the cell that has this row and this column.
+const key = 7
+
+// Makes the call, leaves the table as it was, and returns the number of cells that it found.
+fn Call.make(self, edit table: Numbers) -> Int {
+  (one, onward) = (Span<Int>.between(key, key), Span<Int> { low: :including(key) })
+  found = match self {
+    :get => table.get(key, key) else 0
+    :row => table.row(key)?.size else 0
+    :column => table.column(key)?.size else 0
+    :first_row => table.rows().first()?.value.size else 0
+    :first_column => table.columns().first()?.value.size else 0
+    :small_rectangle => table.within(one, one).size
+    :strip_of_rows => table.within(one, Span.all()).size
+    :strip_of_columns => table.within(Span.all(), one).size
+    :row_from_a_column_on => table.within(one, onward).size
+    :column_from_a_row_on => table.within(onward, one).size
+    :shared_with_a_cell => table.combine_shared(one_cell(), max).size
+    :cell_shared_with_it => one_cell().combine_shared(table, max).size
+    :compare_with_a_cell => Int(table != one_cell())
+    :replace => table.put(key, key, 1) else 0
+    :remove => table.remove(key, key) else 0
+    :remove_row => table.remove_row(key)?.size else 0
+    :remove_column => table.remove_column(key)?.size else 0
+    :transpose => {
+      table = replace(edit table, Numbers.new()).transposed()
+      table.get(key, key) else 0
+    }
+  }
+
+  if not table.has(key, key) { _ = table.put(key, key, 1) }
+  found
+}
+
+fn one_cell() -> Numbers { Numbers.of([(key, key, 1)]) }
+
 fn main() -> u8 {
-  large = diagonal(large_size)
-  one = Span<Int>.between(7, 7)
-  strip = best_time(() => large.within(one, Span.all()).size)
-  cell = best_time(() => large.within(one, one).size)
-  if is_quick("a strip, beside its only cell", strip, cell) { 0 } else { 1 }
+  var small = diagonal(small_size), large = diagonal(large_size)
+  one = Span<Int>.between(key, key)
+  var are_quick = is_quick(
+    "a strip, beside its only cell",
+    () => large.within(one, Span.all()).size,
+    () => large.within(one, one).size,
+  )
+
+  for call in Call.all {
+    name = "{call.name}, beside a small table's"
+    if not is_quick(name, () => call.make(edit large), () => call.make(edit small)) {
+      are_quick = false
+    }
+  }
+
+  if are_quick { 0 } else { 1 }
 }
