@@ -356,7 +356,16 @@ internal fn Lines.remove_crossing(edit self, inner: B, crossing: SortedMap<A, V>
   }
 }
 
-pub fn Lines.line_count(self, outer: Span<A>) -> Int { narrow(@by_key.iter(), outer).count() }
+// Whether `outer` has more of these lines than `inner` has of those in `across`. It stops at the
+// end of the shorter span, since just counting a long one takes longer than reading a short one.
+pub fn Lines.spans_more(self, outer: Span<A>, across: Lines<B, A, V>, inner: Span<B>) -> Bool {
+  var crossings = narrow(across.by_key.iter(), inner)
+  for _ in narrow(@by_key.iter(), outer) {
+    if crossings.next() is none { return true }
+  }
+
+  false
+}
 
 // The number of cells in the first `count` lines.
 pub spec fn Lines.start(self, count: Int) -> Int {

@@ -404,10 +404,10 @@ pub fn Table.within(self, rows: Span<R>, columns: Span<C>) -> Table<R, C, V> {
 
   // Each line in a span takes a search, even if it has no cell in the rectangle. So a narrow strip
   // of a large table is only quick to read along its length.
-  if @by_row.line_count(rows) <= @by_column.line_count(columns) {
-    Table.of_draft(Draft.within(@by_row, rows, columns))
-  } else {
+  if @by_row.spans_more(rows, @by_column, columns) {
     Table.of_draft(Draft.within(@by_column, columns, rows)).transposed()
+  } else {
+    Table.of_draft(Draft.within(@by_row, rows, columns))
   }
 }
 
