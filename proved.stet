@@ -70,3 +70,43 @@ pub fn are_equal(marks: Marks, other: Marks) -> Bool {
 
   marks == other
 }
+
+// A call that takes a function is only proved for those that are passed to it. Each one below looks
+// its answers up, and fails if there's none, so it stands for any function that has no effects.
+pub data Refused {}
+
+pub fn regrouped_rows(
+  marks: Marks,
+  new_keys: Map<Text, Text>,
+  answers: Map<(Int, Int), Int>,
+) -> Marks fails Refused {
+  marks.regroup_rows(
+    row => copy new_keys.get(row) else fail Refused {},
+    (a, b) => answers.get((a, b)) else fail Refused {},
+  )
+}
+
+pub fn regrouped_columns(
+  marks: Marks,
+  new_keys: Map<Int, Int>,
+  answers: Map<(Int, Int), Int>,
+) -> Marks fails Refused {
+  marks.regroup_columns(
+    column => new_keys.get(column) else fail Refused {},
+    (a, b) => answers.get((a, b)) else fail Refused {},
+  )
+}
+
+pub fn mapped(marks: Marks, answers: Map<Text, Map<(Int, Int), Int>>) -> Marks fails Refused {
+  marks.map((row, column, mark) => answers.get(row)?.get((column, mark)) else fail Refused {})
+}
+
+pub fn combined_shared(marks: Marks, other: Marks, answers: Map<(Int, Int), Int>) -> Marks
+    fails Refused {
+  marks.combine_shared(other, (a, b) => answers.get((a, b)) else fail Refused {})
+}
+
+pub fn combined_all(marks: Marks, other: Marks, answers: Map<(Int?, Int?), Int>) -> Marks
+    fails Refused {
+  marks.combine_all(other, (a, b) => answers.get((a, b)) else fail Refused {})
+}
