@@ -2,7 +2,7 @@
 import sorted { Entry, SortedMap }
 import ./lines { Lines }
 import ./numbering { Numbered, Numbering, as_rank, ascend, in_order, is_rank, rank_of, renumber }
-import ./regrouping { fed, gathered }
+import ./regrouping { can_feed, can_gather, fed, gathered }
 import ./walks { has_reached, is_done, is_next, last_index }
 
 // Remembers which result is at each place, which is a group and an inner rank. A group's lines
@@ -106,6 +106,7 @@ inline fn Places.feed<V: Copy + Owned, E>(
   combine: fn(take V, V) -> V fails E,
 ) fails E {
   proved require values.size == @groups.size, rank < @latest.size
+  claim succeeds == can_feed((old self).result(old values, old @group, rank), some(value), combine)
   claim if succeeds { values.size == @groups.size and @has_only_fed(old self) }
   claim if succeeds {
     every g: Int, r: Int {
@@ -156,6 +157,11 @@ inline fn Places.feed_line<B: Key + Ordered + Copy + Owned, V: Copy + Owned, E>(
     and every at, cell in listed { identical(cell, cells[at]) }
   proved require ranks.size == cells.size
     and every at, cell in cells { is_rank(_keys, ranks[at], cell.key) }
+  claim succeeds == every b: B {
+    so_far = (old self).result(old values, old @group, rank_of(_keys, b))
+    can_feed(so_far, _line.value_of(b), combine)
+  }
+
   claim if succeeds { values.size == @groups.size and @has_only_fed(old self) }
   claim if succeeds {
     every g: Int, b: B {
@@ -178,6 +184,11 @@ inline fn Places.feed_line<B: Key + Ordered + Copy + Owned, V: Copy + Owned, E>(
       )
     }
 
+    invariant every b: B {
+      so_far = (old self).result(old values, old @group, rank_of(_keys, b))
+      if is_done(cells, done, b) { can_feed(so_far, _line.value_of(b), combine) }
+    }
+
     prove is_next(cells, done, cell)
     prove every b: B { (rank_of(_keys, b) == ranks[done]) == (b == cell.key) }
     @feed(edit values, ranks[done], cell.value, combine)
@@ -193,6 +204,7 @@ pub fn regrouped<A: Key + Ordered + Copy + Owned, B: Key + Ordered + Copy + Owne
 ) -> Numbered<K, B, V> fails E {
   spec entries = lines.by_key.entries()
 
+  claim succeeds == can_gather(entries, entries.size, key_of, combine)
   claim if succeeds {
     result.is_valid() and every k: K, b: B {
       identical(result.at(k, b), gathered(entries, entries.size, k, b, key_of, combine))
@@ -211,6 +223,8 @@ pub fn regrouped<A: Key + Ordered + Copy + Owned, B: Key + Ordered + Copy + Owne
       values.size == places.groups.size
     invariant every group in places.groups { group < seen.size }
     invariant places.latest.size == keys.size, fed_count == done
+    invariant _rest.is_valid(), not _rest.is_reversed()
+    invariant can_gather(entries, done, key_of, combine)
     invariant every k: K, b: B {
       identical(
         places.result(values, seen.position(k) else -1, rank_of(keys, b)),

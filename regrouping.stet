@@ -42,3 +42,29 @@ pub spec fn gathered<A: Key + Ordered, B: Key + Ordered, V: Copy + Owned, K: Key
 
   so_far
 }
+
+// Whether `combine` returns, if feeding `value` into a cell has to call it.
+pub spec fn can_feed<V: Copy + Owned, E>(
+  so_far: V?,
+  value: V?,
+  combine: fn(take V, V) -> V fails E,
+) -> Bool {
+  if so_far is some(a) and value is some(b) { combine(a, b) returns _ }
+}
+
+// Whether each of the first `count` lines gets a key, and each of its cells can be fed in there.
+// `gathered` leaves out any that can't.
+pub spec fn can_gather<A: Key + Ordered, B: Key + Ordered, V: Copy + Owned, K: Key, E>(
+  lines: [Entry<A, SortedMap<B, V>>],
+  count: Int,
+  key_of: fn(A) -> K fails E,
+  combine: fn(take V, V) -> V fails E,
+) -> Bool {
+  opaque
+  every at in 0..min(count, lines.size) {
+    key_of(lines[at].key) returns key and every inner: B {
+      so_far = gathered(lines, at, key, inner, key_of, combine)
+      can_feed(so_far, lines[at].value.value_of(inner), combine)
+    }
+  }
+}

@@ -10,7 +10,7 @@ import ./groups { regrouped }
 import ./index { Index, is_worth_indexing }
 import ./lines { Lines }
 import ./numbering { Numbered, Numbering, last_cell, value_at }
-import ./regrouping { gathered }
+import ./regrouping { can_gather, gathered }
 import ./span
 import ./spread { is_covered, spread }
 import ./walks { has_reached, is_done, is_next }
@@ -431,6 +431,7 @@ pub fn Table.regroup_rows<R, C, V, K: Key + Ordered + Copy + Owned, E>(
 ) -> Table<K, C, V> fails E {
   spec rows = @rows().entries()
 
+  claim succeeds == can_gather(rows, rows.size, key_of, combine)
   claim if succeeds {
     every k: K, c: C {
       identical(result.at(k, c), gathered(rows, rows.size, k, c, key_of, combine))
@@ -440,7 +441,7 @@ pub fn Table.regroup_rows<R, C, V, K: Key + Ordered + Copy + Owned, E>(
   // No cell is left without a result.
   claim if succeeds {
     every r: R, c: C {
-      if @at(r, c) is not none and key_of(r) returns k { result.at(k, c) is not none }
+      if @at(r, c) is not none { key_of(r) returns k and result.at(k, c) is not none }
     }
   }
 
@@ -455,6 +456,7 @@ pub fn Table.regroup_columns<R, C, V, K: Key + Ordered + Copy + Owned, E>(
 ) -> Table<R, K, V> fails E {
   spec columns = @columns().entries()
 
+  claim succeeds == can_gather(columns, columns.size, key_of, combine)
   claim if succeeds {
     every r: R, k: K {
       identical(result.at(r, k), gathered(columns, columns.size, k, r, key_of, combine))
@@ -464,7 +466,7 @@ pub fn Table.regroup_columns<R, C, V, K: Key + Ordered + Copy + Owned, E>(
   // No cell is left without a result.
   claim if succeeds {
     every r: R, c: C {
-      if @at(r, c) is not none and key_of(c) returns k { result.at(r, k) is not none }
+      if @at(r, c) is not none { key_of(c) returns k and result.at(r, k) is not none }
     }
   }
 
