@@ -107,6 +107,10 @@ inline fn Draft.add_line<A, B, V, W, E>(
 ) fails E {
   from cells
   proved require @is_whole(), @can_end(key), cells.is_valid(), not cells.is_reversed()
+  claim if fails {
+    any b: B { value_in(cells.entries(), b) is some(w) and f(b, w) fails }
+  }
+
   claim if succeeds { @has_ended(key, old self) }
   claim if succeeds {
     every b: B {
@@ -195,6 +199,10 @@ pub fn Draft.mapped<A, B, U, V: Copy + Owned, E>(
   f: fn(A, B, V) -> U fails E,
 ) -> Draft<A, B, U> fails E {
   from lines
+  claim if fails {
+    any a: A, b: B { lines.at(a, b) is some(v) and f(a, b, v) fails }
+  }
+
   claim if succeeds {
     result.is_whole() and every a: A, b: B {
       if lines.at(a, b) is some(v) {
@@ -230,6 +238,10 @@ pub fn Draft.intersection<A, B, U, V: Copy + Owned, W: Copy + Owned, E>(
   combine: fn(V, W) -> U fails E,
 ) -> Draft<A, B, U> fails E {
   from ours, theirs
+  claim if fails {
+    any a: A, b: B { fails_to_share(ours.at(a, b), theirs.at(a, b), combine) }
+  }
+
   claim if succeeds {
     result.is_whole() and every a: A, b: B {
       is_shared(result.at(a, b), ours.at(a, b), theirs.at(a, b), combine)
@@ -271,6 +283,12 @@ inline fn Draft.add_shared<A, B, U, V, W, E>(
     }
   }
 
+  claim if fails {
+    any b: B {
+      fails_to_share(line.ours.value_of(b), line.theirs.value_of(b), combine)
+    }
+  }
+
   claim if succeeds { @has_ended(line.key, old self) }
   claim if succeeds {
     every b: B {
@@ -308,6 +326,10 @@ spec fn is_shared<U, V, W, E>(
   }
 }
 
+spec fn fails_to_share<U, V, W, E>(ours: V?, theirs: W?, combine: fn(V, W) -> U fails E) -> Bool {
+  ours is some(v) and theirs is some(w) and combine(v, w) fails
+}
+
 // `size` is the number of cells in both, which is at most twice as many as there will be.
 pub fn Draft.union<A, B, U, V: Copy + Owned, W: Copy + Owned, E>(
   ours: Lines<A, B, V>,
@@ -316,6 +338,10 @@ pub fn Draft.union<A, B, U, V: Copy + Owned, W: Copy + Owned, E>(
   combine: fn(V?, W?) -> U fails E,
 ) -> Draft<A, B, U> fails E {
   from ours, theirs
+  claim if fails {
+    any a: A, b: B { fails_to_join(ours.at(a, b), theirs.at(a, b), combine) }
+  }
+
   claim if succeeds {
     result.is_whole() and every a: A, b: B {
       is_joined(result.at(a, b), ours.at(a, b), theirs.at(a, b), combine)
@@ -355,6 +381,10 @@ inline fn Draft.add_joined<A, B, U, V: Copy + Owned, W: Copy + Owned, E>(
 ) fails E {
   from ours, theirs
   proved require @is_whole(), @can_end(key), ours.is_valid(), theirs.is_valid()
+  claim if fails {
+    any b: B { fails_to_join(ours.value_of(b), theirs.value_of(b), combine) }
+  }
+
   claim if succeeds { @has_ended(key, old self) }
   claim if succeeds {
     every b: B {
@@ -392,6 +422,10 @@ spec fn is_joined<U, V, W, E>(
   } else {
     combine(ours, theirs) returns u and identical(cell, some(u))
   }
+}
+
+spec fn fails_to_join<U, V, W, E>(ours: V?, theirs: W?, combine: fn(V?, W?) -> U fails E) -> Bool {
+  (ours is not none or theirs is not none) and combine(ours, theirs) fails
 }
 
 inline fn map_lines<T, U>(lines: [T], f: pure fn(T) -> U) -> List<U> {

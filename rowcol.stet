@@ -477,6 +477,10 @@ pub fn Table.regroup_columns<R, C, V, K: Key + Ordered + Copy + Owned, E>(
 // another type, such as a total and a count.
 pub fn Table.map<R, C, V, U: Copy + Owned, E>(self, f: fn(R, C, V) -> U fails E) -> Table<R, C, U>
     fails E {
+  claim if fails {
+    any r: R, c: C { @at(r, c) is some(v) and f(r, c, v) fails }
+  }
+
   claim if succeeds {
     every r: R, c: C {
       if @at(r, c) is some(v) {
@@ -497,6 +501,12 @@ pub fn Table.combine_shared<R, C, V, W: Copy + Owned, U: Copy + Owned, E>(
   other: Table<R, C, W>,
   combine: fn(V, W) -> U fails E,
 ) -> Table<R, C, U> fails E {
+  claim if fails {
+    any r: R, c: C {
+      @at(r, c) is some(v) and other.at(r, c) is some(w) and combine(v, w) fails
+    }
+  }
+
   claim if succeeds {
     every r: R, c: C {
       if @at(r, c) is some(v) and other.at(r, c) is some(w) {
@@ -519,6 +529,13 @@ pub fn Table.combine_all<R, C, V, W: Copy + Owned, U: Copy + Owned, E>(
   other: Table<R, C, W>,
   combine: fn(V?, W?) -> U fails E,
 ) -> Table<R, C, U> fails E {
+  claim if fails {
+    any r: R, c: C {
+      (v, w) = (@at(r, c), other.at(r, c))
+      (v is not none or w is not none) and combine(v, w) fails
+    }
+  }
+
   claim if succeeds {
     every r: R, c: C {
       (v, w) = (@at(r, c), other.at(r, c))
