@@ -170,7 +170,7 @@ pub fn Buckets.grow(edit self, capacity: Capacity) {
     invariant every tag: Tag { identical(spill.get(tag) else @at(tag), before.at(tag)) }
 
     tag = spill.key_at(spill.size - 1)
-    @put(tag, spill.swap_remove(tag) else panic("it has that tag"))
+    @put(tag, spill.swap_remove(tag) else never)
   }
 }
 

@@ -18,6 +18,7 @@ internal fn take_out<A: Key + Ordered + Copy + Owned, B: Key + Ordered + Copy + 
   spec cells = crossing.entries()
 
   proved require by_key.is_valid(), crossing.is_valid()
+  proved require every cell in cells { by_key.value_of(cell.key) is not none }
   claim by_key.is_valid() and result.size == cells.size
   claim total_of(by_key) + result.sum(line => line.size) == total_of(old by_key)
   claim every at, line in result { identical((old by_key).value_of(cells[at].key), some(line)) }
@@ -47,7 +48,7 @@ internal fn take_out<A: Key + Ordered + Copy + Owned, B: Key + Ordered + Copy + 
     }
 
     prove is_next(cells, done, entry)
-    edit line = by_key.get(entry.key) else panic("a cell is in both of its lines")
+    edit line = by_key.get(entry.key) else never
     lines.push(replace(edit line, SortedMap.new()))
   }
 
@@ -125,7 +126,7 @@ internal fn put_back<A: Key + Ordered + Copy + Owned, B: Key + Ordered + Copy + 
     if lines[done].is_empty() {
       _ = by_key.remove(entry.key)
     } else {
-      edit line = by_key.get(entry.key) else panic("its key stayed in the map")
+      edit line = by_key.get(entry.key) else never
       swap(edit line, edit lines[done])
     }
   }

@@ -72,7 +72,7 @@ internal fn Lines.of(
     for at, line in take batch {
       invariant is_filled(by_key, keys, all_keys, lines, start + at)
 
-      key = keys.pop() else panic("each line has a key")
+      key = keys.pop() else never
       if not line.is_empty() { _ = by_key.put(key, line) }
     }
   }
@@ -317,19 +317,17 @@ pub fn Lines.remove_line(edit self, outer: A) -> SortedMap<B, V>? {
 // Removes the cells of a line that runs along the other axis.
 internal fn Lines.remove_crossing(edit self, inner: B, crossing: SortedMap<A, V>) {
   spec cells = crossing.entries()
-  spec is_crossing = every a: A { identical(crossing.value_of(a), (old self).at(a, inner)) }
 
-  proved require crossing.is_valid()
-  claim if is_crossing {
-    @total() == (old self).total() - crossing.size and every a: A, b: B {
-      identical(@at(a, b), if b == inner { none } else { (old self).at(a, b) })
-    }
+  proved require crossing.is_valid(), every a: A { identical(crossing.value_of(a), @at(a, inner)) }
+  claim @total() == (old self).total() - crossing.size
+  claim every a: A, b: B {
+    identical(@at(a, b), if b == inner { none } else { (old self).at(a, b) })
   }
 
   if crossing.size < min_parallel_lines {
     for done, entry in crossing.iter() {
       invariant has_reached(_rest, cells, done)
-      invariant if is_crossing { @total() == (old self).total() - done }
+      invariant @total() == (old self).total() - done
       invariant every a: A, b: B {
         identical(
           @at(a, b),

@@ -337,7 +337,7 @@ fn merged<K: Key + Ordered + Copy + Owned>(take first: List<K>, take second: Lis
       }
 
       from_second.push(as_rank(keys.size))
-      least = second.pop() else panic("it has a last key")
+      least = second.pop() else never
       if least != key { keys.push(least) }
     }
 
