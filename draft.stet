@@ -350,6 +350,7 @@ pub fn Draft.union<A, B, U, V: Copy + Owned, W: Copy + Owned, E>(
 
   var draft = Draft<A, B, U>.new(size)
   for line in Union.of(ours.by_key, theirs.by_key) {
+    decreases _rest.entry_count()
     invariant _rest.is_from(ours.by_key, theirs.by_key), draft.is_whole()
     invariant every a: A {
       if _rest.is_to_come(a) { draft.can_end(a) }
@@ -393,6 +394,7 @@ inline fn Draft.add_joined<A, B, U, V: Copy + Owned, W: Copy + Owned, E>(
   }
 
   for cell in Union.of(ours, theirs) {
+    decreases _rest.entry_count()
     invariant _rest.is_from(ours, theirs), @can_end(key)
     invariant every b: B {
       _rest.is_to_come(b) or is_joined(@pending(b), ours.value_of(b), theirs.value_of(b), combine)

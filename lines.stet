@@ -192,6 +192,7 @@ pub fn Lines.has_same_cells<A, B, V: Equal>(self, other: Lines<A, B, V>) -> Bool
   claim result == every a: A, b: B { @at(a, b) == other.at(a, b) }
 
   for line in Union.of(@by_key, other.by_key) {
+    decreases _rest.entry_count()
     invariant _rest.is_from(@by_key, other.by_key)
     invariant every a: A, b: B { _rest.is_to_come(a) or @at(a, b) == other.at(a, b) }
 

@@ -152,6 +152,11 @@ spec fn Cursor.at(self, key: K) -> V? {
   }
 }
 
+// The number of entries that haven't been passed.
+spec fn Cursor.count(self) -> Int {
+  if @entry is none { 0 } else { 1 + @rest.entries().size }
+}
+
 inline fn Cursor.of(map: SortedMap<K, V>) -> Cursor<K, V> {
   proved require map.is_valid()
   claim every key: K { identical(result.at(key), map.value_of(key)) }
@@ -161,6 +166,7 @@ inline fn Cursor.of(map: SortedMap<K, V>) -> Cursor<K, V> {
 }
 
 inline fn Cursor.advance(edit self) {
+  claim @count() == max((old self).count() - 1, 0)
   claim every key: K {
     is_passed = (old @entry) is some(first) and first.key == key
     identical(@at(key), if is_passed { none } else { (old self).at(key) })
@@ -174,7 +180,11 @@ inline fn Cursor.skip_to(edit self, least: K) {
   claim every key: K { key < least or identical(@at(key), (old self).at(key)) }
   claim if @entry is some(first) { least <= first.key }
 
-  while @entry is some(first) and first.key < least { @advance() }
+  while @entry is some(first) and first.key < least {
+    decreases @count()
+
+    @advance()
+  }
 }
 
 // This is `rest.next()`, with claims in terms of keys.
@@ -182,6 +192,7 @@ inline fn first_of<K: Key + Ordered, V>(edit rest: Iter<K, V>) -> read Entry<K, 
   from rest
   proved require rest.is_valid(), not rest.is_reversed()
   claim rest.is_valid() and not rest.is_reversed()
+  claim rest.entries().size == (old rest).entries().size - (if result is none { 0 } else { 1 })
   claim every later in rest.entries() { result is some(first) and first.key < later.key }
   claim every key: K {
     identical(
@@ -203,6 +214,9 @@ pub type Union<K: Key + Ordered, V, W> { ours: Cursor<K, V>, theirs: Cursor<K, W
 // The values of a key that's still to come.
 pub spec fn Union.our_value(self, key: K) -> V? { @ours.at(key) }
 pub spec fn Union.their_value(self, key: K) -> W? { @theirs.at(key) }
+
+// The number of entries that are still to come, from both maps.
+pub spec fn Union.entry_count(self) -> Int { @ours.count() + @theirs.count() }
 
 pub spec fn Union.is_to_come(self, key: K) -> Bool {
   @our_value(key) is not none or @their_value(key) is not none
@@ -228,6 +242,7 @@ internal fn Union.of(ours: SortedMap<K, V>, theirs: SortedMap<K, W>) -> Union<K,
 
 pub Union<K, V, W> is Iterator {
   fn next(edit self) -> Sides<K, V, W>? {
+    claim result is none or @entry_count() < (old self).entry_count()
     claim every key: K {
       if (old self).is_to_come(key) { result is some(sides) and sides.key() <= key }
     }
@@ -269,6 +284,7 @@ internal fn have_same_entries<K: Key + Ordered, V: Equal>(
   claim result == every key: K { ours.value_of(key) == theirs.value_of(key) }
 
   for sides in Union.of(ours, theirs) {
+    decreases _rest.entry_count()
     invariant _rest.is_from(ours, theirs)
     invariant every key: K {
       _rest.is_to_come(key) or ours.value_of(key) == theirs.value_of(key)

@@ -1,9 +1,11 @@
-// Proves that none of the package's guards can fail, by making every call under the line below.
+// Proves that none of the package's guards can fail, that no `never` is reached and that every loop
+// ends, by making every call under the two lines below.
 //
-// That line can't go in rowcol.stet, since each user would then have to run all of the package's
+// The first can't go in rowcol.stet, since each user would then have to run all of the package's
 // proofs for their own types, before they could add it or release. For the same reason, a helper
 // that has a `proved require` is `internal`, and not `pub`.
 must only panic explicitly
+must terminate
 
 import ../rowcol { Span, Table }
 
