@@ -151,6 +151,7 @@ pub fn Buckets.remove_all(edit self, tags: [Tag]) {
 
 // A tag's home keeps its order among the others, so this reads and writes memory in order.
 pub fn Buckets.grow(edit self, capacity: Capacity) {
+  claim @capacity() >= capacity
   claim every tag: Tag { identical(@at(tag), (old self).at(tag)) }
 
   spec before = self

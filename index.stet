@@ -116,8 +116,9 @@ inline fn Index.tag(self, row: R, column: C) -> Tag? {
   tag_at(try find(@rows, row), try find(@columns, column), @is_transposed)
 }
 
-// Makes sure that it has room for `size` cells.
+// Makes sure that `size` cells would overfill it by at most a quarter.
 pub fn Index.make_room(edit self, size: Size) {
+  claim size * 4 <= @values.capacity() * 5
   claim every r: R, c: C { identical(@at(r, c), (old self).at(r, c)) }
 
   if size > @values.capacity() * 5 / 4 { @values.grow(size * 3 / 2) }

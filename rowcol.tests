@@ -208,6 +208,20 @@ test "a table gains an index as it grows, and loses it as it shrinks" {
   expect table.index is none and table.get(0, 69) == 69 and not table.has(1, 0)
 }
 
+test "a rectangle has no index until a put brings its size to a power of two" {
+  whole = Table<Int, Int, Int>.of(List.filled_by(3000, n => (n / 50, n % 50, n)))
+  var table = whole.within(Span.between(0, 39), Span.all())
+  for n in 2000..2048 {
+    expect table.size == n and table.index is none
+    _ = table.put(n / 50, n % 50, n)
+  }
+
+  expect table.index is not none
+  for n in 0..3000 {
+    expect table.get(n / 50, n % 50) == if n < 2048 { some(n) } else { none }
+  }
+}
+
 test "the index doesn't keep every key that has come and gone" {
   var table = Table<Int, Int, Int>.of(List.filled_by(1100, n => (n, n, n)))
   for n in 0..4000 {
