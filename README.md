@@ -53,7 +53,13 @@ The functions that you pass may fail. The call then passes that failure on, and 
 Each cell is kept in its row and in its column, so reading either copies nothing. A table of 1,024
 cells or more that comes from `of` or `put` also keeps each value in a hash index, where `get` finds
 it. That takes about 35 bytes a cell for Ints. Store a large value as a `Frozen`, so that the three
-places share it.
+places share it. Each cell has a copy of both its keys too, so the same goes for a long key. A row or
+a column that loses most of its cells may keep the memory that they had, and
+`within(Span.all(), Span.all())` makes a table without it.
+
+A rectangle takes one search for each of the table's rows in its span, or each of its columns if
+those are fewer, and then the time to copy its cells. To join many texts as you regroup, write
+`(a, b) => { a += b; a }`, since `a + b` copies `a` each time.
 
 The result of `within`, `map`, regrouping or combining has no index until a `put` brings its size
 to a power of two, and finding a cell there takes two binary searches. `transposed` takes constant
@@ -97,28 +103,31 @@ These hold for tables of any size, however they were made.
   of their old keys. No cell is left without a result.
 - `map`, `combine_shared` and `combine_all` have a cell just where the table above says, and its
   value is your function's.
+- `map`, regrouping and combining fail exactly when your function fails on the table's own keys and
+  cells, or on what it has combined of them. So a failure never just loses a cell.
 - A grid has the table's keys in order, with each value in its place and blanks elsewhere.
 - No index, conversion or other guard in the package's own code fails, apart from the overflow tests
-  on counts (guards/main.stet). `stet add` doesn't use the claims, so it still reports 49 unproved
-  guards, and they're still tested at run time.
+  on counts, and each of its loops ends (guards/main.stet). `stet add` doesn't use the claims, so it
+  still reports 53 guards and 5 loops as unproved, and the guards are still tested at run time.
 
 Where the proofs stop:
 - They're checked for the types that this project's programs use, whose keys are Ints and Texts, and
-  they rely on std and the `sorted` package. The guards are proved for a `Table<Text, Int, Int>`.
+  they rely on std and the `sorted` package. The guards and loops are proved for a
+  `Table<Text, Int, Int>`.
 - Those on `map`, regrouping and combining are checked for the functions that those programs pass.
-  They don't cover a function that has effects, or a call in which it fails.
-- They cover the calls that return. That every loop ends isn't proved.
-- A few things are checked at run time, by a `panic` that says what it assumes. Two are limits: an
-  axis has fewer than 2^32 keys, and a count of cells fits in a `Size`. The others say that a key or
-  a line is where the code has just put or seen it. A full Map or a lack of memory panics too.
+  The ones in proved.stet may give any answer, or fail. They don't cover a function that has effects,
+  or say that the failure you get is the one that your function gave.
+- They cover the calls that don't panic. Two limits are checked at run time: an axis has fewer than
+  2^32 keys, and a count of cells fits in a `Size`. A full Map or a lack of memory panics too.
 
 ## What's only tested
 - Other types of key and value.
-- How often and in what order your functions are called, and what happens when one fails.
-- That the calls end, and reach none of those panics.
+- How often and in what order your functions are called, and which failure is passed on.
 - When a table gains or loses its index.
+- That a call on a few cells takes at most five times as long in a table of 2 million rows and
+  columns as in one of 20,000 (test/scaling.stet).
 
 tests/model.tests compares small tables with a plain list of cells. tests/large.tests compares large
 ones with a plain version of the package, on generated tables and on each side of the sizes where
 the method changes: 32, 1,024 and 2,048 cells. test/load.sh checks the full-size load's totals, on
-real threads. Speed is only measured.
+real threads. The times above are only measured.
