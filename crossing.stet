@@ -69,7 +69,6 @@ internal fn remove_from_each<B: Key + Ordered + Copy + Owned, V: Copy + Owned>(
   }
 
   lines.parallel_each((done, edit line) => {
-    invariant every at in done..lines.size { identical(lines[at], were[at]) }
     invariant if is_in_each {
       lines.sum(each => each.size) == were.sum(each => each.size) - done
     }

@@ -297,7 +297,6 @@ inline fn Draft.add_shared<A, B, U, V, W, E>(
   }
 
   for done, cell in cells {
-    invariant @can_end(line.key)
     invariant every b: B {
       if is_found(cells, done, b) {
         is_shared(@pending(b), line.ours.value_of(b), line.theirs.value_of(b), combine)

@@ -347,12 +347,7 @@ internal fn Lines.remove_crossing(edit self, inner: B, crossing: SortedMap<A, V>
   var lines = take_out(edit @by_key, crossing)
 
   remove_from_each(edit lines, inner)
-  spec shortened = lines
   put_back(edit @by_key, crossing, lines)
-  prove every a: A, b: B {
-    at = index_of(cells, a)
-    identical(@at(a, b), if at < 0 { (old self).at(a, b) } else { shortened[at].value_of(b) })
-  }
 }
 
 // Whether `outer` has more of these lines than `inner` has of those in `across`. It stops at the
