@@ -1,12 +1,7 @@
 # Notes
 
 ## Open questions
-- **Do floats count as "ordered types"?** Here they don't. A NaN is neither below, above nor equal
-  to any key, so its cell could never be found again. Integers, Decimals, text, times, tuples, lists
-  and records that say `is Ordered` are all keys. Floats are fine as values.
-- **What are two tables' "shared keys"?** Here they're the (row, column) pairs at which both have a
-  cell, and "all keys" are those at which either has. The other reading is every cell that lies in
-  a shared row and a shared column, even if only one table has it.
+None.
 
 ## Rules that must always hold
 1. I get back what I last stored under two keys, and changing one cell leaves the others alone.
@@ -17,13 +12,34 @@
 6. Regrouping feeds each of my cells into exactly one result.
 7. Combining or exporting never drops a cell that I asked for, invents one, or puts one under the
    wrong keys.
+8. Each of my records goes into the cell under its keys exactly once. Gathering a list gives the same
+   table as adding its records one by one.
+9. Each total of a report covers exactly the cells shown for it, once each. Every cell of my table is
+   either shown once, under its own keys, or counted as not shown.
+10. If adding a record fails, my table is exactly as it was, however I read it.
 
 ## Other rules
+- Floats aren't keys, since a cell under a NaN could never be found again. They're fine as values.
+- Two tables' shared keys are the (row, column) pairs at which both have a cell.
+- A row or a column that has lost most of its cells may keep its memory.
 - A span whose low end is above its high end is empty, and isn't an error.
-- A stored none, in a table of optionals, is a cell like any other. It keeps its row and column alive.
+- A stored none, in a table of optionals, is a cell like any other. It keeps its row and column alive,
+  is combined and counted, and can be told from a gap.
 - A rectangle, and so its grid, has only the rows and columns that have a cell inside it.
 - Regrouping asks for each row's or column's new key once. A cell that meets no other is kept as it
   is, with no call of `combine`.
 - Combining two tables calls the function once for each cell of the result, in no promised order.
+- Records with the same keys are combined in list order, and one that meets no other is kept with no
+  call. Gathering makes the calls that adding one by one would, in the same order, so it stops at the
+  same failure.
+- On millions of records, gathering by sum takes at most about twice as long as `Table.of`.
+- A report shows the keys listed for an axis in their own order, even those that the table lacks, or
+  else all of the table's keys on that axis, ascending, whatever the other axis shows.
+- A report totals each row from left to right, each column from top to bottom, and the row totals
+  from top to bottom. A line with no shown cell has no total. Which total is worked out first isn't
+  promised, so nor is which failure you get if several would fail.
+- A key that's listed twice on one axis is refused before any call of `combine`. The refusal names the
+  first entry that repeats an earlier one, looking at rows before columns.
+- A report on a few listed rows and columns is quick however large the table or long those lines.
 - Keys are numbered in 32 bits, so one axis can't have over 4 billion of them. More would panic, and
   would take hundreds of gigabytes to hold.
