@@ -10,7 +10,7 @@ import ./groups { regrouped }
 import ./index { Index, is_worth_indexing }
 import ./lines { Lines }
 import ./numbering { Numbered, Numbering, last_cell, value_at }
-import ./regrouping { can_gather, gathered }
+import ./regrouping { can_feed, can_gather, fed, gathered }
 import ./span
 import ./spread { is_covered, spread }
 import ./walks { has_reached, is_done, is_next }
@@ -238,6 +238,38 @@ pub fn Table.put(edit self, row: R, column: C, take value: V) -> V? {
   }
 
   replaced
+}
+
+// Adds one record. Its cell becomes `combine(stored, value)`, or just `value` if the cell is new.
+// If `combine` fails, the table is as it was.
+pub fn Table.add<R, C, V, E>(
+  edit self,
+  row: R,
+  column: C,
+  take value: V,
+  combine: fn(take V, V) -> V fails E,
+) fails E {
+  spec stored = (old self).at(row, column)
+
+  claim succeeds == can_feed(stored, some(old value), combine)
+  claim if fails { identical(self, old self) }
+  claim if succeeds {
+    every r: R, c: C {
+      identical(
+        @at(r, c),
+        if r == row and c == column {
+          fed(stored, some(old value), combine)
+        } else {
+          (old self).at(r, c)
+        },
+      )
+    }
+  }
+
+  // `combine` gets a copy of the stored value, since one that was moved out would be lost if it
+  // failed.
+  combined = if @get(row, column) is some(so_far) { combine(so_far, value) } else { value }
+  _ = @put(row, column, combined)
 }
 
 // Removes a cell and returns its value, or returns none if there's no such cell.

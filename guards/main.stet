@@ -14,6 +14,7 @@ fn main() {
   other = Table<Text, Int, Int>.new()
 
   _ = marks.put("cy", 1, 50)
+  marks.add("cy", 1, 55, max)
   _ = marks.remove("cy", 1)
   _ = marks.remove_row("bo")
   _ = marks.remove_column(2)

@@ -51,6 +51,7 @@ type Call =
   | cell_shared_with_it
   | compare_with_a_cell
   | replace
+  | add
   | remove
   | remove_row
   | remove_column
@@ -77,6 +78,10 @@ fn Call.make(self, edit table: Numbers) -> Int {
     :cell_shared_with_it => one_cell().combine_shared(table, max).size
     :compare_with_a_cell => Int(table != one_cell())
     :replace => table.put(key, key, 1) else 0
+    :add => {
+      table.add(key, key, 1, max)
+      table.get(key, key) else 0
+    }
     :remove => table.remove(key, key) else 0
     :remove_row => table.remove_row(key)?.size else 0
     :remove_column => table.remove_column(key)?.size else 0

@@ -66,7 +66,28 @@ fn expect_same(table: Subject, model: Model) {
   }
 }
 
-type Step = put(Row, Column) | remove(Row, Column) | remove_row(Row) | remove_column(Column)
+// The brackets show how values were combined.
+fn bracketed(a: Str, b: Str) -> Text { "({a} {b})" }
+
+fn add_record(edit model: Model, row: u8, column: Char, value: Str) {
+  combined = if value_at(model, row, column) is some(stored) {
+    bracketed(stored, value)
+  } else {
+    value
+  }
+
+  store(edit model, row, column, combined)
+}
+
+data Refused {}
+
+type Step =
+  | put(Row, Column)
+  | add(Row, Column)
+  | add_or_fail(Row, Column)
+  | remove(Row, Column)
+  | remove_row(Row)
+  | remove_column(Column)
 
 test "any edits leave the model's cells" (start: [(Row, Column)], steps: [Step]) {
   var model = model_of(start, "s"), table = table_of(model)
@@ -75,6 +96,17 @@ test "any edits leave the model's cells" (start: [(Row, Column)], steps: [Step])
       :put(row, column) => {
         expect table.put(row, column, "{at}") == value_at(model, row, column)
         store(edit model, row, column, "{at}")
+      }
+      :add(row, column) => {
+        table.add(row, column, "{at}", (a, b) => bracketed(a, b))
+        add_record(edit model, row, column, "{at}")
+      }
+      :add_or_fail(row, column) if value_at(model, row, column) is none => {
+        table.add(row, column, "{at}", (_, _) => fail Refused {})
+        store(edit model, row, column, "{at}")
+      }
+      :add_or_fail(row, column) => {
+        expect table.add(row, column, "{at}", (_, _) => fail Refused {}) fails Refused {}
       }
       :remove(row, column) => {
         expect table.remove(row, column) == value_at(model, row, column)
