@@ -26,11 +26,11 @@ pub type Index<R: Key + Ordered + Copy + Owned, C: Key + Ordered + Copy + Owned,
 // The most keys that a Map can hold.
 const max_keys = (1 << 32) - 1
 
-type Position = Int where 0 <= it < max_keys
+pub type Position = Int where 0 <= it < max_keys
 
 inline fn find<K: Key>(keys: Map<K, ()>, key: K) -> Position? { Position(try keys.position(key)) }
 
-inline fn tag_at(row: Position, column: Position, is_transposed: Bool) -> Tag {
+pub inline fn tag_at(row: Position, column: Position, is_transposed: Bool) -> Tag {
   (high, low) = if is_transposed { (column, row) } else { (row, column) }
   u64(high) * (1 << 32) + u64(low) + 1
 }

@@ -6,6 +6,7 @@ import parallel
 import sorted { SortedMap, index_of }
 import ./arranging { arranged }
 import ./draft { Draft }
+import ./gathering { accumulated, can_accumulate, tallied }
 import ./groups { regrouped }
 import ./index { Index, is_worth_indexing }
 import ./lines { Lines }
@@ -93,19 +94,33 @@ pub fn Table.of(cells: [(R, C, V)]) -> Table<R, C, V> {
       == (cells.find_last_where(cell => cell.0 == r and cell.1 == c) else -1)
   }
 
-  if not is_worth_indexing(cells.size) {
-    return Table.arranged(rows, columns, cells, cell => cell.2)
+  Table.indexed(rows, columns, cells, cell => cell.2)
+}
+
+// Returns a table of (row, column, value) records. Those with the same keys are combined in list
+// order, as `combine(combine(a, b), c)`, and one that meets no other is kept as it is.
+//
+//     sales = Table<Text, Text, Int>.gather(records, (a, b) => a + b)
+pub fn Table.gather<R, C, V, E>(
+  records: [(R, C, V)],
+  combine: fn(take V, V) -> V fails E,
+) -> Table<R, C, V> fails E {
+  claim succeeds == can_accumulate(records, records.size, combine)
+  claim if succeeds {
+    every r: R, c: C {
+      identical(result.at(r, c), accumulated(records, records.size, r, c, combine))
+    }
   }
 
-  var (index, table) = parallel.both_complete(
-    () => Index<R, C, V>.of(rows, columns, cells, cell => cell.2),
-    () => Table<R, C, V>.arranged(rows, columns, cells, cell => cell.2),
-  )
+  // No record is left without a cell, and no cell is invented.
+  claim if succeeds {
+    every r: R, c: C {
+      (result.at(r, c) is not none) == records.any(record => record.0 == r and record.1 == c)
+    }
+  }
 
-  // The index has too much room if most of the cells were repeats.
-  table.index = index
-  table.trim_index()
-  table
+  Numbered { outer, inner, values } = tallied(records, combine)
+  Table.indexed(outer, inner, values, value => value)
 }
 
 // Fewer cells than this are quicker to put in one at a time.
@@ -135,6 +150,31 @@ fn Table.of_rows(take cells: Numbered<R, C, V>) -> Table<R, C, V> {
 
   Numbered { outer, inner, values } = take cells
   Table.arranged(outer, inner, values, value => value)
+}
+
+// Like `arranged`, but a large table gets an index too.
+fn Table.indexed<R, C, V, T>(
+  take rows: Numbering<R>,
+  take columns: Numbering<C>,
+  cells: [T],
+  value_of: pure fn(T) -> read V,
+) -> Table<R, C, V> {
+  proved require rows.is_valid(cells.size), columns.is_valid(cells.size)
+  claim every r: R, c: C {
+    identical(result.at(r, c), value_at<T, V>(cells, value_of, last_cell(rows, columns, r, c)))
+  }
+
+  if not is_worth_indexing(cells.size) { return Table.arranged(rows, columns, cells, value_of) }
+
+  var (index, table) = parallel.both_complete(
+    () => Index<R, C, V>.of(rows, columns, cells, value_of),
+    () => Table<R, C, V>.arranged(rows, columns, cells, value_of),
+  )
+
+  // The index has too much room if most of the cells were repeats.
+  table.index = index
+  table.trim_index()
+  table
 }
 
 fn Table.arranged<R, C, V, T>(

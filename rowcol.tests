@@ -246,3 +246,9 @@ test "a long list of repeats makes a small table, with no index" {
   table = Table<Int, Int, Int>.of(List.filled_by(3000, n => (n % 2, 0, n)))
   expect table.index is none and table == Table.of([(0, 0, 2998), (1, 0, 2999)])
 }
+
+test "a gathered table has an index if it has enough cells, however many records there were" {
+  expect Table<Int, Int, Int>.gather(List.filled_by(3000, n => (n % 1024, 0, n)), max).index
+    is not none
+  expect Table<Int, Int, Int>.gather(List.filled_by(3000, n => (n % 1023, 0, n)), max).index is none
+}

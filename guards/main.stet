@@ -12,6 +12,7 @@ import ../rowcol { Span, Table }
 fn main() {
   var marks = Table<Text, Int, Int>.of([("ann", 1, 70), ("bo", 2, 60)])
   other = Table<Text, Int, Int>.new()
+  _ = Table<Text, Int, Int>.gather([("ann", 1, 70), ("ann", 1, 75)], max)
 
   _ = marks.put("cy", 1, 50)
   marks.add("cy", 1, 55, max)

@@ -272,3 +272,24 @@ fn noted(edit calls: List<(Int, Int)>, a: Int, b: Int) -> Int {
   calls.push((a, b))
   mix(a, b)
 }
+
+test "gathering gives the table, and makes the calls, of adding one by one" {
+  set_time_limit(120s)
+  var rng = random.new(9)
+  shape = each(Shape.all)
+
+  // The number of cells is on each side of where the method changes, and there are more records.
+  cells = shape.distinct_cells(edit rng, each(1023, 1024, 2047, 2048))
+  var records = cells + List.filled_by(1000, n => cells[rng.below(n + 1)])
+  rng.shuffle(edit records)
+
+  var calls = List<(Int, Int)>(), plain_calls = List<(Int, Int)>(), added = Subject.new()
+  var table = Subject.gather(records, (a, b) => noted(edit calls, a, b))
+  var plain = Expected.gather(records, (a, b) => noted(edit plain_calls, a, b))
+  for (row, column, value) in records { added.add(row, column, value, mix) }
+  expect calls == plain_calls and table == added
+  expect_same(table, plain)
+
+  for _ in 0..200 { edit_both(edit table, edit plain, shape, edit rng, 0.5) }
+  expect_same(table, plain)
+}

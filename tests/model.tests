@@ -132,6 +132,16 @@ test "any edits leave the model's cells" (start: [(Row, Column)], steps: [Step])
   }
 }
 
+test "gathering matches adding each record to the model" (places: [(Row, Column)]) {
+  var records = List<(u8, Char, Text)>(), model = Model()
+  for at, (row, column) in places {
+    records.push((row, column, "{at}"))
+    add_record(edit model, row, column, "{at}")
+  }
+
+  expect_same(Subject.gather(records, (a, b) => bracketed(a, b)), model)
+}
+
 test "tables are equal exactly when their cells are" (
   places: [(Row, Column)],
   row: Row,

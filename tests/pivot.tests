@@ -3,6 +3,16 @@ import rowcol { Table }
 
 type Sales = Table<Text, Text, Int>
 
+const sales: List<(Text, Text, Int)> = [
+  ("tea", "Jan", 3),
+  ("tea", "Feb", 4),
+  ("jam", "Mar", 2),
+  ("tea", "Jan", 5),
+  ("jam", "Jan", 1),
+  ("oil", "Feb", 7),
+  ("tea", "Jan", 2),
+]
+
 fn summed_sales() -> Sales {
   Sales.of([
     ("jam", "Jan", 1),
@@ -39,6 +49,36 @@ fn expect_cell<K: Key + Ordered + Copy + Owned>(
 ) {
   expect table.get(row, column) == value
   expect table.row(row)?.get(column) == value and table.column(column)?.get(row) == value
+}
+
+test "gathering sums the sales that have the same keys" {
+  table = Sales.gather(sales, sum)
+  expect table.size == 5 and table == summed_sales()
+  expect table.column("Jan")?.keys() == ["jam", "tea"] and table.column("Jan")?.values() == [1, 10]
+  expect Sales.gather([], sum).is_empty()
+}
+
+test "gathering combines in list order, and makes no call for a record that meets no other" {
+  var calls = 0
+  table = Table<Int, Int, Text>.gather(
+    [(1, 1, "a"), (2, 1, "x"), (1, 1, "b"), (1, 1, "c")],
+    (a, b) => bracket(edit calls, a, b),
+  )
+  expect table == Table.of([(1, 1, "((a+b)+c)"), (2, 1, "x")]) and calls == 2
+}
+
+test "gathering passes on a failure" {
+  expect Sales.gather(sales, capped_sum) == summed_sales()
+  expect Sales.gather(sales + [("tea", "Jan", 1)], capped_sum) fails OverCap { total: 11 }
+}
+
+test "a stored none is gathered like any other value" {
+  table = Table<Int, Int, Text?>.gather(
+    [(1, 1, none), (2, 2, none), (1, 1, none), (1, 1, "a")],
+    bracket_optionals,
+  )
+  expect table.size == 2 and table.get(2, 2) is some(none)
+  expect table.get(1, 1) is some(some("((none+none)+a)"))
 }
 
 test "an added record is combined with the stored value, or becomes a cell with no call" {

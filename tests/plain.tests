@@ -13,6 +13,17 @@ pub fn PlainTable.of(cells: [(R, C, Int)]) -> PlainTable<R, C> {
   PlainTable { values }
 }
 
+pub fn PlainTable.gather(records: [(R, C, Int)], combine: fn(Int, Int) -> Int) -> PlainTable<R, C> {
+  var values = SortedMap<(R, C), Int>.new()
+  for (row, column, value) in records {
+    place = (copy row, copy column)
+    combined = if values.get(place) is some(so_far) { combine(so_far, value) } else { value }
+    _ = values.put(place, combined)
+  }
+
+  PlainTable { values }
+}
+
 pub fn PlainTable.get(self, row: R, column: C) -> Int? { @values.get((row, column)) }
 
 pub fn PlainTable.cells(self) -> List<Cell<R, C, Int>> {
