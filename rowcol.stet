@@ -12,8 +12,10 @@ import ./index { Index, is_worth_indexing }
 import ./lines { Lines }
 import ./numbering { Numbered, Numbering, last_cell, value_at }
 import ./regrouping { can_feed, can_gather, fed, gathered }
+import ./selection
 import ./span
 import ./spread { is_covered, spread }
+import ./totals { can_fold, column_at, column_totals, folded, line_total }
 import ./walks { has_reached, is_done, is_next }
 
 // A table with row keys R, column keys C and values V.
@@ -52,6 +54,25 @@ pub data Cell<R, C, V> { row: R, column: C, value: V }
 // A dense copy of a table. `values[i][j]` is for `row_keys[i]` and `column_keys[j]`, and both lists
 // of keys are in ascending order.
 pub data Grid<R, C, T> { row_keys: List<R>, column_keys: List<C>, values: List<List<T>> }
+
+// Some of a table's cells, laid out with their totals. `values[i][j]` is for `row_keys[i]` and
+// `column_keys[j]`. None stands for a gap, or for a total that has no cells to cover.
+pub data Report<R, C, V> {
+  row_keys: List<R>,
+  column_keys: List<C>,
+  values: List<List<V?>>,
+  row_totals: List<V?>,     // Each row's cells, combined from left to right.
+  column_totals: List<V?>,  // Each column's cells, combined from top to bottom.
+  grand_total: V?,          // The row totals, combined from top to bottom.
+  not_shown: Size,          // The number of the table's cells that aren't in `values`.
+}
+
+// The keys that a report shows along one axis. That's `:listed(keys)`, in their own order, or
+// `:all` of the table's, in ascending order.
+pub type Selection<K> = selection.Selection<K>
+
+// Why a report was refused: this key was listed twice.
+pub type RepeatedKey<R, C> = row(R) | column(C)
 
 // A range of keys. `Span.all()` has every key, and `Span.between(a, b)` includes both of its ends.
 // For any other, give its bounds, as in `Span { low: :including(a), high: :excluding(b) }`.
@@ -665,6 +686,44 @@ fn Table.grid_of<R, C, V, T: Copy + Owned>(self, blank: T, convert: fn(V) -> T) 
   }
 
   Grid { row_keys: @rows().keys(), column_keys, values }
+}
+
+// Returns the cells of the chosen rows and columns, with their totals by `combine`. A listed key
+// that the table lacks still gets its line.
+//
+// If a key is listed twice, it fails with the first entry that repeats an earlier one, looking at
+// rows before columns, and never calls `combine`.
+//
+//     report = sales.report(:all, :listed(["Jan", "Feb", "Mar"]), (a, b) => a + b)
+pub fn Table.report<R, C, V, E>(
+  self,
+  rows: Selection<R>,
+  columns: Selection<C>,
+  combine: fn(take V, V) -> V fails E,
+) -> Report<R, C, V> fails RepeatedKey<R, C> | E {
+  if rows.first_repeat() is some(key) { fail RepeatedKey<R, C>.row(key) }
+  if columns.first_repeat() is some(key) { fail RepeatedKey<R, C>.column(key) }
+
+  row_keys = rows.keys_in(@rows())
+  column_keys = columns.keys_in(@columns())
+  values = row_keys.map(row => @places_in(row, column_keys))
+  row_totals = values.map(places => line_total(places, combine))
+  Report {
+    column_totals: column_totals(values, column_keys.size, combine),
+    grand_total: line_total(row_totals, combine),
+    not_shown: @size - values.sum(places => places.count(place => place is not none)),
+    row_keys,
+    column_keys,
+    values,
+    row_totals,
+  }
+}
+
+// Returns what a row has in each of `columns`. It looks each one up, since the row may be far
+// longer.
+fn Table.places_in(self, row: R, columns: [C]) -> List<V?> {
+  values = @row(row) else return List<V?>.filled(columns.size, none)
+  columns.map(column => copy values.get(column))
 }
 
 // The claims above are written in terms of these definitions, which are never compiled.

@@ -38,5 +38,6 @@ fn main() {
   _ = marks.combine_all(other, (a, b) => max(a else 0, b else 0))
   _ = marks.to_grid()
   _ = marks.to_grid_filled(0)
+  _ = marks.report(:listed(["ann"]), :all, max)
   _ = marks.transposed()
 }

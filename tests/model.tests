@@ -1,6 +1,6 @@
 // Compares the package with a plain model, which is an unordered list of cells that's searched from
 // the start. The model is written from SPEC.md, and calls nothing of the package's.
-import rowcol { Bound, Cell, Grid, Span, Table }
+import rowcol { Bound, Cell, Grid, RepeatedKey, Report, Selection, Span, Table }
 import ./plain { is_inside }
 
 // With so few keys, cells often meet. The two axes have different types, so they can't be mixed up.
@@ -284,4 +284,83 @@ test "a grid has every cell in its place" (places: [(Row, Column)]) {
 
   filled: List<List<Text>> = values.map(row => row.map(value => value else "-"))
   expect table_of(model).to_grid_filled("-") == Grid { row_keys, column_keys, values: filled }
+}
+
+fn total_of(places: [Text?]) -> Text? {
+  cells = places.filter_map(place => place)
+  var total = copy try cells.first()
+  for cell in cells[1..] { total = bracketed(total, cell) }
+  total
+}
+
+fn without_repeats<K: Equal + Copy + Owned>(keys: [K]) -> List<K> {
+  var distinct = List<K>()
+  for key in keys { _ = distinct.push_unique(key) }
+  distinct
+}
+
+// None stands for all of an axis's keys.
+fn selection_of<K: Copy + Owned>(keys: List<K>?) -> Selection<K> {
+  if keys is some(listed) { :listed(listed) } else { :all }
+}
+
+test "a report matches the model" (
+  places: [(Row, Column)],
+  some_rows: List<Row>?,
+  some_columns: List<Column>?,
+) {
+  model = model_of(places, "v")
+  rows = some_rows.map(keys => without_repeats(keys.map(key => u8(key))))
+  columns = some_columns.map(keys => without_repeats(keys.map(key => Char(key))))
+  row_keys = rows else all_rows.filter(row => model.any(cell => cell.row == row))
+  column_keys = columns else all_columns.filter(column => model.any(cell => cell.column == column))
+  values = row_keys.map(row => column_keys.map(column => value_at(model, row, column)))
+  row_totals = values.map(row => total_of(row))
+  expected = Report {
+    row_keys,
+    column_keys,
+    values,
+    row_totals,
+    column_totals: column_keys.map(
+      column => total_of(row_keys.map(row => value_at(model, row, column)))
+    ),
+    grand_total: total_of(row_totals),
+    not_shown: model.count(cell => not row_keys.has(cell.row) or not column_keys.has(cell.column)),
+  }
+
+  expect table_of(model)
+      .report(selection_of(rows), selection_of(columns), (a, b) => bracketed(a, b))
+    == expected
+}
+
+fn first_repeat<K: Equal + Copy + Owned>(keys: [K]) -> K? {
+  for at, key in keys {
+    if keys[..at].has(key) { return key }
+  }
+
+  none
+}
+
+test "a report is refused for just the model's repeats" (
+  places: [(Row, Column)],
+  rows: [Row],
+  columns: [Column],
+) {
+  table = table_of(model_of(places, "v"))
+  (row_keys, column_keys) = (rows.map(key => u8(key)), columns.map(key => Char(key)))
+  var calls = 0
+  _ = table.report(:listed(row_keys), :listed(column_keys), (a, _) => {
+    calls += 1
+    a
+  }) catch refusal {
+    expect calls == 0
+    match refusal {
+      :row(key) => expect first_repeat(rows) == key
+      :column(key) => expect first_repeat(rows) is none and first_repeat(columns) == key
+    }
+
+    return
+  }
+
+  expect first_repeat(rows) is none and first_repeat(columns) is none
 }
