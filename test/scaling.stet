@@ -13,6 +13,11 @@ const max_slowdown = 5
 // Every cell has a row and a column of its own.
 fn diagonal(size: Size) -> Numbers { Numbers.of(List.filled_by(size, n => (n, n, 1))) }
 
+// One row and one column have all the cells.
+fn cross(size: Size) -> Numbers {
+  Numbers.of(List.filled_by(size, n => if n % 2 == 0 { (key, n, 1) } else { (n, key, 1) }))
+}
+
 // `call` returns the number of cells that it found, which has to be 1.
 fn time_of(call: fn() -> Int) -> Duration {
   start = Clock.monotonic()
@@ -50,6 +55,7 @@ type Call =
   | shared_with_a_cell
   | cell_shared_with_it
   | compare_with_a_cell
+  | report
   | replace
   | add
   | remove
@@ -77,6 +83,7 @@ fn Call.make(self, edit table: Numbers) -> Int {
     :shared_with_a_cell => table.combine_shared(one_cell(), max).size
     :cell_shared_with_it => one_cell().combine_shared(table, max).size
     :compare_with_a_cell => Int(table != one_cell())
+    :report => small_report(table)
     :replace => table.put(key, key, 1) else 0
     :add => {
       table.add(key, key, 1, max)
@@ -97,6 +104,14 @@ fn Call.make(self, edit table: Numbers) -> Int {
 
 fn one_cell() -> Numbers { Numbers.of([(key, key, 1)]) }
 
+fn small_report(table: Numbers) -> Int {
+  report = table.report(:listed([key, -1]), :listed([-1, key]), (a, b) => a + b) catch _ {
+    panic("no key is listed twice")
+  }
+
+  report.grand_total else 0
+}
+
 fn main() -> u8 {
   var small = diagonal(small_size), large = diagonal(large_size)
   one = Span<Int>.between(key, key)
@@ -112,6 +127,10 @@ fn main() -> u8 {
       are_quick = false
     }
   }
+
+  (small, large) = (cross(small_size), cross(large_size))
+  name = "a report on a long row and column, beside short ones"
+  if not is_quick(name, () => small_report(large), () => small_report(small)) { are_quick = false }
 
   if are_quick { 0 } else { 1 }
 }
