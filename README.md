@@ -34,6 +34,8 @@ no borrow.
 | Call | What it does |
 |-|-|
 | `Table.new()`, `Table.of(cells)` | Makes a table. Of two cells with the same keys, `of` keeps the later. |
+| `Table.gather(records, combine)` | Makes a table. Records with the same keys are combined in list order. |
+| `add(row, column, value, combine)` | Combines the stored value with a new one, or makes a new cell. |
 | `get`, `has`, `put`, `remove` | Reads or changes one cell. `put` and `remove` return the old value. |
 | `size`, `is_empty()`, `cells()`, `==` | Counts, lists or compares the cells. |
 | `row(key)`, `column(key)` | Lends one as a `sorted.SortedMap`, or returns none if it has no cells. |
@@ -46,8 +48,83 @@ no borrow.
 | `combine_shared(other, f)` | Has a cell wherever both tables do. |
 | `combine_all(other, f)` | Has a cell wherever either does. `f` gets none for the one that's missing. |
 | `to_grid()`, `to_grid_filled(blank)` | Exports the keys and a dense grid, with none or `blank` in the gaps. |
+| `report(rows, columns, combine)` | Lays out some rows and columns, with totals. Each side is `:listed(keys)`, in your own order, or `:all` of the table's, ascending. |
 
 The functions that you pass may fail. The call then passes that failure on, and changes no table.
+
+## From records to a report
+This is demo/sales/main.stet.
+
+```stet
+import local/rowcol { Table }
+import unicode
+
+fn sum(a: Int, b: Int) -> Int { a + b }
+
+fn shown(amount: Int?) -> Text {
+  if amount is some(n) { "{n}" } else { "-" }
+}
+
+fn line(title: Str, amounts: [Int?], total: Int?) -> List<Text> {
+  [copy title].list() + amounts.map(shown) + [shown(total)]
+}
+
+fn main() {
+  records: List<(Text, Text, Int)> = [
+    ("tea", "Jan", 3),
+    ("tea", "Feb", 4),
+    ("jam", "Mar", 2),
+    ("tea", "Jan", 5),
+    ("jam", "Jan", 1),
+    ("oil", "Feb", 7),
+  ]
+
+  var sales = Table<Text, Text, Int>.gather(records, sum)
+  sales.add("tea", "Jan", 2, sum)
+
+  report = sales.report(
+    :listed(["tea", "rye", "jam"]),
+    :listed(["Jan", "Feb", "Mar", "Apr"]),
+    sum,
+  ) catch refusal {
+    match refusal {
+      :row(product) => Log.line("the product {product} is listed twice")
+      :column(month) => Log.line("the month {month} is listed twice")
+    }
+
+    return
+  }
+
+  var lines: List<List<Text>> = [["Sales"]]
+  lines[0] += report.column_keys + ["Total"]
+  for at, product in report.row_keys {
+    lines.push(line(product, report.values[at], report.row_totals[at]))
+  }
+
+  lines.push(line("Total", report.column_totals, report.grand_total))
+  alignments = [unicode.Align.left].list() + List.filled(lines[0].size - 1, unicode.Align.right)
+  Console.print(unicode.format_table(lines, alignments).trim_end())
+  Console.print("Cells not shown: {report.not_shown}")
+}
+```
+
+```text
+Sales  Jan  Feb  Mar  Apr  Total
+tea     10    4    -    -     14
+rye      -    -    -    -      -
+jam      1    -    2    -      3
+Total   11    4    2    -     17
+Cells not shown: 1
+```
+
+A row's total combines its shown cells from left to right, a column's from top to bottom, and the
+grand total combines the row totals from top to bottom. A gap is none, and so is the total of a line
+that has only gaps. In a table of optionals, a stored none is `some(none)`. `not_shown` counts the
+cells that were left out, here the oil, so check it to catch a misspelled key.
+
+A key that's listed twice is refused with a `RepeatedKey`, which is `:row(key)` or `:column(key)`,
+before your function is called. If your function can fail too, `catch RepeatedKey(refusal) { … }`
+handles just the refusal.
 
 ## Costs
 Each cell is kept in its row and in its column, so reading either copies nothing. A table of 1,024
