@@ -63,7 +63,7 @@ inline fn home(tag: Tag, count: Size) -> Int {
 }
 
 // Takes the same share of `count` as `hash` is of 2^64.
-inline fn scaled(hash: u64, count: Size) -> Int {
+pub inline fn scaled(hash: u64, count: Size) -> Int {
   claim if count > 0 { 0 <= result < count }
 
   Int(hash.mul_high(u64(count)))

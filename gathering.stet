@@ -1,8 +1,7 @@
 // Combines the records that have the same keys, in list order and on one thread.
-import ./buckets { Buckets, prefetch_distance }
-import ./index { Position, tag_at }
-import ./numbering { Numbered, Numbering, as_rank, ascend, is_rank, rank_of }
+import ./numbering { Numbered, Numbering, ascend, is_rank, rank_of }
 import ./regrouping { can_feed, fed }
+import ./repeats { earlier_records }
 
 // What the cell at (row, column) holds once the first `count` records have been added. Each is fed
 // in once if it has those keys, and otherwise not at all.
@@ -38,35 +37,6 @@ pub spec fn can_accumulate<R: Key, C: Key, V: Copy + Owned, E>(
   }
 }
 
-// The cells so far, with the ranks of their keys. `positions` finds a cell in the three lists.
-type Tally<V: Copy + Owned> {
-  rows: List<u32>,
-  columns: List<u32>,
-  values: List<V>,
-  positions: Buckets<Size>,
-}
-
-// Feeds a value into the cell that has these ranks.
-inline fn Tally.feed<V, E>(
-  edit self,
-  row: Position,
-  column: Position,
-  value: V,
-  combine: fn(take V, V) -> V fails E,
-) fails E {
-  tag = tag_at(row, column, false)
-  if @positions.get(tag) is some(at) {
-    // The result so far is moved out, since copying one that grows would take quadratic time.
-    so_far = replace(edit @values[at], value)
-    @values[at] = combine(so_far, value)
-  } else {
-    @positions.put(tag, @values.size)
-    @rows.push(u32(row))
-    @columns.push(u32(column))
-    @values.push(value)
-  }
-}
-
 // Returns one cell for each pair of keys that `records` has.
 pub fn tallied<R: Key + Ordered + Copy + Owned, C: Key + Ordered + Copy + Owned, V: Copy + Owned, E>(
   records: [(R, C, V)],
@@ -82,22 +52,28 @@ pub fn tallied<R: Key + Ordered + Copy + Owned, C: Key + Ordered + Copy + Owned,
   rows = Numbering<R>.of(records, record => record.0)
   columns = Numbering<C>.of(records, record => record.1)
 
-  // If there are only a few keys, the hash table is small enough to stay in the processor's cache.
-  place_count = u64(as_rank(rows.keys.size)) * as_rank(columns.keys.size)
-  positions = Buckets<Size>.new(Int(min(place_count, u64(records.size))))
-  var tally = Tally<V> { rows: [], columns: [], values: [], positions }
+  // Each record's entry is replaced by its cell's position, once it has been fed in.
+  var links = earlier_records(rows, columns)
+  var row_ranks = List<u32>(), column_ranks = List<u32>(), values = List<V>()
   for done, record in records {
-    later = done + prefetch_distance
-    if later < records.size {
-      tally.positions.prefetch(tag_at(rows.ranks[later], columns.ranks[later], false))
-    }
+    if links[done] < 0 {
+      links[done] = values.size
+      row_ranks.push(rows.ranks[done])
+      column_ranks.push(columns.ranks[done])
+      values.push(record.2)
+    } else {
+      at = links[links[done]]
+      links[done] = at
 
-    tally.feed(rows.ranks[done], columns.ranks[done], record.2, combine)
+      // The result so far is moved out, since copying one that grows would take quadratic time.
+      so_far = replace(edit values[at], record.2)
+      values[at] = combine(so_far, record.2)
+    }
   }
 
   Numbered {
-    outer: Numbering { keys: rows.keys, ranks: tally.rows },
-    inner: Numbering { keys: columns.keys, ranks: tally.columns },
-    values: tally.values,
+    outer: Numbering { keys: rows.keys, ranks: row_ranks },
+    inner: Numbering { keys: columns.keys, ranks: column_ranks },
+    values,
   }
 }

@@ -26,7 +26,7 @@ pub type Index<R: Key + Ordered + Copy + Owned, C: Key + Ordered + Copy + Owned,
 // The most keys that a Map can hold.
 const max_keys = (1 << 32) - 1
 
-pub type Position = Int where 0 <= it < max_keys
+type Position = Int where 0 <= it < max_keys
 
 inline fn find<K: Key>(keys: Map<K, ()>, key: K) -> Position? { Position(try keys.position(key)) }
 
