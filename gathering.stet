@@ -1,7 +1,7 @@
 // Combines the records that have the same keys, in list order and on one thread.
-import ./numbering { Numbered, Numbering, ascend, is_rank, rank_of }
+import ./numbering { Numbered, Numbering }
 import ./regrouping { can_feed, fed }
-import ./repeats { earlier_records }
+import ./repeats { earlier_records, is_link }
 
 // What the cell at (row, column) holds once the first `count` records have been added. Each is fed
 // in once if it has those keys, and otherwise not at all.
@@ -14,7 +14,13 @@ pub spec fn accumulated<R: Key, C: Key, V: Copy + Owned, E>(
 ) -> V? {
   decreases count
   claim if count <= records.size {
-    (result is not none) == any at in 0..count { records[at].0 == row and records[at].1 == column }
+    every at in 0..count {
+      if records[at].0 == row and records[at].1 == column { result is not none }
+    }
+  }
+
+  claim if result is not none {
+    any at in 0..min(count, records.size) { records[at].0 == row and records[at].1 == column }
   }
 
   if not (0 < count <= records.size) { return none }
@@ -56,7 +62,42 @@ pub fn tallied<R: Key + Ordered + Copy + Owned, C: Key + Ordered + Copy + Owned,
   var links = earlier_records(rows, columns)
   var row_ranks = List<u32>(), column_ranks = List<u32>(), values = List<V>()
   for done, record in records {
+    invariant links.size == records.size,
+      row_ranks.size == values.size,
+      column_ranks.size == values.size
+    invariant every at in done..links.size { is_link(rows.ranks, columns.ranks, at, links[at]) }
+    invariant every at in 0..done {
+      0 <= links[at] < values.size
+        and row_ranks[links[at]] == rows.ranks[at]
+        and column_ranks[links[at]] == columns.ranks[at]
+    }
+
+    // No two cells have the same keys.
+    invariant every j in 0..values.size {
+      every i in 0..j {
+        row_ranks[i] != row_ranks[j] or column_ranks[i] != column_ranks[j]
+      }
+    }
+
+    invariant every at, value in values {
+      row_ranks[at] < rows.keys.size
+        and column_ranks[at] < columns.keys.size
+        and identical(
+          some(value),
+          accumulated(
+            records,
+            done,
+            rows.keys[row_ranks[at]],
+            columns.keys[column_ranks[at]],
+            combine,
+          ),
+        )
+    }
+
+    invariant can_accumulate(records, done, combine)
+
     if links[done] < 0 {
+      prove accumulated(records, done, record.0, record.1, combine) is none
       links[done] = values.size
       row_ranks.push(rows.ranks[done])
       column_ranks.push(columns.ranks[done])

@@ -24,7 +24,7 @@ pub type Index<R: Key + Ordered + Copy + Owned, C: Key + Ordered + Copy + Owned,
   }
 
 // The most keys that a Map can hold.
-const max_keys = (1 << 32) - 1
+pub const max_keys = (1 << 32) - 1
 
 type Position = Int where 0 <= it < max_keys
 

@@ -1,5 +1,6 @@
 // The rules of SPEC.md that span several calls, stated through the calls that a user makes. This
 // file is only here for its proofs.
+import ./gathering { accumulated, can_accumulate }
 import ./rowcol { Table, last_listed }
 
 type Marks = Table<Text, Int, Int>
@@ -109,4 +110,50 @@ pub fn combined_shared(marks: Marks, other: Marks, answers: Map<(Int, Int), Int>
 pub fn combined_all(marks: Marks, other: Marks, answers: Map<(Int?, Int?), Int>) -> Marks
     fails Refused {
   marks.combine_all(other, (a, b) => answers.get((a, b)) else fail Refused {})
+}
+
+pub fn gathered_and_added(
+  records: [(Text, Int, Int)],
+  answers: Map<(Int, Int), Int>,
+) -> (Marks?, Marks?) {
+  built_both_ways(records, (a, b) => answers.get((a, b)) else fail Refused {})
+}
+
+// Gathering records gives the table that adding them one by one does, or else both fail.
+fn built_both_ways<E>(
+  records: [(Text, Int, Int)],
+  combine: fn(take Int, Int) -> Int fails E,
+) -> (Marks?, Marks?) {
+  claim (result.0 is none) == (result.1 is none)
+  claim if result is (some(a), some(b)) {
+    every row: Text, column: Int { a.get(row, column) == b.get(row, column) }
+  }
+
+  gathered: Marks? = some(Marks.gather(records, combine)) catch _ { none }
+  prove (gathered is not none) == can_accumulate(records, records.size, combine)
+  added: Marks? = some(added_one_by_one(records, combine)) catch _ { none }
+  prove (added is not none) == can_accumulate(records, records.size, combine)
+  (gathered, added)
+}
+
+fn added_one_by_one<E>(
+  records: [(Text, Int, Int)],
+  combine: fn(take Int, Int) -> Int fails E,
+) -> Marks fails E {
+  claim succeeds == can_accumulate(records, records.size, combine)
+  claim if succeeds {
+    every r: Text, c: Int {
+      result.at(r, c) == accumulated(records, records.size, r, c, combine)
+    }
+  }
+
+  var marks = Marks.new()
+  for done, (row, column, value) in records {
+    invariant can_accumulate(records, done, combine)
+    invariant every r: Text, c: Int { marks.at(r, c) == accumulated(records, done, r, c, combine) }
+
+    marks.add(row, column, value, combine)
+  }
+
+  marks
 }
