@@ -1,7 +1,7 @@
 // The rules of SPEC.md that span several calls, stated through the calls that a user makes. This
 // file is only here for its proofs.
 import ./gathering { accumulated, can_accumulate }
-import ./rowcol { Table, last_listed }
+import ./rowcol { RepeatedKey, Report, Selection, Table, last_listed }
 
 type Marks = Table<Text, Int, Int>
 
@@ -110,6 +110,15 @@ pub fn combined_shared(marks: Marks, other: Marks, answers: Map<(Int, Int), Int>
 pub fn combined_all(marks: Marks, other: Marks, answers: Map<(Int?, Int?), Int>) -> Marks
     fails Refused {
   marks.combine_all(other, (a, b) => answers.get((a, b)) else fail Refused {})
+}
+
+pub fn reported(
+  marks: Marks,
+  rows: Selection<Text>,
+  columns: Selection<Int>,
+  answers: Map<(Int, Int), Int>,
+) -> Report<Text, Int, Int> fails RepeatedKey<Text, Int> | Refused {
+  marks.report(rows, columns, (a, b) => answers.get((a, b)) else fail Refused {})
 }
 
 pub fn gathered_and_added(

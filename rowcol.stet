@@ -5,6 +5,7 @@ pub module
 import parallel
 import sorted { SortedMap, index_of }
 import ./arranging { arranged }
+import ./counting { every_cell_is_counted, outside_count }
 import ./draft { Draft }
 import ./gathering { accumulated, can_accumulate, tallied }
 import ./groups { regrouped }
@@ -12,7 +13,7 @@ import ./index { Index, is_worth_indexing }
 import ./lines { Lines }
 import ./numbering { Numbered, Numbering, last_cell, value_at }
 import ./regrouping { can_feed, can_gather, fed, gathered }
-import ./selection
+import ./selection { are_distinct }
 import ./span
 import ./spread { is_covered, spread }
 import ./totals { can_fold, column_at, column_totals, folded, line_total }
@@ -701,13 +702,43 @@ pub fn Table.report<R, C, V, E>(
   columns: Selection<C>,
   combine: fn(take V, V) -> V fails E,
 ) -> Report<R, C, V> fails RepeatedKey<R, C> | E {
+  spec shown_rows = rows.chosen(@rows())
+  spec shown_columns = columns.chosen(@columns())
+
+  claim succeeds
+    == (rows.is_distinct()
+      and columns.is_distinct()
+      and @can_total(shown_rows, shown_columns, combine))
+  claim if not rows.is_distinct() { fails RepeatedKey.row(key) and rows.first_repeats(key) }
+  claim if rows.is_distinct() and not columns.is_distinct() {
+    fails RepeatedKey.column(key) and columns.first_repeats(key)
+  }
+
+  claim if succeeds {
+    identical(result.row_keys, shown_rows) and identical(result.column_keys, shown_columns)
+  }
+
+  claim if succeeds { @is_shown_in(result) and @has_totals(result, combine) }
+
+  // No cell is shown twice, and each one that isn't shown is counted.
+  claim if succeeds {
+    are_distinct(result.row_keys) and are_distinct(result.column_keys)
+  }
+
+  claim if succeeds {
+    result.not_shown == @count_outside(result.row_keys, result.column_keys)
+  }
+
   if rows.first_repeat() is some(key) { fail RepeatedKey<R, C>.row(key) }
   if columns.first_repeat() is some(key) { fail RepeatedKey<R, C>.column(key) }
 
   row_keys = rows.keys_in(@rows())
   column_keys = columns.keys_in(@columns())
   values = row_keys.map(row => @places_in(row, column_keys))
+  prove every j, c in column_keys { identical(column_at(values, j), @down(c, row_keys)) }
   row_totals = values.map(places => line_total(places, combine))
+  prove identical(row_totals, @totals_across(row_keys, column_keys, combine))
+  proof every_cell_is_counted(@by_row, row_keys, column_keys, values)
   Report {
     column_totals: column_totals(values, column_keys.size, combine),
     grand_total: line_total(row_totals, combine),
@@ -722,6 +753,8 @@ pub fn Table.report<R, C, V, E>(
 // Returns what a row has in each of `columns`. It looks each one up, since the row may be far
 // longer.
 fn Table.places_in(self, row: R, columns: [C]) -> List<V?> {
+  claim identical(result, @across(row, columns))
+
   values = @row(row) else return List<V?>.filled(columns.size, none)
   columns.map(column => copy values.get(column))
 }
@@ -793,6 +826,63 @@ pub spec fn Table.fits<R, C, V, T>(self, grid: Grid<R, C, T>) -> Bool {
     and identical(grid.column_keys, @columns().entries().map(column => column.key))
     and grid.values.size == grid.row_keys.size
     and every row in grid.values { row.size == grid.column_keys.size }
+}
+
+// What a row has in each of `columns`, from left to right.
+pub spec fn Table.across(self, row: R, columns: [C]) -> [V?] {
+  columns.map(column => @at(row, column))
+}
+
+// What a column has in each of `rows`, from top to bottom.
+pub spec fn Table.down(self, column: C, rows: [R]) -> [V?] { rows.map(row => @at(row, column)) }
+
+// The total of each of `rows`, over `columns`.
+pub spec fn Table.totals_across<R, C, V, E>(
+  self,
+  rows: [R],
+  columns: [C],
+  combine: fn(take V, V) -> V fails E,
+) -> [V?] {
+  rows.map(row => folded(@across(row, columns), columns.size, combine))
+}
+
+// Whether `combine` returns each time that a report on these keys has to call it.
+pub spec fn Table.can_total<R, C, V, E>(
+  self,
+  rows: [R],
+  columns: [C],
+  combine: fn(take V, V) -> V fails E,
+) -> Bool {
+  (every row in rows { can_fold(@across(row, columns), columns.size, combine) })
+    and (every column in columns { can_fold(@down(column, rows), rows.size, combine) })
+    and can_fold(@totals_across(rows, columns, combine), rows.size, combine)
+}
+
+// Whether a report has a place for each pair of its keys, with what the table has there.
+pub spec fn Table.is_shown_in(self, report: Report<R, C, V>) -> Bool {
+  report.values.size == report.row_keys.size and every i, row in report.row_keys {
+    identical(report.values[i], @across(row, report.column_keys))
+  }
+}
+
+// Whether each of a report's totals is of just the cells that it shows in that line.
+pub spec fn Table.has_totals<R, C, V, E>(
+  self,
+  report: Report<R, C, V>,
+  combine: fn(take V, V) -> V fails E,
+) -> Bool {
+  (rows, columns) = (report.row_keys, report.column_keys)
+  identical(report.row_totals, @totals_across(rows, columns, combine))
+    and report.column_totals.size == columns.size
+    and (every j, column in columns {
+      identical(report.column_totals[j], folded(@down(column, rows), rows.size, combine))
+    })
+    and identical(report.grand_total, folded(report.row_totals, rows.size, combine))
+}
+
+// The number of cells whose row isn't in `rows`, or whose column isn't in `columns`.
+pub spec fn Table.count_outside(self, rows: [R], columns: [C]) -> Int {
+  @rows().entries().sum(row => outside_count(row, rows, columns))
 }
 
 // Each of a row's cells has its column among the table's, which are in order.

@@ -9,7 +9,11 @@ pub spec fn folded<V: Copy + Owned, E>(
 ) -> V? {
   decreases count
   claim if count <= places.size {
-    (result is none) == every at in 0..count { places[at] is none }
+    every at in 0..count { places[at] is none or result is not none }
+  }
+
+  claim if result is not none {
+    any at in 0..min(count, places.size) { places[at] is not none }
   }
 
   if not (0 < count <= places.size) { return none }
@@ -28,9 +32,20 @@ pub spec fn can_fold<V: Copy + Owned, E>(
   }
 }
 
+spec fn is_total<V: Copy + Owned, E>(
+  total: V?,
+  places: [V?],
+  count: Int,
+  combine: fn(take V, V) -> V fails E,
+) -> Bool {
+  can_fold(places, count, combine) and identical(total, folded(places, count, combine))
+}
+
 // One column's places, from top to bottom.
-pub spec fn column_at<V>(body: [List<V?>], at: Int) -> [V?] {
-  body.map(row => if 0 <= at < row.size { row[at] } else { none })
+pub spec fn column_at<V>(body: [List<V?>], at: Int) -> [V?] { body.map(row => place_at(row, at)) }
+
+spec fn place_at<V>(row: [V?], at: Int) -> V? {
+  if 0 <= at < row.size { row[at] } else { none }
 }
 
 // The total so far is moved out, since copying one that grows would take quadratic time.
@@ -50,7 +65,12 @@ pub fn line_total<V: Copy + Owned, E>(places: [V?], combine: fn(take V, V) -> V 
   claim if succeeds { identical(result, folded(places, places.size, combine)) }
 
   var total: V? = none
-  for place in places { feed(edit total, place, combine) }
+  for done, place in places {
+    invariant is_total(total, places, done, combine)
+
+    feed(edit total, place, combine)
+  }
+
   total
 }
 
@@ -69,8 +89,19 @@ internal fn column_totals<V: Copy + Owned, E>(
   }
 
   var totals = List<V?>.filled(width, none)
-  for row in body {
-    for at, place in row { feed(edit totals[at], place, combine) }
+  for done, row in body {
+    invariant totals.size == width
+    invariant every j in 0..width { is_total(totals[j], column_at(body, j), done, combine) }
+
+    for at, place in row {
+      invariant totals.size == width
+      invariant every j in 0..width {
+        is_total(totals[j], column_at(body, j), if j < at { done + 1 } else { done }, combine)
+      }
+
+      prove identical(column_at(body, at)[done], place)
+      feed(edit totals[at], place, combine)
+    }
   }
 
   totals
