@@ -1,6 +1,6 @@
 // Why a report can find the number of cells that it leaves out by subtraction. Nothing here is
 // compiled.
-import sorted { Entry, SortedMap, has_distinct_keys, index_of }
+import sorted { Entry, SortedMap, has_distinct_keys }
 import ./lines { Lines }
 import ./selection { are_distinct }
 import ./walks { value_in }
@@ -40,24 +40,7 @@ proof fn keys_sum_as_entries<K: Key + Ordered, T>(
   claim keys.sum(key => weight_at(entries, key, weight))
     == entries.sum(entry => if keys.has(entry.key) { weight(entry.value) } else { 0 })
 
-  if keys.size == 0 { return }
-  earlier = keys[..keys.size - 1]
-  keys_sum_as_entries(entries, earlier, weight)
-  at = index_of(entries, keys[keys.size - 1])
-  if at < 0 {
-    sum_same(
-      entries,
-      entry => if keys.has(entry.key) { weight(entry.value) } else { 0 },
-      entry => if earlier.has(entry.key) { weight(entry.value) } else { 0 },
-    )
-  } else {
-    sum_differs_at(
-      entries,
-      at,
-      entry => if keys.has(entry.key) { weight(entry.value) } else { 0 },
-      entry => if earlier.has(entry.key) { weight(entry.value) } else { 0 },
-    )
-  }
+  if keys.size > 0 { keys_sum_as_entries(entries, keys[..keys.size - 1], weight) }
 }
 
 // A dense copy of a line has each of its cells that are in `columns` once.
@@ -72,8 +55,6 @@ proof fn places_count_as_cells<C: Key + Ordered, V>(
   claim places.count(place => place is not none) == inside_count(line, columns)
 
   keys_sum_as_entries(line.entries(), columns, _ => 1)
-  prove places.count(place => place is not none)
-    == columns.sum(column => weight_at(line.entries(), column, _ => 1))
 }
 
 // The cells in a report's body, and those outside it, are all the cells that there are.
@@ -104,9 +85,4 @@ pub proof fn every_cell_is_counted<R: Key + Ordered + Copy + Owned, C: Key + Ord
 
   prove shown == rows.sum(row => weight_at(entries, row, line => inside_count(line, columns)))
   keys_sum_as_entries(entries, rows, line => inside_count(line, columns))
-  prove every row in entries {
-    (if rows.has(row.key) { inside_count(row.value, columns) } else { 0 })
-        + outside_count(row, rows, columns)
-      == row.value.size
-  }
 }

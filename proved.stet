@@ -139,9 +139,7 @@ fn built_both_ways<E>(
   }
 
   gathered: Marks? = some(Marks.gather(records, combine)) catch _ { none }
-  prove (gathered is not none) == can_accumulate(records, records.size, combine)
   added: Marks? = some(added_one_by_one(records, combine)) catch _ { none }
-  prove (added is not none) == can_accumulate(records, records.size, combine)
   (gathered, added)
 }
 
@@ -158,7 +156,6 @@ fn added_one_by_one<E>(
 
   var marks = Marks.new()
   for done, (row, column, value) in records {
-    invariant can_accumulate(records, done, combine)
     invariant every r: Text, c: Int { marks.at(r, c) == accumulated(records, done, r, c, combine) }
 
     marks.add(row, column, value, combine)

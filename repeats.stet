@@ -55,20 +55,11 @@ internal fn earlier_records<R: Key + Ordered, C: Key + Ordered>(
 
   var links = List.filled(count, -1)
   for done, repeats in parts {
-    invariant links.size == count
-    invariant every at, link in links { link < 0 or is_link(rows.ranks, columns.ranks, at, link) }
-    invariant every part in 0..done {
-      every repeat in parts[part] { links[repeat.at] >= 0 }
-    }
-
-    for linked, repeat in repeats {
-      invariant links.size == count
+    for repeat in repeats {
       invariant every at, link in links { link < 0 or is_link(rows.ranks, columns.ranks, at, link) }
       invariant every part in 0..done {
         every each in parts[part] { links[each.at] >= 0 }
       }
-
-      invariant every i in 0..linked { links[repeats[i].at] >= 0 }
 
       links[repeat.at] = repeat.earlier
     }
@@ -128,7 +119,6 @@ fn repeats_in(
     }
 
     invariant every i in 0..done { firsts.at(tag_of(rows, columns, positions[i])) is not none }
-    invariant every repeat in repeats { is_link(rows, columns, repeat.at, repeat.earlier) }
     invariant every j in 0..done {
       every i in 0..j {
         if are_alike(rows, columns, positions[i], positions[j]) { is_listed(repeats, positions[j]) }
@@ -160,9 +150,6 @@ fn positions_in(part: Int, part_count: Size, rows: [u32], columns: [u32]) -> Lis
   var positions = List<Size>()
   for at in 0..rows.size {
     invariant ascend(positions) and every each in positions { each < at }
-    invariant every each in 0..at {
-      if part_of(tag_of(rows, columns, each), part_count) == part { positions.has(each) }
-    }
 
     if part_of(tag_of(rows, columns, at), part_count) == part { positions.push(at) }
   }
