@@ -124,24 +124,27 @@ cells that were left out, here the oil, so check it to catch a misspelled key.
 
 A key that's listed twice is refused with a `RepeatedKey`, which is `:row(key)` or `:column(key)`,
 before your function is called. If your function can fail too, `catch RepeatedKey(refusal) { … }`
-handles just the refusal.
+handles just the refusal. A function that reports on tables with different types of key has to catch
+their refusals, since Stet lets it pass on only one kind of `RepeatedKey`.
 
 ## Costs
 Each cell is kept in its row and in its column, so reading either copies nothing. A table of 1,024
-cells or more that comes from `of` or `put` also keeps each value in a hash index, where `get` finds
-it. That takes about 35 bytes a cell for Ints. Store a large value as a `Frozen`, so that the three
-places share it. Each cell has a copy of both its keys too, so the same goes for a long key. A row or
-a column that loses most of its cells may keep the memory that they had, and
+cells or more that comes from `of`, `gather`, `put` or `add` also keeps each value in a hash index,
+where `get` finds it. That takes about 35 bytes a cell for Ints. Store a large value as a `Frozen`,
+so that the three places share it. Each cell has a copy of both its keys too, so the same goes for a
+long key. A row or a column that loses most of its cells may keep the memory that they had, and
 `within(Span.all(), Span.all())` makes a table without it.
 
 A rectangle takes one search for each of the table's rows in its span, or each of its columns if
-those are fewer, and then the time to copy its cells. To join many texts as you regroup, write
-`(a, b) => { a += b; a }`, since `a + b` copies `a` each time.
+those are fewer, and then the time to copy its cells. To join many texts as you regroup, gather or
+total, write `(a, b) => { a += b; a }`, since `a + b` copies `a` each time. `add` always copies the
+stored value, and costs a `get` and a `put`, so gather a long list instead.
 
 The result of `within`, `map`, regrouping or combining has no index until a `put` brings its size
 to a power of two, and finding a cell there takes two binary searches. `transposed` takes constant
 time, unless you still use the original, which then has to be copied. A grid takes memory for every
-pair of a row and a column.
+pair of a row and a column. So does a report, for the keys that it shows, and it makes one search for
+each pair. On a whole table of 2 million cells, that took up to five times as long as a grid.
 
 Large tables are built on several threads. The functions that you pass are only called on yours.
 
@@ -164,10 +167,16 @@ microseconds, and a `put` or a `remove` 1 to 4. Regrouping or combining took 0.0
 slower times are for tables that have only a cell or two in each row or column. Any call that makes
 a table of three cells takes about a microsecond.
 
+bench/gather/main.stet gathers 2 million records by sum. That took 1.1 to 1.8 times as long as `of`
+on the same list when few records met, and half as long or less when nearly all did.
+
 ## What's proved
 These hold for tables of any size, however they were made.
 - `get` and `has` find what you last stored, after any series of edits. The index is never stale.
 - `of` stores just the cells that you list, and keeps the later of two that have the same keys.
+- Each cell from `gather` is `combine` of just the records that have its keys, once each, in list
+  order. Adding them one by one gives the same table, or else both fail.
+- `add` changes just its own cell. If it fails, the table is exactly as it was.
 - `put`, `remove`, `remove_row` and `remove_column` change just the cells that they name, and return
   what was there.
 - Reading by rows, reading by columns and `get` all give the same cells.
@@ -183,28 +192,39 @@ These hold for tables of any size, however they were made.
 - `map`, regrouping and combining fail exactly when your function fails on the table's own keys and
   cells, or on what it has combined of them. So a failure never just loses a cell.
 - A grid has the table's keys in order, with each value in its place and blanks elsewhere.
+- A report has the keys that you chose, in order, with each value in its place and gaps elsewhere.
+  Each total is `combine` of just its line's shown cells, once each and in order, and the grand total
+  is that of the row totals. No cell is shown twice, and `not_shown` counts all the others.
+- A report that lists a key twice is refused, with the first repeat, and rows come before columns.
+  Apart from that, `gather`, `add` and `report` fail exactly when your function fails on values that
+  they have to combine.
 - No index, conversion or other guard in the package's own code fails, apart from the overflow tests
   on counts, and each of its loops ends (guards/main.stet). `stet add` doesn't use the claims, so it
-  still reports 53 guards and 5 loops as unproved, and the guards are still tested at run time.
+  still reports 64 guards and 5 loops as unproved, and the guards are still tested at run time.
 
 Where the proofs stop:
 - They're checked for the types that this project's programs use, whose keys are Ints and Texts, and
   they rely on std and the `sorted` package. The guards and loops are proved for a
   `Table<Text, Int, Int>`.
-- Those on `map`, regrouping and combining are checked for the functions that those programs pass.
-  The ones in proved.stet may give any answer, or fail. They don't cover a function that has effects,
-  or say that the failure you get is the one that your function gave.
+- Those on calls that take a function are checked for the functions that those programs pass. The
+  ones in proved.stet may give any answer, or fail. They don't cover a function that has effects, or
+  say that the failure you get is the one that your function gave.
 - They cover the calls that don't panic. Two limits are checked at run time: an axis has fewer than
   2^32 keys, and a count of cells fits in a `Size`. A full Map or a lack of memory panics too.
 
 ## What's only tested
-- Other types of key and value.
-- How often and in what order your functions are called, and which failure is passed on.
+- Other types of key and value, and so that a stored none is a cell like any other.
+- How often and in what order your functions are called, and which failure is passed on. That
+  includes that a refused report makes no call.
 - When a table gains or loses its index.
 - That a call on a few cells takes at most five times as long in a table of 2 million rows and
-  columns as in one of 20,000 (test/scaling.stet).
+  columns as in one of 20,000 (test/scaling.stet). The same goes for a small report, even on a row
+  and a column of a million cells.
+- That gathering millions of records takes at most three times as long as `of` (test/pivot.stet).
+  That's looser than the times above, to allow for a busy machine.
 
 tests/model.tests compares small tables with a plain list of cells. tests/large.tests compares large
 ones with a plain version of the package, on generated tables and on each side of the sizes where
 the method changes: 32, 1,024 and 2,048 cells. test/load.sh checks the full-size load's totals, on
-real threads. The times above are only measured.
+real threads, and test/pivot.stet takes 2.6 million records through to a report. tests/pivot.tests
+has worked cases of that job. The times above are only measured.
