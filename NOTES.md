@@ -12,11 +12,13 @@ None.
 6. Regrouping feeds each of my cells into exactly one result.
 7. Combining or exporting never drops a cell that I asked for, invents one, or puts one under the
    wrong keys.
-8. Each of my records goes into the cell under its keys exactly once. Gathering a list gives the same
-   table as adding its records one by one.
+8. Each of my records goes into the cell under its keys exactly once, in order, after what was
+   stored there. Gathering a list, or adding it in one call, gives the same table as adding its
+   records one by one.
 9. Each total of a report covers exactly the cells shown for it, once each. Every cell of my table is
    either shown once, under its own keys, or counted as not shown.
-10. If adding a record fails, my table is exactly as it was, however I read it.
+10. If adding a record or a list of records fails, my table is exactly as it was, however I read it.
+11. When I add a list, a cell that no record names is left alone.
 
 ## Other rules
 - Floats aren't keys, since a cell under a NaN could never be found again. They're fine as values.
@@ -30,8 +32,12 @@ None.
   is, with no call of `combine`.
 - Combining two tables calls the function once for each cell of the result, in no promised order.
 - Records with the same keys are combined in list order, and one that meets no other is kept with no
-  call. Gathering makes the calls that adding one by one would, in the same order, so it stops at the
-  same failure.
+  call. Gathering a list, or adding it in one call, makes the calls that adding one by one would, in
+  the same order, so it stops at the same failure.
+- Adding a list returns the number of cells that are new. Each counts once, however many records go
+  into it.
+- Adding a short list is quick however large the table. A long one takes at most about twice as long
+  as adding its records one by one.
 - On millions of records, gathering by sum takes at most about twice as long as `Table.of`.
 - A report shows the keys listed for an axis in their own order, even those that the table lacks, or
   else all of the table's keys on that axis, ascending, whatever the other axis shows.
