@@ -334,6 +334,44 @@ pub fn Table.add<R, C, V, E>(
   _ = @put(row, column, combined)
 }
 
+// Adds (row, column, value) records in list order, as `add` would, and returns the number of cells
+// that are new. If `combine` fails, the table is as it was, without even the earlier records.
+//
+//     new_cells = sales.add_all(today, (a, b) => a + b)
+pub fn Table.add_all<R, C, V, E>(
+  edit self,
+  records: [(R, C, V)],
+  combine: fn(take V, V) -> V fails E,
+) -> Size fails E {
+  // Nothing is stored until every call of `combine` has returned.
+  changes = @changes_from(records, combine).into_list()
+  size_before = @size
+  for ((row, column), value) in take changes { _ = @put(row, column, value) }
+  @size - size_before
+}
+
+// Returns what each cell that `records` names would hold once they had all been added.
+fn Table.changes_from<R, C, V, E>(
+  self,
+  records: [(R, C, V)],
+  combine: fn(take V, V) -> V fails E,
+) -> Map<(R, C), V> fails E {
+  var changes = Map<(R, C), V>()
+  for (row, column, value) in records {
+    keys: (R, C) = (row, column)
+    if edit changes.get(keys) is some(cell) {
+      // The result so far is moved out, since copying one that grows would take quadratic time.
+      so_far = replace(edit cell, value)
+      cell = combine(so_far, value)
+    } else {
+      combined = if @get(row, column) is some(stored) { combine(stored, value) } else { value }
+      changes.put(keys, combined)
+    }
+  }
+
+  changes
+}
+
 // Removes a cell and returns its value, or returns none if there's no such cell.
 pub fn Table.remove(edit self, row: R, column: C) -> V? {
   claim identical(result, (old self).at(row, column))

@@ -16,6 +16,7 @@ fn main() {
 
   _ = marks.put("cy", 1, 50)
   marks.add("cy", 1, 55, max)
+  _ = marks.add_all([("cy", 1, 60), ("di", 2, 65)], max)
   _ = marks.remove("cy", 1)
   _ = marks.remove_row("bo")
   _ = marks.remove_column(2)

@@ -293,3 +293,29 @@ test "gathering gives the table, and makes the calls, of adding one by one" {
   for _ in 0..200 { edit_both(edit table, edit plain, shape, edit rng, 0.5) }
   expect_same(table, plain)
 }
+
+test "adding a list gives the table, and makes the calls, of the plain version" {
+  set_time_limit(120s)
+  var rng = random.new(10)
+  shape = each(Shape.all)
+
+  // The list gives the first two tables an index, and outgrows the third's. The last has none.
+  (count, is_mapped) = each((0, false), (1023, false), (1024, false), (1500, true))
+  cells = shape.distinct_cells(edit rng, count)
+  var table = Subject.of(cells)
+  if is_mapped { table = table.map((_, _, value) => value) }
+
+  others = shape.distinct_cells(edit rng, 1200)
+  var records = others + others[..300] + cells.first_items(300)
+  rng.shuffle(edit records)
+
+  // The stored cells are all distinct, so gathering them first makes no calls.
+  var calls = List<(Int, Int)>(), plain_calls = List<(Int, Int)>()
+  new_cells = table.add_all(records, (a, b) => noted(edit calls, a, b))
+  var plain = Expected.gather(cells + records, (a, b) => noted(edit plain_calls, a, b))
+  expect calls == plain_calls and new_cells == plain.values.size - count
+  expect_same(table, plain)
+
+  for _ in 0..200 { edit_both(edit table, edit plain, shape, edit rng, 0.5) }
+  expect_same(table, plain)
+}

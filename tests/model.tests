@@ -79,12 +79,30 @@ fn add_record(edit model: Model, row: u8, column: Char, value: Str) {
   store(edit model, row, column, combined)
 }
 
+// Each value names its own record.
+fn records_of(places: [(Row, Column)], tag: Str) -> List<(u8, Char, Text)> {
+  List.filled_by(places.size, at => (u8(places[at].0), Char(places[at].1), "{tag}.{at}"))
+}
+
+// Returns the number of cells that are new.
+fn add_records(edit model: Model, records: [(u8, Char, Text)]) -> Int {
+  var new_cells = 0
+  for (row, column, value) in records {
+    if value_at(model, row, column) is none { new_cells += 1 }
+    add_record(edit model, row, column, value)
+  }
+
+  new_cells
+}
+
 data Refused {}
 
 type Step =
   | put(Row, Column)
   | add(Row, Column)
   | add_or_fail(Row, Column)
+  | add_all(List<(Row, Column)>)
+  | add_all_or_fail(List<(Row, Column)>)
   | remove(Row, Column)
   | remove_row(Row)
   | remove_column(Column)
@@ -107,6 +125,20 @@ test "any edits leave the model's cells" (start: [(Row, Column)], steps: [Step])
       }
       :add_or_fail(row, column) => {
         expect table.add(row, column, "{at}", (_, _) => fail Refused {}) fails Refused {}
+      }
+      :add_all(places) => {
+        records = records_of(places, "{at}")
+        expect table.add_all(records, (a, b) => bracketed(a, b)) == add_records(edit model, records)
+      }
+      :add_all_or_fail(places) => {
+        records = records_of(places, "{at}")
+        var added = copy model
+        if add_records(edit added, records) == records.size {
+          expect table.add_all(records, (_, _) => fail Refused {}) == records.size
+          model = added
+        } else {
+          expect table.add_all(records, (_, _) => fail Refused {}) fails Refused {}
+        }
       }
       :remove(row, column) => {
         expect table.remove(row, column) == value_at(model, row, column)
