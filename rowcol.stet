@@ -363,9 +363,10 @@ fn Table.changes_from<R, C, V, E>(
       // The result so far is moved out, since copying one that grows would take quadratic time.
       so_far = replace(edit cell, value)
       cell = combine(so_far, value)
+    } else if @get(row, column) is some(stored) {
+      changes.put(keys, combine(stored, value))
     } else {
-      combined = if @get(row, column) is some(stored) { combine(stored, value) } else { value }
-      changes.put(keys, combined)
+      changes.put(keys, value)
     }
   }
 

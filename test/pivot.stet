@@ -1,5 +1,5 @@
 // Takes millions of records through to a report, on real threads, and checks how long gathering
-// them takes. It's a script, since a test's clock is simulated.
+// and adding them take. It's a script, since a test's clock is simulated.
 import rowcol { Table }
 
 type Numbers = Table<Int, Int, Int>
@@ -7,6 +7,9 @@ type Numbers = Table<Int, Int, Int>
 // The aim is about 2, and bench/gather measures it. This leaves room for a busy machine, and adding
 // the records one by one would still take several times too long.
 const max_slowdown = 3
+
+// The most that adding a long list may take, beside a loop of `add`. bench/add measures it.
+const max_adding_slowdown = 2
 
 data OverCap {}
 
@@ -65,9 +68,31 @@ fn check_speed(name: Str, records: [(Int, Int, Int)], cell_count: Int) {
   check(gathering <= building * max_slowdown, "gathering {name}, {gathering} against {building}")
 }
 
+// Adds the records to a table of `cells`, both one by one and in one call, and compares the best
+// times.
+fn check_adding(name: Str, cells: [(Int, Int, Int)], records: [(Int, Int, Int)], new_count: Int) {
+  var looping = 1h, adding = 1h
+  for _ in 0..3 {
+    var looped = Numbers.of(cells), added = Numbers.of(cells)
+    start = Clock.monotonic()
+    for (row, column, value) in records { looped.add(row, column, value, sum) }
+    middle = Clock.monotonic()
+    new_cells = added.add_all(records, sum)
+    adding = min(adding, Clock.monotonic() - middle)
+    looping = min(looping, middle - start)
+    if added != looped or new_cells != new_count { panic("both ways add the same cells") }
+  }
+
+  check(adding <= looping * max_adding_slowdown, "adding {name}, {adding} against {looping}")
+}
+
 fn main() {
   repeats = List.filled_by(2_600_000, n => (n % 1000, n % 13, 1))
   check_whole_job(repeats)
   check_speed("mostly repeats", repeats, 13_000)
-  check_speed("no repeats", List.filled_by(2_000_000, n => (n / 1000, n % 1000, 1)), 2_000_000)
+  check_adding("mostly repeats", repeats[..1000], repeats, 12_000)
+
+  distinct = List.filled_by(2_000_000, n => (n / 1000, n % 1000, 1))
+  check_speed("no repeats", distinct, 2_000_000)
+  check_adding("no repeats", distinct[..1_000_000], distinct, 1_000_000)
 }

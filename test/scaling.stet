@@ -58,6 +58,7 @@ type Call =
   | report
   | replace
   | add
+  | add_all
   | remove
   | remove_row
   | remove_column
@@ -88,6 +89,12 @@ fn Call.make(self, edit table: Numbers) -> Int {
     :add => {
       table.add(key, key, 1, max)
       table.get(key, key) else 0
+    }
+    :add_all => {
+      // One record meets a stored cell, and the others make a cell in a new row and column.
+      new_cells = table.add_all([(key, key, 1), (-1, -1, 1), (-1, -1, 1)], max)
+      _ = table.remove(-1, -1)
+      new_cells
     }
     :remove => table.remove(key, key) else 0
     :remove_row => table.remove_row(key)?.size else 0

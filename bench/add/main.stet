@@ -1,0 +1,70 @@
+// Times adding a million records by sum in one call, beside a loop that adds them one by one.
+import random
+import rowcol { Table }
+
+const record_count = 1_000_000
+
+// Takes the best of several runs, in turns, so that a busy machine doesn't decide it.
+fn compare<K: Key + Ordered + Copy + Owned>(
+  name: Str,
+  cells: [(K, K, Int)],
+  records: [(K, K, Int)],
+) {
+  var looping = 1h, adding = 1h
+  for _ in 0..3 {
+    var looped = Table<K, K, Int>.of(cells), added = Table<K, K, Int>.of(cells)
+    start = Clock.monotonic()
+    for (row, column, value) in records { looped.add(row, column, value, (a, b) => a + b) }
+    middle = Clock.monotonic()
+    _ = added.add_all(records, (a, b) => a + b)
+    adding = min(adding, Clock.monotonic() - middle)
+    looping = min(looping, middle - start)
+    if added != looped { panic("both ways give the same table") }
+  }
+
+  ratio = adding.float_seconds() / looping.float_seconds()
+  Console.print(
+    "  {name}: loop {looping.ms()} ms, add_all {adding.ms()} ms, {ratio.to_fixed(2)} times"
+  )
+}
+
+fn time_keys(name: Str, keys_of: fn(Int) -> (Int, Int)) {
+  Console.print(name)
+  numbers = List.filled_by(record_count, n => {
+    (row, column) = keys_of(n)
+    (row, column, 1)
+  })
+
+  texts: List<(Text, Text, Int)> =
+    numbers.map(((row, column, value)) => ("r{row.zero_pad(6)}", "c{column.zero_pad(6)}", value))
+  compare<Int>("Int keys, an empty table", [], numbers)
+  compare<Int>("Int keys, stored cells", numbers, numbers)
+  compare<Text>("Text keys, an empty table", [], texts)
+  compare<Text>("Text keys, stored cells", texts, texts)
+}
+
+// About half of each list's records meet a stored cell, and the others make new ones.
+fn time_short_lists() {
+  var table = Table<Int, Int, Int>.of(List.filled_by(2_000_000, n => (n / 1000, n % 1000 * 2, 1)))
+  var rng = random.new(2)
+  lists = List.filled_by(1000, _ => List.filled_by(10, _ => (rng.below(2000), rng.below(2000), 1)))
+  start = Clock.monotonic()
+  for records in lists { _ = table.add_all(records, (a, b) => a + b) }
+  Console.print("Ten records into two million cells: {(Clock.monotonic() - start) / lists.size}")
+}
+
+fn main() {
+  time_short_lists()
+
+  // The loop is at its quickest when the records are in order.
+  time_keys("A full table, in order", n => (n / 1000, n % 1000))
+  time_keys("A diagonal, in order", n => (n, n))
+
+  var rng = random.new(1)
+  for (rows, columns) in [(1000, 13), (1000, 1000)] {
+    time_keys(
+      "Random records in {rows} rows and {columns} columns",
+      _ => (rng.below(rows), rng.below(columns)),
+    )
+  }
+}
