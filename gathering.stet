@@ -3,9 +3,10 @@ import ./numbering { Numbered, Numbering }
 import ./regrouping { can_feed, fed }
 import ./repeats { earlier_records, is_link }
 
-// What the cell at (row, column) holds once the first `count` records have been added. Each is fed
-// in once if it has those keys, and otherwise not at all.
+// What the cell at (row, column) holds once the first `count` records have been added, if it held
+// `stored` before. Each is fed in once if it has those keys, and otherwise not at all.
 pub spec fn accumulated<R: Key, C: Key, V: Copy + Owned, E>(
+  stored: V?,
   records: [(R, C, V)],
   count: Int,
   row: R,
@@ -13,18 +14,18 @@ pub spec fn accumulated<R: Key, C: Key, V: Copy + Owned, E>(
   combine: fn(take V, V) -> V fails E,
 ) -> V? {
   decreases count
+  claim if stored is not none { result is not none }
   claim if count <= records.size {
     every at in 0..count {
       if records[at].0 == row and records[at].1 == column { result is not none }
     }
   }
 
-  claim if result is not none {
-    any at in 0..min(count, records.size) { records[at].0 == row and records[at].1 == column }
-  }
+  claim identical(result, stored)
+    or any at in 0..min(count, records.size) { records[at].0 == row and records[at].1 == column }
 
-  if not (0 < count <= records.size) { return none }
-  so_far = accumulated(records, count - 1, row, column, combine)
+  if not (0 < count <= records.size) { return stored }
+  so_far = accumulated(stored, records, count - 1, row, column, combine)
   record = records[count - 1]
   if record.0 == row and record.1 == column { fed(so_far, some(record.2), combine) } else { so_far }
 }
@@ -38,7 +39,7 @@ pub spec fn can_accumulate<R: Key, C: Key, V: Copy + Owned, E>(
 ) -> Bool {
   opaque
   every at in 0..min(count, records.size) {
-    so_far = accumulated(records, at, records[at].0, records[at].1, combine)
+    so_far = accumulated(none, records, at, records[at].0, records[at].1, combine)
     can_feed(so_far, some(records[at].2), combine)
   }
 }
@@ -51,7 +52,7 @@ pub fn tallied<R: Key + Ordered + Copy + Owned, C: Key + Ordered + Copy + Owned,
   claim succeeds == can_accumulate(records, records.size, combine)
   claim if succeeds {
     result.is_valid() and every r: R, c: C {
-      identical(result.at(r, c), accumulated(records, records.size, r, c, combine))
+      identical(result.at(r, c), accumulated(none, records, records.size, r, c, combine))
     }
   }
 
@@ -85,6 +86,7 @@ pub fn tallied<R: Key + Ordered + Copy + Owned, C: Key + Ordered + Copy + Owned,
         and identical(
           some(value),
           accumulated(
+            none,
             records,
             done,
             rows.keys[row_ranks[at]],
@@ -97,7 +99,7 @@ pub fn tallied<R: Key + Ordered + Copy + Owned, C: Key + Ordered + Copy + Owned,
     invariant can_accumulate(records, done, combine)
 
     if links[done] < 0 {
-      prove accumulated(records, done, record.0, record.1, combine) is none
+      prove accumulated(none, records, done, record.0, record.1, combine) is none
       links[done] = values.size
       row_ranks.push(rows.ranks[done])
       column_ranks.push(columns.ranks[done])

@@ -1,6 +1,6 @@
 // The rules of SPEC.md that span several calls, stated through the calls that a user makes. This
 // file is only here for its proofs.
-import ./gathering { accumulated, can_accumulate }
+import ./gathering { accumulated }
 import ./rowcol { RepeatedKey, Report, Selection, Table, last_listed }
 
 type Marks = Table<Text, Int, Int>
@@ -139,27 +139,61 @@ fn built_both_ways<E>(
   }
 
   gathered: Marks? = some(Marks.gather(records, combine)) catch _ { none }
-  added: Marks? = some(added_one_by_one(records, combine)) catch _ { none }
+  added: Marks? = some(added_one_by_one(Marks.new(), records, combine)) catch _ { none }
   (gathered, added)
 }
 
 fn added_one_by_one<E>(
+  start: Marks,
   records: [(Text, Int, Int)],
   combine: fn(take Int, Int) -> Int fails E,
 ) -> Marks fails E {
-  claim succeeds == can_accumulate(records, records.size, combine)
+  claim succeeds == start.can_add(records, records.size, combine)
   claim if succeeds {
     every r: Text, c: Int {
-      result.at(r, c) == accumulated(records, records.size, r, c, combine)
+      result.at(r, c) == accumulated(start.at(r, c), records, records.size, r, c, combine)
     }
   }
 
-  var marks = Marks.new()
+  var marks = copy start
   for done, (row, column, value) in records {
-    invariant every r: Text, c: Int { marks.at(r, c) == accumulated(records, done, r, c, combine) }
+    invariant every r: Text, c: Int {
+      marks.at(r, c) == accumulated(start.at(r, c), records, done, r, c, combine)
+    }
 
     marks.add(row, column, value, combine)
   }
 
   marks
+}
+
+pub fn added_at_once_and_singly(
+  marks: Marks,
+  records: [(Text, Int, Int)],
+  answers: Map<(Int, Int), Int>,
+) -> (Marks?, Marks?) {
+  added_both_ways(marks, records, (a, b) => answers.get((a, b)) else fail Refused {})
+}
+
+// Adding a list in one call gives the table that adding it one by one does, or else both fail.
+fn added_both_ways<E>(
+  marks: Marks,
+  records: [(Text, Int, Int)],
+  combine: fn(take Int, Int) -> Int fails E,
+) -> (Marks?, Marks?) {
+  claim (result.0 is none) == (result.1 is none)
+  claim if result is (some(a), some(b)) {
+    every row: Text, column: Int { a.get(row, column) == b.get(row, column) }
+  }
+
+  at_once: Marks? = {
+    var table = copy marks
+    _ = table.add_all(records, combine)
+    some(table)
+  } catch _ {
+    none
+  }
+
+  singly: Marks? = some(added_one_by_one(marks, records, combine)) catch _ { none }
+  (at_once, singly)
 }

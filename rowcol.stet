@@ -130,7 +130,7 @@ pub fn Table.gather<R, C, V, E>(
   claim succeeds == can_accumulate(records, records.size, combine)
   claim if succeeds {
     every r: R, c: C {
-      identical(result.at(r, c), accumulated(records, records.size, r, c, combine))
+      identical(result.at(r, c), accumulated(none, records, records.size, r, c, combine))
     }
   }
 
@@ -343,10 +343,39 @@ pub fn Table.add_all<R, C, V, E>(
   records: [(R, C, V)],
   combine: fn(take V, V) -> V fails E,
 ) -> Size fails E {
+  claim succeeds == (old self).can_add(records, records.size, combine)
+  claim if fails { identical(self, old self) }
+  claim if succeeds { @size == old @size + result }
+  claim if succeeds {
+    every r: R, c: C {
+      identical(@at(r, c), accumulated((old self).at(r, c), records, records.size, r, c, combine))
+    }
+  }
+
+  // No record is left without a cell, and a cell that none of them names is left alone.
+  claim if succeeds {
+    every record in records { @at(record.0, record.1) is not none }
+  }
+
+  claim every r: R, c: C {
+    records.any(record => record.0 == r and record.1 == c)
+      or identical(@at(r, c), (old self).at(r, c))
+  }
+
   // Nothing is stored until every call of `combine` has returned.
-  changes = @changes_from(records, combine).into_list()
+  changes = @changes_from(records, combine)
+  spec planned = changes
   size_before = @size
-  for ((row, column), value) in take changes { _ = @put(row, column, value) }
+  for done, ((row, column), value) in take changes.into_list() {
+    invariant @size >= size_before
+    invariant every r: R, c: C {
+      is_stored = planned.position((r, c)) is some(at) and at < done
+      identical(@at(r, c), if is_stored { planned.get((r, c)) } else { (old self).at(r, c) })
+    }
+
+    _ = @put(row, column, value)
+  }
+
   @size - size_before
 }
 
@@ -356,8 +385,26 @@ fn Table.changes_from<R, C, V, E>(
   records: [(R, C, V)],
   combine: fn(take V, V) -> V fails E,
 ) -> Map<(R, C), V> fails E {
+  claim succeeds == @can_add(records, records.size, combine)
+  claim if succeeds {
+    every r: R, c: C {
+      identical(
+        result.get((r, c)) else @at(r, c),
+        accumulated(@at(r, c), records, records.size, r, c, combine),
+      )
+    }
+  }
+
   var changes = Map<(R, C), V>()
-  for (row, column, value) in records {
+  for done, (row, column, value) in records {
+    invariant @can_add(records, done, combine)
+    invariant every r: R, c: C {
+      identical(
+        changes.get((r, c)) else @at(r, c),
+        accumulated(@at(r, c), records, done, r, c, combine),
+      )
+    }
+
     keys: (R, C) = (row, column)
     if edit changes.get(keys) is some(cell) {
       // The result so far is moved out, since copying one that grows would take quadratic time.
@@ -835,6 +882,20 @@ pub spec fn is_listed<R: Key, C: Key, V>(cells: [Cell<R, C, V>], row: R, column:
 pub spec fn last_listed<R: Key, C: Key, V>(cells: [(R, C, V)], row: R, column: C) -> V? {
   found = cells.find_last_where(cell => cell.0 == row and cell.1 == column)
   if found is some(at) { some(cells[at].2) } else { none }
+}
+
+// Whether each of the first `count` records can be fed into its cell, after what's stored there.
+pub spec fn Table.can_add<R, C, V, E>(
+  self,
+  records: [(R, C, V)],
+  count: Int,
+  combine: fn(take V, V) -> V fails E,
+) -> Bool {
+  opaque
+  every at in 0..min(count, records.size) {
+    (row, column, value) = records[at]
+    can_feed(accumulated(@at(row, column), records, at, row, column, combine), some(value), combine)
+  }
 }
 
 // Whether `values` has just the cells of `row`, and is none exactly when there aren't any.
