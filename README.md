@@ -36,6 +36,7 @@ no borrow.
 | `Table.new()`, `Table.of(cells)` | Makes a table. Of two cells with the same keys, `of` keeps the later. |
 | `Table.gather(records, combine)` | Makes a table. Records with the same keys are combined in list order. |
 | `add(row, column, value, combine)` | Combines the stored value with a new one, or makes a new cell. |
+| `add_all(records, combine)` | Adds a list of records in order, and returns the number of cells that are new. |
 | `get`, `has`, `put`, `remove` | Reads or changes one cell. `put` and `remove` return the old value. |
 | `size`, `is_empty()`, `cells()`, `==` | Counts, lists or compares the cells. |
 | `row(key)`, `column(key)` | Lends one as a `sorted.SortedMap`, or returns none if it has no cells. |
@@ -127,18 +128,36 @@ before your function is called. If your function can fail too, `catch RepeatedKe
 handles just the refusal. A function that reports on tables with different types of key has to catch
 their refusals, since Stet lets it pass on only one kind of `RepeatedKey`.
 
+## Adding a day's records
+`add_all` adds a list to a table that you already have. With the `sales` and `sum` from above:
+
+```stet
+new_cells = sales.add_all([("tea", "Jan", 1), ("rye", "Apr", 6), ("rye", "Apr", 2)], sum)
+Console.print("{new_cells} new")  // 1 new, which is rye/Apr with 8. tea/Jan is now 11.
+```
+
+The stored value comes first, and then the records under its keys, in list order. Where nothing is
+stored, the first record becomes the cell with no call. A new cell counts once, however many records
+go into it, so check the count to notice a key that you didn't expect.
+
+If your function fails, none of the list is added, so you can mend the list and add all of it again.
+A loop of `add` would keep the records that came before the failure.
+
 ## Costs
 Each cell is kept in its row and in its column, so reading either copies nothing. A table of 1,024
-cells or more that comes from `of`, `gather`, `put` or `add` also keeps each value in a hash index,
-where `get` finds it. That takes about 35 bytes a cell for Ints. Store a large value as a `Frozen`,
-so that the three places share it. Each cell has a copy of both its keys too, so the same goes for a
-long key. A row or a column that loses most of its cells may keep the memory that they had, and
-`within(Span.all(), Span.all())` makes a table without it.
+cells or more that comes from `of`, `gather`, `put`, `add` or `add_all` also keeps each value in a
+hash index, where `get` finds it. That takes about 35 bytes a cell for Ints. Store a large value as a
+`Frozen`, so that the three places share it. Each cell has a copy of both its keys too, so the same
+goes for a long key. A row or a column that loses most of its cells may keep the memory that they
+had, and `within(Span.all(), Span.all())` makes a table without it.
 
 A rectangle takes one search for each of the table's rows in its span, or each of its columns if
 those are fewer, and then the time to copy its cells. To join many texts as you regroup, gather or
 total, write `(a, b) => { a += b; a }`, since `a + b` copies `a` each time. `add` always copies the
-stored value, and costs a `get` and a `put`, so gather a long list instead.
+stored value, and costs a `get` and a `put`. `add_all` costs that once for each cell that its list
+names, and keeps those cells in a temporary map until your function has made them all. For a new
+table, `gather` is quicker. As with `put`, a new cell now and then makes the index grow or be built,
+and that one call takes time for the whole table.
 
 The result of `within`, `map`, regrouping or combining has no index until a `put` brings its size
 to a power of two, and finding a cell there takes two binary searches. `transposed` takes constant
@@ -170,6 +189,10 @@ a table of three cells takes about a microsecond.
 bench/gather/main.stet gathers 2 million records by sum. That took 1.1 to 1.8 times as long as `of`
 on the same list when few records met, and half as long or less when nearly all did.
 
+bench/add/main.stet adds lists by sum. Ten records into 2 million cells took about 30 microseconds. A
+million records took 0.6 to 1.5 times as long as a loop of `add` when few met, and under a fifth as
+long when nearly all did.
+
 ## What's proved
 These hold for tables of any size, however they were made.
 - `get` and `has` find what you last stored, after any series of edits. The index is never stale.
@@ -177,6 +200,10 @@ These hold for tables of any size, however they were made.
 - Each cell from `gather` is `combine` of just the records that have its keys, once each, in list
   order. Adding them one by one gives the same table, or else both fail.
 - `add` changes just its own cell. If it fails, the table is exactly as it was.
+- After `add_all`, each cell is `combine` of what was stored there and then just the records that
+  have its keys, once each, in list order. A cell that no record names is left alone, and the result
+  is how much `size` grew. Adding them one by one gives the same table, or else both fail. If
+  `add_all` fails, the table is exactly as it was.
 - `put`, `remove`, `remove_row` and `remove_column` change just the cells that they name, and return
   what was there.
 - Reading by rows, reading by columns and `get` all give the same cells.
@@ -196,8 +223,8 @@ These hold for tables of any size, however they were made.
   Each total is `combine` of just its line's shown cells, once each and in order, and the grand total
   is that of the row totals. No cell is shown twice, and `not_shown` counts all the others.
 - A report that lists a key twice is refused, with the first repeat, and rows come before columns.
-  Apart from that, `gather`, `add` and `report` fail exactly when your function fails on values that
-  they have to combine.
+  Apart from that, `gather`, `add`, `add_all` and `report` fail exactly when your function fails on
+  values that they have to combine.
 - No index, conversion or other guard in the package's own code fails, apart from the overflow tests
   on counts, and each of its loops ends (guards/main.stet). `stet add` doesn't use the claims, so it
   still reports 64 guards and 5 loops as unproved, and the guards are still tested at run time.
@@ -222,6 +249,8 @@ Where the proofs stop:
   and a column of a million cells.
 - That gathering millions of records takes at most three times as long as `of` (test/pivot.stet).
   That's looser than the times above, to allow for a busy machine.
+- That `add_all` on millions of records takes at most twice as long as a loop of `add`
+  (test/pivot.stet).
 
 tests/model.tests compares small tables with a plain list of cells. tests/large.tests compares large
 ones with a plain version of the package, on generated tables and on each side of the sizes where
