@@ -194,63 +194,73 @@ million records took 0.6 to 1.5 times as long as a loop of `add` when few met, a
 long when nearly all did.
 
 ## What's proved
-These hold for tables of any size, however they were made.
-- `get` and `has` find what you last stored, after any series of edits. The index is never stale.
+These rules are proved for a `Table<Text, Int, Int>` of any size, however it was made. Where a call
+takes a function, that can be any function that has no effects, and it may fail. Other types run the
+same code, but see "Where the proofs stop" below.
+
+Storing and reading:
+- `get` and `has` find what you last stored, after any series of edits.
 - `of` stores just the cells that you list, and keeps the later of two that have the same keys.
-- Each cell from `gather` is `combine` of just the records that have its keys, once each, in list
-  order. Adding them one by one gives the same table, or else both fail.
-- `add` changes just its own cell. If it fails, the table is exactly as it was.
-- After `add_all`, each cell is `combine` of what was stored there and then just the records that
-  have its keys, once each, in list order. A cell that no record names is left alone, and the result
-  is how much `size` grew. Adding them one by one gives the same table, or else both fail. If
-  `add_all` fails, the table is exactly as it was.
 - `put`, `remove`, `remove_row` and `remove_column` change just the cells that they name, and return
   what was there.
 - Reading by rows, reading by columns and `get` all give the same cells.
 - A row or a column exists exactly while it holds a cell.
-- `cells()` lists each cell once, in order, and `size` and `is_empty()` agree with it. Two tables are
-  `==` exactly when they have the same cells.
+- `cells()` lists each cell once, in order, and `size` and `is_empty()` agree with it.
+- Two tables are `==` exactly when they have the same cells.
+
+Gathering and adding:
+- `gather`, `add` and `add_all` combine each record into the cell under its keys exactly once, in
+  list order, after what was stored there. They make or change no other cell.
+- `gather` and `add_all` give the same table as adding the records one by one, or else both ways fail.
+- `add_all` returns how much `size` grew.
+- If `add` or `add_all` fails, the table is exactly as it was.
+
+Making one table from another:
 - A rectangle has every cell inside it, and no other.
 - Transposing swaps each cell's keys, and doing it twice restores the table.
-- Each result of regrouping is `combine` of just the cells that move there, once each, in the order
-  of their old keys. No cell is left without a result.
-- `map`, `combine_shared` and `combine_all` have a cell just where the table above says, and its
-  value is your function's.
-- `map`, regrouping and combining fail exactly when your function fails on the table's own keys and
-  cells, or on what it has combined of them. So a failure never just loses a cell.
+- Regrouping feeds each cell into exactly one result, the one under its new key. Cells that meet are
+  combined in the order of their old keys.
+- `map` has a cell just where the table does, `combine_shared` where both tables do, and
+  `combine_all` where either does. Each value is your function's answer for that cell.
+
+Grids and reports:
 - A grid has the table's keys in order, with each value in its place and blanks elsewhere.
 - A report has the keys that you chose, in order, with each value in its place and gaps elsewhere.
-  Each total is `combine` of just its line's shown cells, once each and in order, and the grand total
-  is that of the row totals. No cell is shown twice, and `not_shown` counts all the others.
-- A report that lists a key twice is refused, with the first repeat, and rows come before columns.
-  Apart from that, `gather`, `add`, `add_all` and `report` fail exactly when your function fails on
-  values that they have to combine.
-- No index, conversion or other guard in the package's own code fails, apart from the overflow tests
-  on counts, and each of its loops ends (guards/main.stet). `stet add` doesn't use the claims, so it
-  still reports 64 guards and 5 loops as unproved, and the guards are still tested at run time.
+  No cell is shown twice, and `not_shown` counts all the others.
+- Each total combines just its line's shown cells, once each and in order. The grand total combines
+  the row totals.
+- A report that lists a key twice is refused, with the first repeat, looking at rows before columns.
 
-Where the proofs stop:
-- They're checked for the types that this project's programs use, whose keys are Ints and Texts, and
-  they rely on std and the `sorted` package. The guards and loops are proved for a
-  `Table<Text, Int, Int>`.
-- Those on calls that take a function are checked for the functions that those programs pass. The
-  ones in proved.stet may give any answer, or fail. They don't cover a function that has effects, or
-  say that the failure you get is the one that your function gave.
-- They cover the calls that don't panic. Two limits are checked at run time: an axis has fewer than
-  2^32 keys, and a count of cells fits in a `Size`. A full Map or a lack of memory panics too.
+Failing:
+- Apart from that refusal, a call fails exactly when your function fails on a key or a value that the
+  call has to give it. So a failure never just loses a cell.
+- The package's own code never indexes out of range or fails a conversion, and each of its loops
+  ends. That's proved for the simple functions, such as `max`, that guards/main.stet passes.
+  `stet add` doesn't use these proofs, so it still reports 64 guards and 5 loops as unproved. Those
+  guards are still tested at run time.
+
+### Where the proofs stop
+- With other mixes of Int and Text keys, the proofs cover only the calls that this project's demos
+  and benchmarks make, with the functions that those pass. For your own types, count the rules as
+  tested. Floats bend one rule: a table that holds a NaN isn't `==` to itself.
+- The proofs say nothing of a call that panics. That happens if your function panics, as a sum does
+  when it overflows, or if memory runs out. It would also happen if an axis reached about 4 billion
+  keys, or a count of cells overflowed.
+- The proofs assume that std and the `sorted` package keep their own claims.
 
 ## What's only tested
-- Other types of key and value, and so that a stored none is a cell like any other.
-- How often and in what order your functions are called, and which failure is passed on. That
-  includes that a refused report makes no call.
+- Other types of key and value. That includes that a stored none is a cell like any other.
+- Functions that have effects, how often and in what order yours are called, and that a refused
+  report makes no call.
+- That the failure you get is the one that your function gave.
 - When a table gains or loses its index.
 - That a call on a few cells takes at most five times as long in a table of 2 million rows and
   columns as in one of 20,000 (test/scaling.stet). The same goes for a small report, even on a row
-  and a column of a million cells.
+  and a column of a million cells. The test leaves out the rare call that grows or builds the index.
 - That gathering millions of records takes at most three times as long as `of` (test/pivot.stet).
   That's looser than the times above, to allow for a busy machine.
-- That `add_all` on millions of records takes at most twice as long as a loop of `add`
-  (test/pivot.stet).
+- That `add_all` on millions of records takes at most twice as long as a loop of `add`, for Int keys
+  and a table that has an index (test/pivot.stet).
 
 tests/model.tests compares small tables with a plain list of cells. tests/large.tests compares large
 ones with a plain version of the package, on generated tables and on each side of the sizes where
