@@ -38,6 +38,9 @@ None.
   into it.
 - Adding a short list is quick however large the table. A long one takes at most about twice as long
   as adding its records one by one.
+- Collecting values in one cell takes time in proportion to the records if they come as one list. A
+  record or a few at a time, it takes quadratic time. That can't be mended while a row and a column
+  each lend their own copy of the value, and `combine` is called once for each record.
 - On millions of records, gathering by sum takes at most about twice as long as `Table.of`.
 - A report shows the keys listed for an axis in their own order, even those that the table lacks, or
   else all of the table's keys on that axis, ascending, whatever the other axis shows.

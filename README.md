@@ -35,7 +35,7 @@ no borrow.
 |-|-|
 | `Table.new()`, `Table.of(cells)` | Makes a table. Of two cells with the same keys, `of` keeps the later. |
 | `Table.gather(records, combine)` | Makes a table. Records with the same keys are combined in list order. |
-| `add(row, column, value, combine)` | Combines the stored value with a new one, or makes a new cell. |
+| `add(row, column, value, combine)` | Combines the stored value with a new one, or makes a new cell. A loop of these is [slow at collecting values in one cell](#collecting-values-in-one-cell). |
 | `add_all(records, combine)` | Adds a list of records in order, and returns the number of cells that are new. |
 | `get`, `has`, `put`, `remove` | Reads or changes one cell. `put` and `remove` return the old value. |
 | `size`, `is_empty()`, `cells()`, `==` | Counts, lists or compares the cells. |
@@ -143,6 +143,22 @@ go into it, so check the count to notice a key that you didn't expect.
 If your function fails, none of the list is added, so you can mend the list and add all of it again.
 A loop of `add` would keep the records that came before the failure.
 
+## Collecting values in one cell
+To join many lists or texts, write `(a, b) => { a += b; a }`, since `a + b` copies `a` each time.
+Then give `add_all` or `gather` all the records as one list. That takes time in proportion to the
+records, and so does joining with that function as you regroup or total.
+
+**A loop of `add` takes quadratic time here, even with that function.** The cell's row and its column
+each have their own copy of the value, and the old one has to survive if your function fails. So each
+`add` copies all that the cell has collected, and a `Frozen` has to be copied too before it can grow.
+`add_all` makes those copies once for each list, so many short lists are slow in the same way.
+
+| Ints collected in one cell | 40,000 | 80,000 | 160,000 |
+|-|-|-|-|
+| One record at a time | 0.6 to 0.9 s | about 4 s | 21 to 28 s |
+| In lists of ten | 0.06 s | 0.4 s | 2.4 s |
+| As one list | under 10 ms | under 10 ms | under 10 ms |
+
 ## Costs
 Each cell is kept in its row and in its column, so reading either copies nothing. A table of 1,024
 cells or more that comes from `of`, `gather`, `put`, `add` or `add_all` also keeps each value in a
@@ -152,12 +168,11 @@ goes for a long key. A row or a column that loses most of its cells may keep the
 had, and `within(Span.all(), Span.all())` makes a table without it.
 
 A rectangle takes one search for each of the table's rows in its span, or each of its columns if
-those are fewer, and then the time to copy its cells. To join many texts as you regroup, gather or
-total, write `(a, b) => { a += b; a }`, since `a + b` copies `a` each time. `add` always copies the
-stored value, and costs a `get` and a `put`. `add_all` costs that once for each cell that its list
-names, and keeps those cells in a temporary map until your function has made them all. For a new
-table, `gather` is quicker. As with `put`, a new cell now and then makes the index grow or be built,
-and that one call takes time for the whole table.
+those are fewer, and then the time to copy its cells. `add` always copies the stored value, and costs
+a `get` and a `put`. `add_all` costs that once for each cell that its list names, and keeps those
+cells in a temporary map until your function has made them all. For a new table, `gather` is quicker.
+As with `put`, a new cell now and then makes the index grow or be built, and that one call takes time
+for the whole table.
 
 The result of `within`, `map`, regrouping or combining has no index until a `put` brings its size
 to a power of two, and finding a cell there takes two binary searches. `transposed` takes constant
@@ -191,7 +206,7 @@ on the same list when few records met, and half as long or less when nearly all 
 
 bench/add/main.stet adds lists by sum. Ten records into 2 million cells took about 30 microseconds. A
 million records took 0.6 to 1.5 times as long as a loop of `add` when few met, and under a fifth as
-long when nearly all did.
+long when nearly all did. It also times collecting in one cell.
 
 ## What's proved
 These rules are proved for a `Table<Text, Int, Int>` of any size, however it was made. Where a call
@@ -261,6 +276,8 @@ Failing:
   That's looser than the times above, to allow for a busy machine.
 - That `add_all` on millions of records takes at most twice as long as a loop of `add`, for Int keys
   and a table that has an index (test/pivot.stet).
+- That `gather` and `add_all` collect a list of 160,000 Ints in one cell within half a second
+  (test/pivot.stet).
 
 tests/model.tests compares small tables with a plain list of cells. tests/large.tests compares large
 ones with a plain version of the package, on generated tables and on each side of the sizes where

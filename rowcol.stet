@@ -304,6 +304,10 @@ pub fn Table.put(edit self, row: R, column: C, take value: V) -> V? {
 
 // Adds one record. Its cell becomes `combine(stored, value)`, or just `value` if the cell is new.
 // If `combine` fails, the table is as it was.
+//
+// Each call copies the cell's whole value, even if `combine` only appends. So a loop that collects
+// values in one cell takes quadratic time: about 1 s for 40,000 Ints, and over 20 s for 160,000.
+// Give `add_all` or `gather` all the records as one list instead, which takes under 10 ms.
 pub fn Table.add<R, C, V, E>(
   edit self,
   row: R,
@@ -336,6 +340,9 @@ pub fn Table.add<R, C, V, E>(
 
 // Adds (row, column, value) records in list order, as `add` would, and returns the number of cells
 // that are new. If `combine` fails, the table is as it was, without even the earlier records.
+//
+// Each call copies the whole value of each cell that it names. So to collect many values in a cell,
+// add one long list, and not many short ones.
 //
 //     new_cells = sales.add_all(today, (a, b) => a + b)
 pub fn Table.add_all<R, C, V, E>(

@@ -127,6 +127,18 @@ test "a stored none is combined with an added record" {
   expect table.get(1, 1) is some(some("(none+a)"))
 }
 
+test "records that are added one at a time can be collected in a cell, in order" {
+  var table = Table<Int, Int, List<Int>>.new()
+  for n in 0..1000 {
+    table.add(1, 1, [n], (a, b) => {
+      a += b
+      a
+    })
+  }
+
+  expect table.size == 1 and table.get(1, 1) == List.filled_by(1000, n => n)
+}
+
 test "adding a list sums it into the table, and counts each new cell once" {
   var table = summed_sales()
   day: List<(Text, Text, Int)> = [

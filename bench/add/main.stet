@@ -53,8 +53,27 @@ fn time_short_lists() {
   Console.print("Ten records into two million cells: {(Clock.monotonic() - start) / lists.size}")
 }
 
+// Collects numbers in one cell, which is copied for each list, so short lists take quadratic time.
+fn time_collecting(count: Size, list_size: Size) {
+  records = List.filled_by(count, n => (1, 1, [n].list()))
+  var table = Table<Int, Int, List<Int>>.new()
+  start = Clock.monotonic()
+  for list in records.chunks(list_size) {
+    _ = table.add_all(list, (a, b) => {
+      a += b
+      a
+    })
+  }
+
+  time = Clock.monotonic() - start
+  Console.print("{count} numbers into one cell, {list_size} at a time: {time.ms()} ms")
+}
+
 fn main() {
   time_short_lists()
+  for count in [40_000, 80_000, 160_000] {
+    for list_size in [1, 10, count] { time_collecting(count, list_size) }
+  }
 
   // The loop is at its quickest when the records are in order.
   time_keys("A full table, in order", n => (n / 1000, n % 1000))
