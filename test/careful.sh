@@ -60,3 +60,66 @@ fn main() {
   }
 }
 END
+
+# The same goes for every call that lays a table out, walked in any order. It mustn't depend on the
+# package's proofs, so these are types and functions that those don't cover.
+release 'called' 'called' 'called' '40 reads' <<'END'
+type Sku { id: Int }
+Sku is Ordered
+
+data TooHigh {}
+
+fn read_report<R: Key + Ordered + Copy + Owned, C: Key + Ordered + Copy + Owned, V: Copy + Owned, E>(
+  edit reads: Int,
+  table: Table<R, C, V>,
+  combine: fn(take V, V) -> V fails E,
+) {
+  report = table.report(:all, :all, combine) catch _ { panic("nothing fails") }
+  for j, _ in report.column_keys {
+    count(edit reads, report.column_totals[j])
+    for i in reverse 0..report.row_keys.size { count(edit reads, report.values[i][j]) }
+  }
+
+  for i, line in report.values {
+    count(edit reads, (report.row_keys[i], report.row_totals[i]))
+    for j, _ in line { count(edit reads, report.column_keys[j]) }
+  }
+}
+
+fn read_grids<R: Key + Ordered + Copy + Owned, C: Key + Ordered + Copy + Owned, V: Copy + Owned>(
+  edit reads: Int,
+  table: Table<R, C, V>,
+  blank: V,
+) {
+  (gapped, filled) = (table.to_grid(), table.to_grid_filled(blank))
+  for j, _ in gapped.column_keys {
+    for i, _ in gapped.row_keys { count(edit reads, gapped.values[i][j]) }
+  }
+
+  for i, line in filled.values {
+    for j, _ in line { count(edit reads, (filled.row_keys[i], filled.column_keys[j])) }
+  }
+}
+
+fn count<T>(edit reads: Int, _item: T) { reads += 1 }
+
+fn main() {
+  prices = Table<Sku, (Int, Text), F64>.of([
+    (Sku { id: 1 }, (2026, "Jan"), 1.5),
+    (Sku { id: 1 }, (2026, "Feb"), 2.5),
+    (Sku { id: 2 }, (2026, "Jan"), 3.5),
+  ])
+
+  var reads = 0
+  read_report(edit reads, prices, (a, b) => {
+    Console.print("called")
+    if a > 100.0 { fail TooHigh {} }
+    a + b
+  })
+
+  read_grids(edit reads, prices, 0.0)
+  read_grids(edit reads, sales().map((_, _, amount) => "{amount}").transposed(), "")
+  read_grids(edit reads, Table<u8, Bool, ()>.of([(1, true, ())]), ())
+  Console.print("{reads} reads")
+}
+END
