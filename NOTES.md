@@ -19,6 +19,8 @@ None.
    either shown once, under its own keys, or counted as not shown.
 10. If adding a record or a list of records fails, my table is exactly as it was, however I read it.
 11. When I add a list, a cell that no record names is left alone.
+12. A report or a grid has one line for each row key, with one place for each column key. A report has
+    one total for each key.
 
 ## Other rules
 - Floats aren't keys, since a cell under a NaN could never be found again. They're fine as values.
@@ -49,6 +51,7 @@ None.
   promised, so nor is which failure you get if several would fail.
 - A key that's listed twice on one axis is refused before any call of `combine`. The refusal names the
   first entry that repeats an earlier one, looking at rows before columns.
+- A report or a grid that I've been given is mine to edit, even out of shape.
 - A report on a few listed rows and columns is quick however large the table or long those lines.
 - Keys are numbered in 32 bits, so one axis can't have over 4 billion of them. More would panic, and
   would take hundreds of gigabytes to hold.

@@ -50,6 +50,7 @@ no borrow.
 | `combine_all(other, f)` | Has a cell wherever either does. `f` gets none for the one that's missing. |
 | `to_grid()`, `to_grid_filled(blank)` | Exports the keys and a dense grid, with none or `blank` in the gaps. |
 | `report(rows, columns, combine)` | Lays out some rows and columns, with totals. Each side is `:listed(keys)`, in your own order, or `:all` of the table's, ascending. |
+| `grid.is_aligned()`, `report.is_aligned()` | Whether its lines, places and totals match its keys in number, as they do until you edit it. |
 
 The functions that you pass may fail. The call then passes that failure on, and changes no table.
 
@@ -127,6 +128,24 @@ A key that's listed twice is refused with a `RepeatedKey`, which is `:row(key)` 
 before your function is called. If your function can fail too, `catch RepeatedKey(refusal) { … }`
 handles just the refusal. A function that reports on tables with different types of key has to catch
 their refusals, since Stet lets it pass on only one kind of `RepeatedKey`.
+
+### If your release proves its indexing
+Under `must only panic explicitly`, you can read a report's or a grid's lines, places and totals by
+the positions of its keys, as above, with any types. Your own arithmetic has to be proved too, so
+there `sum` would need a `checked_add`.
+
+Anyone can build or edit a `Report` or a `Grid`, so the type alone doesn't give its shape. Where one
+comes from a parameter, a field or a list, or you've edited it, `require` or test `is_aligned()`:
+
+```stet
+fn print_totals(report: Report<Text, Text, Int>) {
+  require report.is_aligned()
+
+  for at, product in report.row_keys { Console.print("{product} {report.row_totals[at] else 0}") }
+}
+```
+
+The stricter `must not panic` covers this package's code too, and refuses it.
 
 ## Adding a day's records
 `add_all` adds a list to a table that you already have. With the `sales` and `sum` from above:
@@ -239,6 +258,9 @@ Making one table from another:
   `combine_all` where either does. Each value is your function's answer for that cell.
 
 Grids and reports:
+- A grid or a report has one line for each row key, with one place for each column key, and a report
+  has one total for each key. This is also checked on every call, whatever the types, and that check
+  is what your own release relies on.
 - A grid has the table's keys in order, with each value in its place and blanks elsewhere.
 - A report has the keys that you chose, in order, with each value in its place and gaps elsewhere.
   No cell is shown twice, and `not_shown` counts all the others.
@@ -251,7 +273,7 @@ Failing:
   call has to give it. So a failure never just loses a cell.
 - The package's own code never indexes out of range or fails a conversion, and each of its loops
   ends. That's proved for the simple functions, such as `max`, that guards/main.stet passes.
-  `stet add` doesn't use these proofs, so it still reports 64 guards and 5 loops as unproved. Those
+  `stet add` doesn't use these proofs, so it still reports 66 guards and 5 loops as unproved. Those
   guards are still tested at run time.
 
 ### Where the proofs stop
@@ -268,6 +290,7 @@ Failing:
 - Functions that have effects, how often and in what order yours are called, and that a refused
   report makes no call.
 - That the failure you get is the one that your function gave.
+- That a program which proves its own indexing can be released (test/careful.sh).
 - When a table gains or loses its index.
 - That a call on a few cells takes at most five times as long in a table of 2 million rows and
   columns as in one of 20,000 (test/scaling.stet). The same goes for a small report, even on a row

@@ -56,6 +56,12 @@ pub data Cell<R, C, V> { row: R, column: C, value: V }
 // of keys are in ascending order.
 pub data Grid<R, C, T> { row_keys: List<R>, column_keys: List<C>, values: List<List<T>> }
 
+// Whether it has a line for each row key, with a place for each column key. Any grid that a table
+// returns does. A function that's passed one can `require` this, to have its indexing proved.
+pub fn Grid.is_aligned(self) -> Bool {
+  @values.size == @row_keys.size and @values.all(line => line.size == @column_keys.size)
+}
+
 // Some of a table's cells, laid out with their totals. `values[i][j]` is for `row_keys[i]` and
 // `column_keys[j]`. None stands for a gap, or for a total that has no cells to cover.
 pub data Report<R, C, V> {
@@ -66,6 +72,14 @@ pub data Report<R, C, V> {
   column_totals: List<V?>,  // Each column's cells, combined from top to bottom.
   grand_total: V?,          // The row totals, combined from top to bottom.
   not_shown: Size,          // The number of the table's cells that aren't in `values`.
+}
+
+// Like a grid's `is_aligned`, but it also has to have a total for each key.
+pub fn Report.is_aligned(self) -> Bool {
+  @values.size == @row_keys.size
+    and @values.all(line => line.size == @column_keys.size)
+    and @row_totals.size == @row_keys.size
+    and @column_totals.size == @column_keys.size
 }
 
 // The keys that a report shows along one axis. That's `:listed(keys)`, in their own order, or
@@ -740,6 +754,7 @@ pub fn Table.combine_all<R, C, V, W: Copy + Owned, U: Copy + Owned, E>(
 // Returns a dense grid, with none wherever the table has no cell. It takes memory for every pair of
 // a row and a column, so narrow a large table with `within` first.
 pub fn Table.to_grid(self) -> Grid<R, C, V?> {
+  claim result.is_aligned()
   claim @fits(result) and every i, r in result.row_keys {
     every j, c in result.column_keys { identical(result.values[i][j], @at(r, c)) }
   }
@@ -749,6 +764,7 @@ pub fn Table.to_grid(self) -> Grid<R, C, V?> {
 
 // Like `to_grid`, but with `blank` wherever the table has no cell.
 pub fn Table.to_grid_filled(self, blank: V) -> Grid<R, C, V> {
+  claim result.is_aligned()
   claim @fits(result) and every i, r in result.row_keys {
     every j, c in result.column_keys { identical(result.values[i][j], @at(r, c) else blank) }
   }
@@ -757,6 +773,7 @@ pub fn Table.to_grid_filled(self, blank: V) -> Grid<R, C, V> {
 }
 
 fn Table.grid_of<R, C, V, T: Copy + Owned>(self, blank: T, convert: fn(V) -> T) -> Grid<R, C, T> {
+  claim result.is_aligned()
   claim @fits(result) and every i, r in result.row_keys {
     every j, c in result.column_keys {
       identical(result.values[i][j], if @at(r, c) is some(v) { convert(v) } else { blank })
@@ -779,7 +796,12 @@ fn Table.grid_of<R, C, V, T: Copy + Owned>(self, blank: T, convert: fn(V) -> T) 
     values.push(spread(row.value, column_keys, blank, convert))
   }
 
-  Grid { row_keys: @rows().keys(), column_keys, values }
+  grid = Grid { row_keys: @rows().keys(), column_keys, values }
+
+  // With this test, a user's release proves the shape at once for any types, without running the
+  // package's other proofs. A `where` on Grid would stop users from editing one a field at a time.
+  if not grid.is_aligned() { never }
+  grid
 }
 
 // Returns the cells of the chosen rows and columns, with their totals by `combine`. A listed key
@@ -811,6 +833,7 @@ pub fn Table.report<R, C, V, E>(
     identical(result.row_keys, shown_rows) and identical(result.column_keys, shown_columns)
   }
 
+  claim if succeeds { result.is_aligned() }
   claim if succeeds { @is_shown_in(result) and @has_totals(result, combine) }
 
   // No cell is shown twice, and each one that isn't shown is counted.
@@ -832,7 +855,7 @@ pub fn Table.report<R, C, V, E>(
   row_totals = values.map(places => line_total(places, combine))
   prove identical(row_totals, @totals_across(row_keys, column_keys, combine))
   proof every_cell_is_counted(@by_row, row_keys, column_keys, values)
-  Report {
+  report = Report {
     column_totals: column_totals(values, column_keys.size, combine),
     grand_total: line_total(row_totals, combine),
     not_shown: @size - values.sum(places => places.count(place => place is not none)),
@@ -841,6 +864,10 @@ pub fn Table.report<R, C, V, E>(
     values,
     row_totals,
   }
+
+  // As in `grid_of`, this test is what proves the shape to a user's release.
+  if not report.is_aligned() { never }
+  report
 }
 
 // Returns what a row has in each of `columns`. It looks each one up, since the row may be far

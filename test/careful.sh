@@ -13,7 +13,7 @@ release() {
   cat > src/main.stet <<'END'
 must only panic explicitly
 
-import local/rowcol { Table }
+import local/rowcol { Grid, Report, Table }
 
 fn sales() -> Table<Text, Text, Int> {
   Table.of([
@@ -121,5 +121,26 @@ fn main() {
   read_grids(edit reads, sales().map((_, _, amount) => "{amount}").transposed(), "")
   read_grids(edit reads, Table<u8, Bool, ()>.of([(1, true, ())]), ())
   Console.print("{reads} reads")
+}
+END
+
+# A function that's passed a report or a grid says what it needs, as README.md shows.
+release 'jam 2' 'oil 7' 'tea 10' 'Feb 0' 'Jan 1' 'Mar 2' <<'END'
+fn print_totals(report: Report<Text, Text, Int>) {
+  require report.is_aligned()
+
+  for at, product in report.row_keys { Console.print("{product} {report.row_totals[at] else 0}") }
+}
+
+fn print_first_row(grid: Grid<Text, Text, Int>) {
+  require grid.is_aligned()
+
+  if grid.row_keys.is_empty() { return }
+  for at, month in grid.column_keys { Console.print("{month} {grid.values[0][at]}") }
+}
+
+fn main() {
+  print_totals(sales().report(:all, :all, max))
+  print_first_row(sales().to_grid_filled(0))
 }
 END

@@ -349,3 +349,26 @@ test "a report shows, totals and counts a stored none" {
   expect report.column_totals[0] is some(some("(none+none)"))
   expect report.grand_total is some(some("((none+a)+none)")) and report.not_shown == 1
 }
+
+test "a report can still be edited a field at a time, and then isn't aligned" {
+  var report = summed_sales().report(:all, :all, sum)
+  expect report.is_aligned()
+  match each(0..4) {
+    0 => report.values.push([none, none, none])
+    1 => report.values[2].push(none)
+    2 => report.row_totals.push(none)
+    else => report.column_totals.push(none)
+  }
+
+  expect not report.is_aligned()
+}
+
+test "and so can a grid" {
+  var grid = summed_sales().to_grid_filled(0)
+  grid.row_keys.push("rye")
+  expect not grid.is_aligned()
+  grid.values.push([0, 0])
+  expect not grid.is_aligned()
+  grid.values[3].push(0)
+  expect grid.is_aligned()
+}
