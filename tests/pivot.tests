@@ -340,6 +340,28 @@ test "a key that's listed twice is refused, by the first repeat, and rows come f
   expect refusal_of(:listed(["Jan"]), :listed(["Jan"])) is none
 }
 
+test "a refusal can be put in a message" {
+  table = Table<Text, Int, Int>.of([("tea", 2026, 1)])
+  var message = ""
+  _ = table.report(:all, :listed([2026, 2027, 2026]), sum) catch refusal { message = "{refusal}" }
+  expect message == "the column 2026 is listed twice"
+}
+
+// It can't be shown as text, since it isn't `data`.
+type Sku { id: Int }
+Sku is Ordered
+
+test "keys that can't be shown still get a report, and a refusal that has the key" {
+  sku = Sku { id: 7 }
+  table = Table<Sku, Text, Int>.of([(sku, "Jan", 3)])
+  report = table.report(:all, :all, sum)
+  expect report.row_keys == [sku] and report.column_keys == ["Jan"] and report.values == [[3]]
+
+  var repeated: Sku? = none
+  _ = table.report(:listed([sku, sku]), :all, sum) catch :row(key) { repeated = key }
+  expect repeated == sku
+}
+
 test "a report shows, totals and counts a stored none" {
   table = Table<Int, Int, Text?>.of([(1, 1, none), (1, 2, "a"), (2, 1, none), (4, 1, none)])
   report = table.report(:listed([1, 2, 3]), :all, bracket_optionals)
