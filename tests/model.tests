@@ -396,3 +396,19 @@ test "a report is refused for just the model's repeats" (
 
   expect first_repeat(rows) is none and first_repeat(columns) is none
 }
+
+// The keys are any texts at all, such as empty ones or those with spaces, quotes or accents.
+test "a refusal's message names the axis and the key, just as it was listed" (
+  keys: List<Text>,
+  twice: Text,
+) {
+  listed = keys + [twice, twice]
+  repeat = first_repeat(listed) else panic("a key is listed twice")
+  (axis, rows, columns) = each(("row", listed, listed), ("column", without_repeats(keys), listed))
+  var message = ""
+  _ = Table<Text, Text, Int>.new().report(:listed(rows), :listed(columns), max) catch refusal {
+    message = "{refusal}"
+  }
+
+  expect message == "the {axis} {repeat} is listed twice"
+}
