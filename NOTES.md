@@ -1,7 +1,9 @@
 # Notes
 
 ## Open questions
-None.
+- If only one axis's keys can be shown, should a refusal on that axis still name its key? It doesn't,
+  since Stet decides whether a type can be shown for all of its cases at once. Rule 13 is read as
+  needing both types of key. The refusal can still be caught and taken apart.
 
 ## Rules that must always hold
 1. I get back what I last stored under two keys, and changing one cell leaves the others alone.
@@ -21,6 +23,8 @@ None.
 11. When I add a list, a cell that no record names is left alone.
 12. A report or a grid has one line for each row key, with one place for each column key. A report has
     one total for each key.
+13. A refusal that's shown or logged names the axis and the key that I listed twice, whenever my keys
+    can be shown.
 
 ## Other rules
 - Floats aren't keys, since a cell under a NaN could never be found again. They're fine as values.

@@ -129,6 +129,11 @@ before your function is called. If your function can fail too, `catch RepeatedKe
 handles just the refusal. A function that reports on tables with different types of key has to catch
 their refusals, since Stet lets it pass on only one kind of `RepeatedKey`.
 
+In a message, as `"{refusal}"`, or in the log of a program that doesn't catch it, a refusal reads
+"the row tea is listed twice" or "the column Jan is listed twice". `Log.line` puts those words in
+quotes. That needs both of the table's types of key to be `Shown`. If either isn't, the log says only
+`RepeatedKey`, so catch the refusal and `match` it, as above.
+
 ### If your release proves its indexing
 Under `must only panic explicitly`, you can read a report's or a grid's lines, places and totals by
 the positions of its keys, as above, with any types. Your own arithmetic has to be proved too, so
@@ -291,6 +296,7 @@ Failing:
   report makes no call.
 - That the failure you get is the one that your function gave.
 - That a program which proves its own indexing can be released (test/careful.sh).
+- What a refusal says in a message or a log (tests/model.tests and test/refusal.sh).
 - When a table gains or loses its index.
 - That a call on a few cells takes at most five times as long in a table of 2 million rows and
   columns as in one of 20,000 (test/scaling.stet). The same goes for a small report, even on a row

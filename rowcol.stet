@@ -89,6 +89,16 @@ pub type Selection<K> = selection.Selection<K>
 // Why a report was refused: this key was listed twice.
 pub type RepeatedKey<R, C> = row(R) | column(C)
 
+// This is a Text, since a LogLine would quote a key such as "green tea" in a message too.
+RepeatedKey<R: Shown, C: Shown> is Shown {
+  fn text(self) -> Text {
+    match self {
+      :row(key) => "the row {key} is listed twice"
+      :column(key) => "the column {key} is listed twice"
+    }
+  }
+}
+
 // A range of keys. `Span.all()` has every key, and `Span.between(a, b)` includes both of its ends.
 // For any other, give its bounds, as in `Span { low: :including(a), high: :excluding(b) }`.
 pub type Span<K: Key + Ordered> = span.Span<K>
