@@ -25,6 +25,7 @@
     one total for each key.
 13. A refusal that's shown or logged names the axis and the key that I listed twice, whenever my keys
     can be shown.
+14. A long run of short lists is quick however large the table is, pauses included.
 
 ## Other rules
 - Floats aren't keys, since a cell under a NaN could never be found again. They're fine as values.
@@ -42,8 +43,10 @@
   the same order, so it stops at the same failure.
 - Adding a list returns the number of cells that are new. Each counts once, however many records go
   into it.
-- Adding a short list is quick however large the table. A long one takes at most about twice as long
-  as adding its records one by one.
+- A rare short list may pause, for a time in proportion to the whole table. Rule 14 counts that pause
+  as spread over a run, so a larger table needs a longer run. It's about the number of cells, and a
+  list still takes the time to copy each value that it adds to.
+- Adding a long list takes at most about twice as long as adding its records one by one.
 - Collecting values in one cell takes time in proportion to the records if they come as one list. A
   record or a few at a time, it takes quadratic time. That can't be mended while a row and a column
   each lend their own copy of the value, and `combine` is called once for each record.

@@ -195,8 +195,18 @@ A rectangle takes one search for each of the table's rows in its span, or each o
 those are fewer, and then the time to copy its cells. `add` always copies the stored value, and costs
 a `get` and a `put`. `add_all` costs that once for each cell that its list names, and keeps those
 cells in a temporary map until your function has made them all. For a new table, `gather` is quicker.
-As with `put`, a new cell now and then makes the index grow or be built, and that one call takes time
-for the whole table.
+
+**A rare `put`, `add` or `add_all` pauses,** when a new cell makes the index grow or be built. That
+happens just a few times as the table doubles, so a long run of short lists is quick with its pauses
+counted. But each pause is in proportion to the whole table, so a larger one takes a longer run to
+make up for it. These times are for Ints, and lists of ten new cells.
+
+| The table at the start | The longest pause | 60,000 lists, pauses included |
+|-|-|-|
+| 20 rows of 1,000 cells | 20 ms | 0.17 s |
+| 2,000 rows of 1,000 cells | 60 to 90 ms | 0.25 s |
+| 2.1 million cells from `map`, one in each row and column | about 300 ms | 0.7 s |
+| 8.4 million cells of that kind | about 1.2 s | 1.5 s |
 
 The result of `within`, `map`, regrouping or combining has no index until a `put` brings its size
 to a power of two, and finding a cell there takes two binary searches. `transposed` takes constant
@@ -230,7 +240,7 @@ on the same list when few records met, and half as long or less when nearly all 
 
 bench/add/main.stet adds lists by sum. Ten records into 2 million cells took about 30 microseconds. A
 million records took 0.6 to 1.5 times as long as a loop of `add` when few met, and under a fifth as
-long when nearly all did. It also times collecting in one cell.
+long when nearly all did. It also times the pauses, and collecting in one cell.
 
 ## What's proved
 These rules are proved for a `Table<Text, Int, Int>` of any size, however it was made. Where a call
@@ -300,7 +310,10 @@ Failing:
 - When a table gains or loses its index.
 - That a call on a few cells takes at most five times as long in a table of 2 million rows and
   columns as in one of 20,000 (test/scaling.stet). The same goes for a small report, even on a row
-  and a column of a million cells. The test leaves out the rare call that grows or builds the index.
+  and a column of a million cells. That leaves out the rare pause.
+- That a long run of short lists, pauses included, takes at most five times as long on 2 million cells
+  as on tables that start with 20,000 (test/scaling.stet). It adds 60,000 lists as the index grows,
+  and 200,000 to a table that has to build one.
 - That gathering millions of records takes at most three times as long as `of` (test/pivot.stet).
   That's looser than the times above, to allow for a busy machine.
 - That `add_all` on millions of records takes at most twice as long as a loop of `add`, for Int keys

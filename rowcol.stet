@@ -368,6 +368,8 @@ pub fn Table.add<R, C, V, E>(
 // Each call copies the whole value of each cell that it names. So to collect many values in a cell,
 // add one long list, and not many short ones.
 //
+// A rare call pauses to grow or build the index, for up to about 0.3 s at two million cells.
+//
 //     new_cells = sales.add_all(today, (a, b) => a + b)
 pub fn Table.add_all<R, C, V, E>(
   edit self,

@@ -13,6 +13,14 @@ const max_slowdown = 5
 // Every cell has a row and a column of its own.
 fn diagonal(size: Size) -> Numbers { Numbers.of(List.filled_by(size, n => (n, n, 1))) }
 
+// Each row has 1,000 cells.
+fn full(size: Size) -> Numbers {
+  Numbers.of(List.filled_by(size, n => (n / 1000, n % 1000, 1)))
+}
+
+// It has no index, and builds one when the first short list takes its size past a power of two.
+fn mapped() -> Numbers { diagonal((1 << 21) - 7).map((_, _, value) => value) }
+
 // One row and one column have all the cells.
 fn cross(size: Size) -> Numbers {
   Numbers.of(List.filled_by(size, n => if n % 2 == 0 { (key, n, 1) } else { (n, key, 1) }))
@@ -29,6 +37,7 @@ fn time_of(call: fn() -> Int) -> Duration {
 }
 
 // Compares the best of many short runs, taken in turns, so that a busy machine doesn't decide it.
+// That leaves out any rare pause, which `is_run_quick` counts.
 fn is_quick(name: Str, call: fn() -> Int, usual_call: fn() -> Int) -> Bool {
   var time = 1h, usual = 1h
   for _ in 0..200 {
@@ -36,6 +45,10 @@ fn is_quick(name: Str, call: fn() -> Int, usual_call: fn() -> Int) -> Bool {
     usual = min(usual, time_of(usual_call))
   }
 
+  judge(name, time, usual)
+}
+
+fn judge(name: Str, time: Duration, usual: Duration) -> Bool {
   is_in_time = time <= usual * max_slowdown
   Console.print("{if is_in_time { "ok" } else { "TOO SLOW" }}: {name}, {time} against {usual}")
   is_in_time
@@ -119,6 +132,34 @@ fn small_report(table: Numbers) -> Int {
   report.grand_total else 0
 }
 
+// Adds `count` lists of ten new cells, and returns the time for all of them.
+fn time_of_run(take table: Numbers, count: Size) -> Duration {
+  size_before = table.size
+  start = Clock.monotonic()
+  for n in 0..count {
+    records = List.filled_by(10, column => (5000 + n, column, 1))
+    if table.add_all(records, (a, b) => a + b) != 10 { panic("each list has ten new cells") }
+  }
+
+  time = Clock.monotonic() - start
+  if table.size != size_before + count * 10 { panic("no cell is lost") }
+  time
+}
+
+// Compares one run on a large table with as many lists shared among `small_count` small ones. Each
+// run starts on a new table, so even the best of them has all of its pauses.
+fn is_run_quick(name: Str, count: Size, large: fn() -> Numbers, small_count: Size) -> Bool {
+  var time = 1h, usual = 1h
+  for _ in 0..3 {
+    time = min(time, time_of_run(large(), count))
+    var total = 0s
+    for _ in 0..small_count { total += time_of_run(full(small_size), count / small_count) }
+    usual = min(usual, total)
+  }
+
+  judge("{count} short lists {name}, beside small tables'", time, usual)
+}
+
 fn main() -> u8 {
   var small = diagonal(small_size), large = diagonal(large_size)
   one = Span<Int>.between(key, key)
@@ -138,6 +179,11 @@ fn main() -> u8 {
   (small, large) = (cross(small_size), cross(large_size))
   name = "a report on a long row and column, beside short ones"
   if not is_quick(name, () => small_report(large), () => small_report(small)) { are_quick = false }
+
+  if not is_run_quick("as the index grows", 60_000, () => full(large_size), 1) { are_quick = false }
+
+  // One small table would grow large in this run, and then hide pauses that came too often.
+  if not is_run_quick("after `map`", 200_000, mapped, 50) { are_quick = false }
 
   if are_quick { 0 } else { 1 }
 }

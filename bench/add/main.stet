@@ -53,6 +53,21 @@ fn time_short_lists() {
   Console.print("Ten records into two million cells: {(Clock.monotonic() - start) / lists.size}")
 }
 
+// Adds lists of ten new cells, and finds the one that waits longest for the index.
+fn time_pauses(name: Str, take table: Table<Int, Int, Int>) {
+  var total = 0s, longest = 0s
+  for n in 0..60_000 {
+    records = List.filled_by(10, column => (5000 + n, column, 1))
+    start = Clock.monotonic()
+    _ = table.add_all(records, (a, b) => a + b)
+    time = Clock.monotonic() - start
+    total += time
+    longest = max(longest, time)
+  }
+
+  Console.print("60,000 lists into {name}: {total.ms()} ms, the slowest {longest.ms()} ms")
+}
+
 // Collects numbers in one cell, which is copied for each list, so short lists take quadratic time.
 fn time_collecting(count: Size, list_size: Size) {
   records = List.filled_by(count, n => (1, 1, [n].list()))
@@ -71,6 +86,16 @@ fn time_collecting(count: Size, list_size: Size) {
 
 fn main() {
   time_short_lists()
+  for rows in [20, 2000] {
+    cells = List.filled_by(rows * 1000, n => (n / 1000, n % 1000, 1))
+    time_pauses("{rows} rows of 1,000", Table.of(cells))
+  }
+
+  for size in [(1 << 21) - 7, (1 << 23) - 7] {
+    diagonal = Table<Int, Int, Int>.of(List.filled_by(size, n => (n, n, 1)))
+    time_pauses("a mapped diagonal of {size}", diagonal.map((_, _, value) => value))
+  }
+
   for count in [40_000, 80_000, 160_000] {
     for list_size in [1, 10, count] { time_collecting(count, list_size) }
   }
