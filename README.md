@@ -191,6 +191,22 @@ hash index, where `get` finds it. That takes about 35 bytes a cell for Ints. Sto
 goes for a long key. A row or a column that loses most of its cells may keep the memory that they
 had, and `within(Span.all(), Span.all())` makes a table without it.
 
+**A row or a column takes more memory than a cell,** so a very sparse table is large. To estimate the
+peak as you build one, add up its cells, rows and columns at these rates, which include the index.
+
+| Bytes, with Int values | Each cell | Each row, and each column |
+|-|-|-|
+| Int keys, by `of`, counting the list that you pass | 125 | 180 |
+| Int keys, by a loop of `put` | 75 | 165 |
+| Text keys of 8 bytes, by `of`, counting the list | 270 | 270 |
+| Text keys of 8 bytes, by a loop of `put` | 145 | 220 |
+
+So by `of`, two million cells with Int keys come to 250 MB as 2,000 rows of 1,000, and to 970 MB with
+one cell in each row and column. They measured 246 and 976, where a MB is a million bytes. On 1 to 8
+million cells in various shapes, the estimate was within a tenth for `of`, and a quarter for `put`.
+`gather` took about 10 bytes more for each cell than `of`, with Int keys. Larger keys and values cost
+more. bench/memory/main.stet builds these tables for measuring.
+
 A rectangle takes one search for each of the table's rows in its span, or each of its columns if
 those are fewer, and then the time to copy its cells. `add` always copies the stored value, and costs
 a `get` and a `put`. `add_all` costs that once for each cell that its list names, and keeps those
@@ -325,4 +341,4 @@ tests/model.tests compares small tables with a plain list of cells. tests/large.
 ones with a plain version of the package, on generated tables and on each side of the sizes where
 the method changes: 32, 1,024 and 2,048 cells. test/load.sh checks the full-size load's totals, on
 real threads, and test/pivot.stet takes 2.6 million records through to a report. tests/pivot.tests
-has worked cases of that job. The times above are only measured.
+has worked cases of that job. The times and sizes above are only measured.
