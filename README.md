@@ -256,7 +256,7 @@ on the same list when few records met, and half as long or less when nearly all 
 
 bench/add/main.stet adds lists by sum. Ten records into 2 million cells took about 30 microseconds. A
 million records took 0.6 to 1.5 times as long as a loop of `add` when few met, and under a fifth as
-long when nearly all did. It also times the pauses, and collecting in one cell.
+long when nearly all did. It also times the pauses.
 
 ## What's proved
 These rules are proved for a `Table<Text, Int, Int>` of any size, however it was made. Where a call
@@ -335,7 +335,7 @@ Failing:
 - That `add_all` on millions of records takes at most twice as long as a loop of `add`, for Int keys
   and a table that has an index (test/pivot.stet).
 - That `gather` and `add_all` collect a list of 160,000 Ints in one cell within half a second
-  (test/pivot.stet).
+  (test/collecting.sh).
 
 tests/model.tests compares small tables with a plain list of cells. tests/large.tests compares large
 ones with a plain version of the package, on generated tables and on each side of the sizes where

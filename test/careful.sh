@@ -1,12 +1,7 @@
 #!/bin/sh
 # Releases programs that add this package as a user would, and have to prove their own indexing.
 set -e
-package=$PWD
-project=$(mktemp -d)
-trap 'rm -rf "$project"' EXIT
-cd "$project"
-stet new . tool empty
-stet add "$package" local/rowcol
+. test/new_project.inc
 
 # Releases and runs the program on standard input, which has to print the arguments as its lines.
 release() {

@@ -3,7 +3,6 @@
 import rowcol { Table }
 
 type Numbers = Table<Int, Int, Int>
-type Lists = Table<Int, Int, List<Int>>
 
 // The aim is about 2, and bench/gather measures it. This leaves room for a busy machine, and adding
 // the records one by one would still take several times too long.
@@ -12,20 +11,12 @@ const max_slowdown = 3
 // The most that adding a long list may take, beside a loop of `add`. bench/add measures it.
 const max_adding_slowdown = 2
 
-// Collecting 160,000 numbers takes under 10 ms, or 20 s if the cell is copied for each of them.
-const max_collecting_time = 500ms
-
 data OverCap {}
 
 fn sum(a: Int, b: Int) -> Int { a + b }
 
 fn capped_sum(a: Int, b: Int) -> Int {
   if a + b > 10 { fail OverCap {} } else { a + b }
-}
-
-fn appended(take a: List<Int>, b: List<Int>) -> List<Int> {
-  a += b
-  a
 }
 
 fn check(is_true: Bool, rule: Str) {
@@ -95,29 +86,7 @@ fn check_adding(name: Str, cells: [(Int, Int, Int)], records: [(Int, Int, Int)],
   check(adding <= looping * max_adding_slowdown, "adding {name}, {adding} against {looping}")
 }
 
-// `collect` has to make a table whose only cell has all of the records' numbers.
-fn check_collecting(name: Str, collect: fn([(Int, Int, List<Int>)]) -> Lists) {
-  numbers = List.filled_by(160_000, n => n)
-  records = numbers.map(n => (1, 1, [n].list()))
-  var time = 1h
-  for _ in 0..3 {
-    start = Clock.monotonic()
-    table = collect(records)
-    time = min(time, Clock.monotonic() - start)
-    if table.size != 1 or table.get(1, 1) != numbers { panic("the cell has each number, in order") }
-  }
-
-  check(time <= max_collecting_time, "collecting in one cell by {name}, {time}")
-}
-
 fn main() {
-  check_collecting("gather", records => Lists.gather(records, appended))
-  check_collecting("add_all", records => {
-    var table = Lists.new()
-    if table.add_all(records, appended) != 1 { panic("one cell is new") }
-    table
-  })
-
   repeats = List.filled_by(2_600_000, n => (n % 1000, n % 13, 1))
   check_whole_job(repeats)
   check_speed("mostly repeats", repeats, 13_000)

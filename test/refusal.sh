@@ -1,12 +1,7 @@
 #!/bin/sh
 # Checks the log of a program that adds this package as a user would, and doesn't catch a refusal.
 set -e
-package=$PWD
-project=$(mktemp -d)
-trap 'rm -rf "$project"' EXIT
-cd "$project"
-stet new . tool empty
-stet add "$package" local/rowcol
+. test/new_project.inc
 
 cat > src/main.stet <<'END'
 import local/rowcol { Table }

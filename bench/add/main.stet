@@ -68,22 +68,6 @@ fn time_pauses(name: Str, take table: Table<Int, Int, Int>) {
   Console.print("60,000 lists into {name}: {total.ms()} ms, the slowest {longest.ms()} ms")
 }
 
-// Collects numbers in one cell, which is copied for each list, so short lists take quadratic time.
-fn time_collecting(count: Size, list_size: Size) {
-  records = List.filled_by(count, n => (1, 1, [n].list()))
-  var table = Table<Int, Int, List<Int>>.new()
-  start = Clock.monotonic()
-  for list in records.chunks(list_size) {
-    _ = table.add_all(list, (a, b) => {
-      a += b
-      a
-    })
-  }
-
-  time = Clock.monotonic() - start
-  Console.print("{count} numbers into one cell, {list_size} at a time: {time.ms()} ms")
-}
-
 fn main() {
   time_short_lists()
   for rows in [20, 2000] {
@@ -94,10 +78,6 @@ fn main() {
   for size in [(1 << 21) - 7, (1 << 23) - 7] {
     diagonal = Table<Int, Int, Int>.of(List.filled_by(size, n => (n, n, 1)))
     time_pauses("a mapped diagonal of {size}", diagonal.map((_, _, value) => value))
-  }
-
-  for count in [40_000, 80_000, 160_000] {
-    for list_size in [1, 10, count] { time_collecting(count, list_size) }
   }
 
   // The loop is at its quickest when the records are in order.
