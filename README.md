@@ -131,8 +131,8 @@ their refusals, since Stet lets it pass on only one kind of `RepeatedKey`.
 
 In a message, as `"{refusal}"`, or in the log of a program that doesn't catch it, a refusal reads
 "the row tea is listed twice" or "the column Jan is listed twice". `Log.line` puts those words in
-quotes. That needs both of the table's types of key to be `Shown`. If either isn't, the log says only
-`RepeatedKey`, so catch the refusal and `match` it, as above.
+quotes. If either of the table's types of key isn't `Shown`, the message doesn't compile and the log
+says only `RepeatedKey`, so catch the refusal and `match` it, as above.
 
 ### If your release proves its indexing
 Under `must only panic explicitly`, you can read a report's or a grid's lines, places and totals by
@@ -140,7 +140,8 @@ the positions of its keys, as above, with any types. Your own arithmetic has to 
 there `sum` would need a `checked_add`.
 
 Anyone can build or edit a `Report` or a `Grid`, so the type alone doesn't give its shape. Where one
-comes from a parameter, a field or a list, or you've edited it, `require` or test `is_aligned()`:
+comes from a parameter, a field, a list or a function of yours, or you've edited it, `require` or test
+`is_aligned()`:
 
 ```stet
 fn print_totals(report: Report<Text, Text, Int>) {
@@ -150,7 +151,7 @@ fn print_totals(report: Report<Text, Text, Int>) {
 }
 ```
 
-The stricter `must not panic` covers this package's code too, and refuses it.
+The stricter `must not panic` covers this package's code too, so it refuses even `Table.of`.
 
 ## Adding a day's records
 `add_all` adds a list to a table that you already have. With the `sales` and `sum` from above:
@@ -191,8 +192,9 @@ hash index, where `get` finds it. That takes about 35 bytes a cell for Ints. Sto
 goes for a long key. A row or a column that loses most of its cells may keep the memory that they
 had, and `within(Span.all(), Span.all())` makes a table without it.
 
-**A row or a column takes more memory than a cell,** so a very sparse table is large. To estimate the
-peak as you build one, add up its cells, rows and columns at these rates, which include the index.
+**A row or a column costs at least as much memory as a cell,** so a very sparse table is large. To
+estimate the peak as you build one, add up its cells, rows and columns at these rates, which include
+the index.
 
 | Bytes, with Int values | Each cell | Each row, and each column |
 |-|-|-|
