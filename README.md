@@ -342,5 +342,5 @@ Failing:
 tests/model.tests compares small tables with a plain list of cells. tests/large.tests compares large
 ones with a plain version of the package, on generated tables and on each side of the sizes where
 the method changes: 32, 1,024 and 2,048 cells. test/load.sh checks the full-size load's totals, on
-real threads, and test/pivot.stet takes 2.6 million records through to a report. tests/pivot.tests
-has worked cases of that job. The times and sizes above are only measured.
+real threads, and test/pivot.stet takes 2.6 million records through to a report. tests/gather.tests,
+tests/add.tests and tests/report.tests have worked cases of that job. The times and sizes above are only measured.
