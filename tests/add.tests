@@ -22,7 +22,7 @@ test "an add that fails changes nothing" {
   expect_cell<Text>(table, "rye", "Apr", 50)
 }
 
-test "nor does one whose function edits its argument and then fails, with an index or without" {
+test "an add changes nothing if its function edits its argument and then fails, index or not" {
   before = Table<Int, Int, Text>.of(List.filled_by(each(10, 2000), n => (n / 3, n % 3, "v{n}")))
   var table = copy before
   expect table.add(1, 2, "more", (a, b) => {
@@ -84,7 +84,7 @@ test "adding a list sums it into the table, and counts each new cell once" {
   expect table.report(:all, :all, sum).grand_total == 36
 }
 
-test "a list is combined in its own order, after what was stored" {
+test "an added list is combined in its own order, after what was stored" {
   var table = Table<Int, Int, Text>.of([(1, 1, "a")]), calls = 0
   new_cells = table.add_all(
     [(1, 1, "b"), (2, 1, "x"), (1, 1, "c"), (2, 1, "y"), (2, 2, "z")],
@@ -94,7 +94,7 @@ test "a list is combined in its own order, after what was stored" {
   expect table == Table.of([(1, 1, "((a+b)+c)"), (2, 1, "(x+y)"), (2, 2, "z")])
 }
 
-test "an empty list changes nothing, and makes no call" {
+test "adding an empty list changes nothing, and makes no call" {
   var table = summed_sales(), calls = 0
   new_cells = table.add_all([], (a, b) => {
     calls += 1
@@ -122,13 +122,13 @@ test "a stored none is combined with a list's record, and a new none is a new ce
   expect table.get(1, 1) is some(some(4)) and table.get(1, 2) is some(none)
 }
 
-test "a none in a list is combined with the records after it" {
+test "a none in an added list is combined with the records after it" {
   var table = Table<Int, Int, Text?>.new()
   expect table.add_all([(1, 1, none), (1, 1, none), (1, 1, "a")], bracket_optionals) == 1
   expect table.get(1, 1) is some(some("((none+none)+a)"))
 }
 
-test "a list reaches a large table's rows, columns and index" {
+test "an added list reaches a large table's rows, columns and index" {
   var table = Table<Int, Int, Int>.of(List.filled_by(13_000, n => (n / 13, n % 13, 200)))
   expect table.add_all(List.filled_by(2002, n => (n % 1001, 0, 1)), sum) == 1
   expect table.size == 13_001
@@ -141,7 +141,7 @@ test "a list reaches a large table's rows, columns and index" {
   expect report.grand_total == 2_602_002
 }
 
-test "a list that fails partway leaves none of its records, so it can be added again" {
+test "an added list that fails partway leaves none of its records, so it can be added again" {
   var table = summed_sales()
   day: List<(Text, Text, Int)> = [
     ("jam", "Jan", 1),
@@ -157,7 +157,7 @@ test "a list that fails partway leaves none of its records, so it can be added a
   expect_cell<Text>(table, "jam", "Jan", 2)
 }
 
-test "a list changes nothing if its function edits its argument and then fails, at any call" {
+test "add_all changes nothing if its function edits its argument and then fails, at any call" {
   before = Table<Int, Int, Text>.of(List.filled_by(each(10, 2000), n => (n / 3, n % 3, "v{n}")))
   records: List<(Int, Int, Text)> = [
     (1, 2, "a"),

@@ -65,7 +65,7 @@ fn edit_both(
   expect table.get(row, column) == plain.get(row, column)
 }
 
-test "a table grows, is edited, and shrinks to nothing" {
+test "a large table matches the plain version as it grows, is edited, and shrinks to nothing" {
   set_time_limit(120s)
   shape = each(Shape.all)
   var rng = random.new(1)
@@ -91,7 +91,7 @@ test "a table grows, is edited, and shrinks to nothing" {
   expect_same(table, plain)
 }
 
-test "whole rows and columns go, and their keys can be used again" {
+test "a large table's rows and columns can be removed whole, and their keys used again" {
   set_time_limit(120s)
   shape = each(Shape.all)
   var rng = random.new(2)
@@ -113,7 +113,7 @@ test "whole rows and columns go, and their keys can be used again" {
   for (row, column, _) in cells { expect table.get(row, column) == plain.get(row, column) }
 }
 
-test "a transposed table is edited apart from the original" {
+test "a large transposed table is edited apart from the original" {
   var rng = random.new(3)
   cells = Shape.dense.cells(edit rng, 3000)
   original =
@@ -192,7 +192,12 @@ test "every way of making a table from large ones matches the plain version" {
   expect_same_results(shape, edit rng, cells, other_count)
 }
 
-test "and so it does for generated ones" (shape: Shape, seed: u32, count: u8, other_count: u8) {
+test "every way of making a table from small generated ones matches the plain version" (
+  shape: Shape,
+  seed: u32,
+  count: u8,
+  other_count: u8,
+) {
   set_time_limit(120s)
   var rng = random.new(seed)
   cells = shape.cells(edit rng, count)
@@ -201,7 +206,7 @@ test "and so it does for generated ones" (shape: Shape, seed: u32, count: u8, ot
 
 type LargeCount = Int where 1000 <= it <= 3200
 
-test "and for generated ones that have an index or are built in parts" (
+test "generated tables that have an index or are built in parts match the plain version" (
   shape: Shape,
   seed: u32,
   count: LargeCount,
@@ -220,7 +225,7 @@ test "and for generated ones that have an index or are built in parts" (
 // From these sizes on, a table is built in bulk, gets an index, and is built in parts.
 const turning_sizes = [32, 1024, 2048]
 
-test "and for tables at each size where the method changes, and on either side of it" {
+test "tables match the plain version at and beside each size where the method changes" {
   set_time_limit(120s)
   var rng = random.new(6)
   shape = each(Shape.all)
@@ -228,7 +233,7 @@ test "and for tables at each size where the method changes, and on either side o
   expect_same_results(shape, edit rng, cells, 1)
 }
 
-test "at those lengths, a list's last cell replaces its first" {
+test "of keeps a list's last cell over its first, around each size where the method changes" {
   set_time_limit(120s)
   var rng = random.new(7)
   var cells = each(Shape.all).cells(edit rng, each(turning_sizes) + each(-1, 0, 1))

@@ -20,7 +20,7 @@ test "a report has the listed keys in their own order, with gaps and totals" {
   expect table.report(rows, columns, capped_sum) fails OverCap { .. }
 }
 
-test "all of an axis's keys are shown, whatever the other axis shows" {
+test "a report can show all of an axis's keys, whatever the other axis shows" {
   expect summed_sales().report(:all, :listed(["Mar"]), sum) == Report {
     row_keys: ["jam", "oil", "tea"],
     column_keys: ["Mar"],
@@ -59,7 +59,7 @@ test "a failure in a row's total, a column's or the grand total is passed on" {
   expect table.report(:all, :all, capped_sum) fails OverCap { total: 13 }
 }
 
-test "and so is one in a column's total alone" {
+test "a report passes on a failure that's only in a column's total" {
   table = Table<Int, Int, Int>.of([(1, 1, 6), (1, 2, -6), (2, 1, 7)])
   expect table.report(:all, :all, capped_sum) fails OverCap { total: 13 }
 }
@@ -116,7 +116,7 @@ test "a report shows, totals and counts a stored none" {
   expect report.grand_total is some(some("((none+a)+none)")) and report.not_shown == 1
 }
 
-test "a report can still be edited a field at a time, and then isn't aligned" {
+test "a report can be edited a field at a time, and then isn't aligned" {
   var report = summed_sales().report(:all, :all, sum)
   expect report.is_aligned()
   match each(0..4) {
