@@ -10,18 +10,8 @@ must only panic explicitly
 
 import local/rowcol { Grid, Report, Table }
 
-fn sales() -> Table<Text, Text, Int> {
-  Table.of([
-    ("jam", "Jan", 1),
-    ("jam", "Mar", 2),
-    ("oil", "Feb", 7),
-    ("tea", "Feb", 4),
-    ("tea", "Jan", 10),
-  ])
-}
-
 END
-  cat >> src/main.stet
+  cat "$package/test/sales.inc" - >> src/main.stet
   stet release
   out/main > printed
   printf '%s\n' "$@" | diff - printed

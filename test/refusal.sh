@@ -7,17 +7,10 @@ cat > src/main.stet <<'END'
 import local/rowcol { Table }
 
 fn main() {
-  sales = Table<Text, Text, Int>.of([
-    ("jam", "Jan", 1),
-    ("jam", "Mar", 2),
-    ("oil", "Feb", 7),
-    ("tea", "Feb", 4),
-    ("tea", "Jan", 10),
-  ])
-
-  _ = sales.report(:listed(["tea", "jam", "tea"]), :listed(["Jan", "Jan"]), max)
+  _ = sales().report(:listed(["tea", "jam", "tea"]), :listed(["Jan", "Jan"]), max)
 }
 END
+cat "$package/test/sales.inc" >> src/main.stet
 
 stet build -o main
 status=0

@@ -217,27 +217,17 @@ test "every rectangle has just the cells inside it" {
   }
 }
 
-// Takes cells that have their new keys, in their old order. The brackets show how they were
-// combined.
+// Takes cells that have their new keys, in their old order.
 fn combine_meetings(moved: Model) -> Model {
   var model = Model()
-  for Cell { row, column, value } in moved {
-    combined = if value_at(model, row, column) is some(so_far) {
-      "({so_far} {value})"
-    } else {
-      value
-    }
-
-    store(edit model, row, column, combined)
-  }
-
+  for Cell { row, column, value } in moved { add_record(edit model, row, column, value) }
   model
 }
 
 test "regrouping rows matches the model" (places: [(Row, Column)], groups: [Row; 4]) {
   model = model_of(places, "v")
   moved = model.sorted_by(cell => cell.row).map(cell => ModelCell { ..cell, row: groups[cell.row] })
-  regrouped = table_of(model).regroup_rows(row => u8(groups[row]), (a, b) => "({a} {b})")
+  regrouped = table_of(model).regroup_rows(row => u8(groups[row]), (a, b) => bracketed(a, b))
   expect_same(regrouped, combine_meetings(moved))
 }
 
@@ -247,7 +237,7 @@ test "regrouping columns matches the model" (places: [(Row, Column)], groups: [C
   moved = model
     .sorted_by(cell => cell.column)
     .map(cell => ModelCell { ..cell, column: group_of[cell.column] })
-  regrouped = table_of(model).regroup_columns(column => group_of[column], (a, b) => "({a} {b})")
+  regrouped = table_of(model).regroup_columns(column => group_of[column], (a, b) => bracketed(a, b))
   expect_same(regrouped, combine_meetings(moved))
 }
 
