@@ -1,5 +1,5 @@
 // Worked cases of adding records to a table, one at a time and then as a list.
-import rowcol { Table }
+import rowcol { Span, Table }
 import ./sales {
   OverCap, Sales, bracket, bracket_optionals, capped_sum, expect_cell, sales, sum, summed_sales,
 }
@@ -139,6 +139,32 @@ test "an added list reaches a large table's rows, columns and index" {
   expect report.column_totals
     == List.filled_by(13, column => some(if column == 0 { 202_002 } else { 200_000 }))
   expect report.grand_total == 2_602_002
+}
+
+test "an added list refills a transposed table that has lost a row and a column" {
+  var table = Table<Int, Int, Int>.of(List.filled_by(2000, n => (n / 50, n % 50, 1))).transposed()
+  expect table.remove_row(49)?.size == 40
+  expect table.remove_column(0)?.size == 49
+  expect table.add_all([(49, 0, 5), (1, 1, 5), (49, 0, 5)], sum) == 1
+
+  expect table.size == 1912
+  expect_cell(table, 49, 0, 10)
+  expect_cell(table, 1, 1, 6)
+  expect not table.has(49, 1) and not table.has(1, 0) and not table.has(0, 49)
+  expect table.report(:all, :all, sum).grand_total == 1926
+}
+
+test "a list added to a rectangle leaves its table alone, and a report outlasts both edits" {
+  var table = summed_sales()
+  report = table.report(:all, :all, sum)
+  var rectangle = table.within(Span.between("jam", "oil"), Span.all())
+  expect rectangle.add_all([("jam", "Jan", 5), ("tea", "Jan", 5)], sum) == 1
+  _ = table.remove_column("Feb")
+
+  expect rectangle
+    == Sales.of([("jam", "Jan", 6), ("jam", "Mar", 2), ("oil", "Feb", 7), ("tea", "Jan", 5)])
+  expect table == Sales.of([("jam", "Jan", 1), ("jam", "Mar", 2), ("tea", "Jan", 10)])
+  expect report.grand_total == 24
 }
 
 test "an added list that fails partway leaves none of its records, so it can be added again" {

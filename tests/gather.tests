@@ -31,3 +31,17 @@ test "a stored none is gathered like any other value" {
   expect table.size == 2 and table.get(2, 2) is some(none)
   expect table.get(1, 1) is some(some("((none+none)+a)"))
 }
+
+type Money = Decimal(2)
+
+test "gathered Decimals are summed exactly, and a total of zero isn't a gap" {
+  table = Table<Text, Text, Money>.gather(
+    [("tea", "Jan", 0.10), ("tea", "Jan", 0.20), ("tea", "Feb", -0.30), ("jam", "Feb", 1.05)],
+    (a, b) => a + b,
+  )
+  expect table.size == 3
+
+  report = table.report(:all, :listed(["Jan", "Feb"]), (a, b) => a + b)
+  expect report.row_keys == ["jam", "tea"] and report.row_totals == [1.05, 0.00]
+  expect report.column_totals == [0.30, 0.75] and report.grand_total == 1.05
+}

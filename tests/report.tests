@@ -1,6 +1,6 @@
 // Worked cases of reports: their keys, totals, refusals and shape.
 import rowcol { RepeatedKey, Report, Selection, Table }
-import ./sales { OverCap, bracket, bracket_optionals, capped_sum, sum, summed_sales }
+import ./sales { OverCap, Sales, bracket, bracket_optionals, capped_sum, sum, summed_sales }
 
 test "a report has the listed keys in their own order, with gaps and totals" {
   table = summed_sales()
@@ -39,6 +39,42 @@ test "a report can show all of an axis's keys, whatever the other axis shows" {
     column_totals: [none, none, none],
     grand_total: none,
     not_shown: 5,
+  }
+}
+
+test "an empty table's report has just the keys that were listed, and no totals" {
+  whole = Sales.new().report(:all, :all, sum)
+  expect whole.is_aligned()
+    and whole == Report {
+      row_keys: [],
+      column_keys: [],
+      values: [],
+      row_totals: [],
+      column_totals: [],
+      grand_total: none,
+      not_shown: 0,
+    }
+
+  expect Sales.new().report(:listed(["tea"]), :listed(["Jan", "Feb"]), sum) == Report {
+    row_keys: ["tea"],
+    column_keys: ["Jan", "Feb"],
+    values: [[none, none]],
+    row_totals: [none],
+    column_totals: [none, none],
+    grand_total: none,
+    not_shown: 0,
+  }
+}
+
+test "a transposed table's report has its old columns as rows" {
+  expect summed_sales().transposed().report(:listed(["Mar", "Jan"]), :all, sum) == Report {
+    row_keys: ["Mar", "Jan"],
+    column_keys: ["jam", "oil", "tea"],
+    values: [[2, none, none], [1, none, 10]],
+    row_totals: [2, 11],
+    column_totals: [3, none, 10],
+    grand_total: 13,
+    not_shown: 2,
   }
 }
 
