@@ -332,15 +332,15 @@ Failing:
 - That a long run of short lists, pauses included, takes at most five times as long on 2 million cells
   as on tables that start with 20,000 (test/scaling.stet). It adds 60,000 lists as the index grows,
   and 200,000 to a table that has to build one.
-- That gathering millions of records takes at most three times as long as `of` (test/pivot.stet).
+- That gathering millions of records takes at most three times as long as `of` (test/long_lists.stet).
   That's looser than the times above, to allow for a busy machine.
 - That `add_all` on millions of records takes at most twice as long as a loop of `add`, for Int keys
-  and a table that has an index (test/pivot.stet).
+  and a table that has an index (test/long_lists.stet).
 - That `gather` and `add_all` collect a list of 160,000 Ints in one cell within half a second
   (test/collecting.sh).
 
 tests/model.tests compares small tables with a plain list of cells. tests/large.tests compares large
 ones with a plain version of the package, on generated tables and on each side of the sizes where
 the method changes: 32, 1,024 and 2,048 cells. test/load.sh checks the full-size load's totals, on
-real threads, and test/pivot.stet takes 2.6 million records through to a report. tests/gather.tests,
+real threads, and test/long_lists.stet takes 2.6 million records through to a report. tests/gather.tests,
 tests/add.tests and tests/report.tests have worked cases of that job. The times and sizes above are only measured.

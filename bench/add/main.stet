@@ -1,31 +1,13 @@
 // Times adding a million records by sum in one call, beside a loop that adds them one by one.
 import random
 import rowcol { Table }
+import ../timing { Timing, time_adding }
 
 const record_count = 1_000_000
 
-// Takes the best of several runs, in turns, so that a busy machine doesn't decide it.
-fn compare<K: Key + Ordered + Copy + Owned>(
-  name: Str,
-  cells: [(K, K, Int)],
-  records: [(K, K, Int)],
-) {
-  var looping = 1h, adding = 1h
-  for _ in 0..3 {
-    var looped = Table<K, K, Int>.of(cells), added = Table<K, K, Int>.of(cells)
-    start = Clock.monotonic()
-    for (row, column, value) in records { looped.add(row, column, value, (a, b) => a + b) }
-    middle = Clock.monotonic()
-    _ = added.add_all(records, (a, b) => a + b)
-    adding = min(adding, Clock.monotonic() - middle)
-    looping = min(looping, middle - start)
-    if added != looped { panic("both ways give the same table") }
-  }
-
-  ratio = adding.float_seconds() / looping.float_seconds()
-  Console.print(
-    "  {name}: loop {looping.ms()} ms, add_all {adding.ms()} ms, {ratio.to_fixed(2)} times"
-  )
+fn print_timing(name: Str, timing: Timing) {
+  times = "loop {timing.baseline.ms()} ms, add_all {timing.time.ms()} ms"
+  Console.print("  {name}: {times}, {timing.slowdown().to_fixed(2)} times")
 }
 
 fn time_keys(name: Str, keys_of: fn(Int) -> (Int, Int)) {
@@ -37,10 +19,10 @@ fn time_keys(name: Str, keys_of: fn(Int) -> (Int, Int)) {
 
   texts: List<(Text, Text, Int)> =
     numbers.map(((row, column, value)) => ("r{row.zero_pad(6)}", "c{column.zero_pad(6)}", value))
-  compare<Int>("Int keys, an empty table", [], numbers)
-  compare<Int>("Int keys, stored cells", numbers, numbers)
-  compare<Text>("Text keys, an empty table", [], texts)
-  compare<Text>("Text keys, stored cells", texts, texts)
+  print_timing("Int keys, an empty table", time_adding<Int>([], numbers))
+  print_timing("Int keys, stored cells", time_adding(numbers, numbers))
+  print_timing("Text keys, an empty table", time_adding<Text>([], texts))
+  print_timing("Text keys, stored cells", time_adding(texts, texts))
 }
 
 // About half of each list's records meet a stored cell, and the others make new ones.

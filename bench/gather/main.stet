@@ -1,26 +1,13 @@
 // Times gathering two million records by sum, beside plain building from the same list.
 import random
-import rowcol { Table }
+import ../timing { Timing, time_gathering }
 
 const record_count = 2_000_000
 
-// Takes the best of several runs, in turns, so that a busy machine doesn't decide it.
-fn compare<K: Key + Ordered + Copy + Owned>(name: Str, records: [(K, K, Int)]) {
-  var building = 1h, gathering = 1h, size = 0
-  for _ in 0..5 {
-    start = Clock.monotonic()
-    built = Table<K, K, Int>.of(records)
-    middle = Clock.monotonic()
-    gathered = Table<K, K, Int>.gather(records, (a, b) => a + b)
-    building = min(building, middle - start)
-    gathering = min(gathering, Clock.monotonic() - middle)
-    if gathered.size != built.size { panic("both tables have a cell for each pair of keys") }
-    size = gathered.size
-  }
-
-  ratio = gathering.float_seconds() / building.float_seconds()
+fn print_timing(name: Str, timing: Timing) {
+  times = "of {timing.baseline.ms()} ms, gather {timing.time.ms()} ms"
   Console.print(
-    "  {name}: {size} cells, of {building.ms()} ms, gather {gathering.ms()} ms, {ratio.to_fixed(2)} times"
+    "  {name}: {timing.new_cells} cells, {times}, {timing.slowdown().to_fixed(2)} times"
   )
 }
 
@@ -31,8 +18,10 @@ fn time_keys(name: Str, keys_of: fn(Int) -> (Int, Int)) {
     (row, column, 1)
   })
 
-  compare("Int keys", records)
-  compare<Text>("Text keys", records.map(((row, column, value)) => ("r{row}", "c{column}", value)))
+  print_timing("Int keys", time_gathering(records))
+  texts: List<(Text, Text, Int)> =
+    records.map(((row, column, value)) => ("r{row}", "c{column}", value))
+  print_timing("Text keys", time_gathering(texts))
 }
 
 fn main() {

@@ -1,12 +1,13 @@
-// Takes millions of records through to a report, on real threads, and checks how long gathering
-// and adding them take. It's a script, since a test's clock is simulated.
+// Checks how long it takes to gather and to add millions of records, and that they come through to
+// a report, on real threads. It's a script, since a test's clock is simulated.
 import rowcol { Table }
+import ../bench/timing { Timing, time_adding, time_gathering }
 
 type Numbers = Table<Int, Int, Int>
 
 // The aim is about 2, and bench/gather measures it. This leaves room for a busy machine, and adding
 // the records one by one would still take several times too long.
-const max_slowdown = 3
+const max_gathering_slowdown = 3
 
 // The most that adding a long list may take, beside a loop of `add`. bench/add measures it.
 const max_adding_slowdown = 2
@@ -52,47 +53,27 @@ fn check_whole_job(records: [(Int, Int, Int)]) {
   check(report.grand_total == 2_600_001 and report.not_shown == 0, "the grand total")
 }
 
-// Compares the best of several runs, taken in turns, so that a busy machine doesn't decide it.
-fn check_speed(name: Str, records: [(Int, Int, Int)], cell_count: Int) {
-  var building = 1h, gathering = 1h
-  for _ in 0..7 {
-    start = Clock.monotonic()
-    built = Numbers.of(records)
-    middle = Clock.monotonic()
-    gathered = Numbers.gather(records, sum)
-    gathering = min(gathering, Clock.monotonic() - middle)
-    building = min(building, middle - start)
-    if built.size != cell_count or gathered.size != cell_count { panic("no cell is lost") }
-  }
-
-  check(gathering <= building * max_slowdown, "gathering {name}, {gathering} against {building}")
+fn check_gathering(name: Str, records: [(Int, Int, Int)], cell_count: Int) {
+  check_timing("gathering {name}", time_gathering(records), cell_count, max_gathering_slowdown)
 }
 
-// Adds the records to a table of `cells`, both one by one and in one call, and compares the best
-// times.
 fn check_adding(name: Str, cells: [(Int, Int, Int)], records: [(Int, Int, Int)], new_count: Int) {
-  var looping = 1h, adding = 1h
-  for _ in 0..3 {
-    var looped = Numbers.of(cells), added = Numbers.of(cells)
-    start = Clock.monotonic()
-    for (row, column, value) in records { looped.add(row, column, value, sum) }
-    middle = Clock.monotonic()
-    new_cells = added.add_all(records, sum)
-    adding = min(adding, Clock.monotonic() - middle)
-    looping = min(looping, middle - start)
-    if added != looped or new_cells != new_count { panic("both ways add the same cells") }
-  }
+  check_timing("adding {name}", time_adding(cells, records), new_count, max_adding_slowdown)
+}
 
-  check(adding <= looping * max_adding_slowdown, "adding {name}, {adding} against {looping}")
+fn check_timing(name: Str, timing: Timing, new_count: Int, max_slowdown: Int) {
+  Timing { time, baseline, new_cells } = timing
+  check(new_cells == new_count, "{name} makes {new_count} cells")
+  check(time <= baseline * max_slowdown, "{name}, {time} against {baseline}")
 }
 
 fn main() {
   repeats = List.filled_by(2_600_000, n => (n % 1000, n % 13, 1))
   check_whole_job(repeats)
-  check_speed("mostly repeats", repeats, 13_000)
+  check_gathering("mostly repeats", repeats, 13_000)
   check_adding("mostly repeats", repeats[..1000], repeats, 12_000)
 
   distinct = List.filled_by(2_000_000, n => (n / 1000, n % 1000, 1))
-  check_speed("no repeats", distinct, 2_000_000)
+  check_gathering("no repeats", distinct, 2_000_000)
   check_adding("no repeats", distinct[..1_000_000], distinct, 1_000_000)
 }
