@@ -6,9 +6,9 @@
 import parallel
 import sorted { SortedMap }
 import ./lines { cell_in }
-import ./members { Member, are_in_range, last_at, later_members_win, lines_of }
+import ./lists { joined }
+import ./members { Member, last_at, later_members_win, lines_of }
 import ./numbering { Numbering, Ranked, ascend, last_cell, min_parallel_cells, rank_of, value_at }
-import ./walks { joined }
 
 const cells_per_batch = min_parallel_cells / 2
 const max_batches = 128

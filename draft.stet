@@ -3,10 +3,11 @@
 import parallel
 import sorted { Entry, Iter, SortedMap }
 import ./lines { Lines, min_parallel_lines }
+import ./lists { last_index }
 import ./numbering { Numbered, Numbering, added, as_rank }
 import ./pairing { Match, Union, are_matches, is_found, matches }
 import ./span { Span, narrow }
-import ./walks { has_reached, is_done, is_next, last_index, value_in }
+import ./walks { has_reached, is_done, is_next, value_in }
 
 // Cells in ascending order of their outer keys. It borrows their inner keys from the tables that
 // they came from.

@@ -1,9 +1,10 @@
 // Gathers lines into groups, and combines the cells that meet.
 import sorted { Entry, SortedMap }
 import ./lines { Lines }
+import ./lists { last_index }
 import ./numbering { Numbered, Numbering, as_rank, ascend, in_order, is_rank, rank_of, renumber }
 import ./regrouping { can_feed, can_gather, fed, gathered }
-import ./walks { has_reached, is_done, is_next, last_index }
+import ./walks { has_reached, is_done, is_next }
 
 // Remembers which result is at each place, which is a group and an inner rank. A group's lines
 // usually come one after another. For as long as they do, a place can only have been fed if it's

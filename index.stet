@@ -3,7 +3,7 @@
 import sorted { SortedMap }
 import ./buckets { Buckets, Tag, prefetch_distance }
 import ./numbering { Numbering, Ranked, ascend, last_cell, rank_of, value_at }
-import ./walks { has_reached, is_done, is_next }
+import ./walks { has_reached, is_done }
 
 // A smaller table stays in the processor's cache, and is quick without an index.
 const min_indexed_cells = 1024

@@ -2,12 +2,11 @@
 // here serves both.
 import sorted { Entry, SortedMap, index_of }
 import ./crossing { put_back, remove_from_each, take_out, total_of, unless_empty }
+import ./lists { joined, list_is_in_joined }
 import ./numbering { Numbering, added, as_rank, ascend, last_cell, rank_of }
 import ./pairing { Union, have_same_entries }
 import ./span { Span, narrow }
-import ./walks {
-  count_in, has_reached, is_done, is_next, joined, keys_are_counted, list_is_in_joined,
-}
+import ./walks { count_in, has_reached, is_done, is_next, keys_are_counted }
 
 // Finding anything in a line takes several trips to memory, so even a few are worth sharing out.
 pub const min_parallel_lines = 16

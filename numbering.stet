@@ -1,6 +1,6 @@
 // Gives each cell's key a number, so that cells can be put in order without comparing their keys.
 import parallel
-import ./walks { last_index }
+import ./lists { last_index }
 
 // The keys that a list of cells has along one axis.
 pub data Numbering<K> {

@@ -3,7 +3,7 @@
 pub module
 
 import parallel
-import sorted { SortedMap, index_of }
+import sorted { SortedMap }
 import ./arranging { arranged }
 import ./counting { every_cell_is_counted, outside_count }
 import ./draft { Draft }

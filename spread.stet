@@ -1,6 +1,6 @@
 // Lays out one sparse row as a dense one.
 import sorted { SortedMap }
-import ./walks { has_reached, is_done, is_next }
+import ./walks { has_reached, is_done }
 
 // Whether `keys` ascend, and include all of the line's.
 pub spec fn is_covered<K: Key + Ordered, V>(line: SortedMap<K, V>, keys: [K]) -> Bool {

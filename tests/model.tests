@@ -1,6 +1,6 @@
 // Compares the package with a plain model, which is an unordered list of cells that's searched from
 // the start. The model is written from SPEC.md, and calls nothing of the package's.
-import rowcol { Bound, Cell, Grid, RepeatedKey, Report, Selection, Span, Table }
+import rowcol { Bound, Cell, Grid, Report, Selection, Span, Table }
 import ./plain { is_inside }
 
 // With so few keys, cells often meet. The two axes have different types, so they can't be mixed up.

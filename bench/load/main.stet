@@ -1,6 +1,6 @@
-// Times TICKET.md's load: prices under text keys, and then marks under integer keys. Give "prices"
-// or "marks" as an argument to run just that one. The answers go to standard output and the times
-// to standard error, so that two builds' answers can be compared.
+// Times a mixed load on two tables of 2 million cells: prices under text keys, and then marks under
+// integer keys. Give "prices" or "marks" as an argument to run just that one. The answers go to
+// standard output and the times to standard error, so that two builds' answers can be compared.
 import random { Rng }
 import rowcol { Span, Table }
 
