@@ -1,11 +1,11 @@
 // Combines the records that have the same keys, in list order and on one thread.
+import ./feeding { can_feed, fed }
 import ./numbering { Numbered, Numbering }
-import ./regrouping { can_feed, fed }
 import ./repeats { earlier_records, is_link }
 
 // What the cell at (row, column) holds once the first `count` records have been added, if it held
 // `stored` before. Each is fed in once if it has those keys, and otherwise not at all.
-pub spec fn accumulated<R: Key, C: Key, V: Copy + Owned, E>(
+pub spec fn after_adding<R: Key, C: Key, V: Copy + Owned, E>(
   stored: V?,
   records: [(R, C, V)],
   count: Int,
@@ -25,12 +25,12 @@ pub spec fn accumulated<R: Key, C: Key, V: Copy + Owned, E>(
     or any at in 0..min(count, records.size) { records[at].0 == row and records[at].1 == column }
 
   if not (0 < count <= records.size) { return stored }
-  so_far = accumulated(stored, records, count - 1, row, column, combine)
+  so_far = after_adding(stored, records, count - 1, row, column, combine)
   record = records[count - 1]
   if record.0 == row and record.1 == column { fed(so_far, some(record.2), combine) } else { so_far }
 }
 
-// Whether each of the first `count` records can be fed into its cell. `accumulated` leaves out any
+// Whether each of the first `count` records can be fed into its cell. `after_adding` leaves out any
 // that can't.
 pub spec fn can_accumulate<R: Key, C: Key, V: Copy + Owned, E>(
   records: [(R, C, V)],
@@ -39,20 +39,20 @@ pub spec fn can_accumulate<R: Key, C: Key, V: Copy + Owned, E>(
 ) -> Bool {
   opaque
   every at in 0..min(count, records.size) {
-    so_far = accumulated(none, records, at, records[at].0, records[at].1, combine)
+    so_far = after_adding(none, records, at, records[at].0, records[at].1, combine)
     can_feed(so_far, some(records[at].2), combine)
   }
 }
 
 // Returns one cell for each pair of keys that `records` has.
-pub fn tallied<R: Key + Ordered + Copy + Owned, C: Key + Ordered + Copy + Owned, V: Copy + Owned, E>(
+pub fn gathered<R: Key + Ordered + Copy + Owned, C: Key + Ordered + Copy + Owned, V: Copy + Owned, E>(
   records: [(R, C, V)],
   combine: fn(take V, V) -> V fails E,
 ) -> Numbered<R, C, V> fails E {
   claim succeeds == can_accumulate(records, records.size, combine)
   claim if succeeds {
     result.is_valid() and every r: R, c: C {
-      identical(result.at(r, c), accumulated(none, records, records.size, r, c, combine))
+      identical(result.at(r, c), after_adding(none, records, records.size, r, c, combine))
     }
   }
 
@@ -85,7 +85,7 @@ pub fn tallied<R: Key + Ordered + Copy + Owned, C: Key + Ordered + Copy + Owned,
         and column_ranks[at] < columns.keys.size
         and identical(
           some(value),
-          accumulated(
+          after_adding(
             none,
             records,
             done,
@@ -99,7 +99,7 @@ pub fn tallied<R: Key + Ordered + Copy + Owned, C: Key + Ordered + Copy + Owned,
     invariant can_accumulate(records, done, combine)
 
     if links[done] < 0 {
-      prove accumulated(none, records, done, record.0, record.1, combine) is none
+      prove after_adding(none, records, done, record.0, record.1, combine) is none
       links[done] = values.size
       row_ranks.push(rows.ranks[done])
       column_ranks.push(columns.ranks[done])

@@ -1,9 +1,10 @@
-// Gathers lines into groups, and combines the cells that meet.
+// Regroups lines under new keys, and combines the cells that meet.
 import sorted { Entry, SortedMap }
+import ./feeding { can_feed, fed }
 import ./lines { Lines }
 import ./lists { last_index }
 import ./numbering { Numbered, Numbering, as_rank, ascend, in_order, is_rank, rank_of, renumber }
-import ./regrouping { can_feed, can_gather, fed, gathered }
+import ./regrouping { after_regrouping, can_regroup }
 import ./walks { has_reached, is_done, is_next }
 
 // Remembers which result is at each place, which is a group and an inner rank. A group's lines
@@ -205,10 +206,10 @@ pub fn regrouped<A: Key + Ordered + Copy + Owned, B: Key + Ordered + Copy + Owne
 ) -> Numbered<K, B, V> fails E {
   spec entries = lines.by_key.entries()
 
-  claim succeeds == can_gather(entries, entries.size, key_of, combine)
+  claim succeeds == can_regroup(entries, entries.size, key_of, combine)
   claim if succeeds {
     result.is_valid() and every k: K, b: B {
-      identical(result.at(k, b), gathered(entries, entries.size, k, b, key_of, combine))
+      identical(result.at(k, b), after_regrouping(entries, entries.size, k, b, key_of, combine))
     }
   }
 
@@ -225,11 +226,11 @@ pub fn regrouped<A: Key + Ordered + Copy + Owned, B: Key + Ordered + Copy + Owne
     invariant every group in places.groups { group < seen.size }
     invariant places.latest.size == keys.size, fed_count == done
     invariant _rest.is_valid(), not _rest.is_reversed()
-    invariant can_gather(entries, done, key_of, combine)
+    invariant can_regroup(entries, done, key_of, combine)
     invariant every k: K, b: B {
       identical(
         places.result(values, seen.position(k) else -1, rank_of(keys, b)),
-        gathered(entries, done, k, b, key_of, combine),
+        after_regrouping(entries, done, k, b, key_of, combine),
       )
     }
 
@@ -247,7 +248,7 @@ pub fn regrouped<A: Key + Ordered + Copy + Owned, B: Key + Ordered + Copy + Owne
   prove every k: K, b: B {
     identical(
       places.result(values, seen.position(k) else -1, rank_of(keys, b)),
-      gathered(entries, entries.size, k, b, key_of, combine),
+      after_regrouping(entries, entries.size, k, b, key_of, combine),
     )
   }
 

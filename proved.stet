@@ -1,6 +1,6 @@
 // The rules of SPEC.md that span several calls, stated through the calls that a user makes. This
 // file is only here for its proofs.
-import ./gathering { accumulated }
+import ./gathering { after_adding }
 import ./rowcol { RepeatedKey, Report, Selection, Table, last_listed }
 
 type Marks = Table<Text, Int, Int>
@@ -151,14 +151,14 @@ fn added_one_by_one<E>(
   claim succeeds == start.can_add(records, records.size, combine)
   claim if succeeds {
     every r: Text, c: Int {
-      result.at(r, c) == accumulated(start.at(r, c), records, records.size, r, c, combine)
+      result.at(r, c) == after_adding(start.at(r, c), records, records.size, r, c, combine)
     }
   }
 
   var marks = copy start
   for done, (row, column, value) in records {
     invariant every r: Text, c: Int {
-      marks.at(r, c) == accumulated(start.at(r, c), records, done, r, c, combine)
+      marks.at(r, c) == after_adding(start.at(r, c), records, done, r, c, combine)
     }
 
     marks.add(row, column, value, combine)

@@ -1,23 +1,10 @@
 // What regrouping means, one result cell at a time. Nothing here is compiled.
 import sorted { Entry, SortedMap }
-
-// What a cell holds once `value`, if there is one, has been fed into it.
-pub spec fn fed<V: Copy + Owned, E>(
-  so_far: V?,
-  value: V?,
-  combine: fn(take V, V) -> V fails E,
-) -> V? {
-  if so_far is none { return value }
-  if so_far is some(a) and value is some(b) and combine(a, b) returns combined {
-    return some(combined)
-  }
-
-  so_far
-}
+import ./feeding { can_feed, fed }
 
 // What the cell at (key, inner) holds once the first `count` lines have been regrouped. Each line
 // is fed in once if `key_of` gives it that key, and otherwise not at all.
-pub spec fn gathered<A: Key + Ordered, B: Key + Ordered, V: Copy + Owned, K: Key, E>(
+pub spec fn after_regrouping<A: Key + Ordered, B: Key + Ordered, V: Copy + Owned, K: Key, E>(
   lines: [Entry<A, SortedMap<B, V>>],
   count: Int,
   key: K,
@@ -34,7 +21,7 @@ pub spec fn gathered<A: Key + Ordered, B: Key + Ordered, V: Copy + Owned, K: Key
   }
 
   if not (0 < count <= lines.size) { return none }
-  so_far = gathered(lines, count - 1, key, inner, key_of, combine)
+  so_far = after_regrouping(lines, count - 1, key, inner, key_of, combine)
   line = lines[count - 1]
   if key_of(line.key) returns new_key and new_key == key {
     return fed(so_far, line.value.value_of(inner), combine)
@@ -43,18 +30,9 @@ pub spec fn gathered<A: Key + Ordered, B: Key + Ordered, V: Copy + Owned, K: Key
   so_far
 }
 
-// Whether `combine` returns, if feeding `value` into a cell has to call it.
-pub spec fn can_feed<V: Copy + Owned, E>(
-  so_far: V?,
-  value: V?,
-  combine: fn(take V, V) -> V fails E,
-) -> Bool {
-  if so_far is some(a) and value is some(b) { combine(a, b) returns _ }
-}
-
 // Whether each of the first `count` lines gets a key, and each of its cells can be fed in there.
-// `gathered` leaves out any that can't.
-pub spec fn can_gather<A: Key + Ordered, B: Key + Ordered, V: Copy + Owned, K: Key, E>(
+// `after_regrouping` leaves out any that can't.
+pub spec fn can_regroup<A: Key + Ordered, B: Key + Ordered, V: Copy + Owned, K: Key, E>(
   lines: [Entry<A, SortedMap<B, V>>],
   count: Int,
   key_of: fn(A) -> K fails E,
@@ -63,7 +41,7 @@ pub spec fn can_gather<A: Key + Ordered, B: Key + Ordered, V: Copy + Owned, K: K
   opaque
   every at in 0..min(count, lines.size) {
     key_of(lines[at].key) returns key and every inner: B {
-      so_far = gathered(lines, at, key, inner, key_of, combine)
+      so_far = after_regrouping(lines, at, key, inner, key_of, combine)
       can_feed(so_far, lines[at].value.value_of(inner), combine)
     }
   }

@@ -7,12 +7,13 @@ import sorted { SortedMap }
 import ./arranging { arranged }
 import ./counting { every_cell_is_counted, outside_count }
 import ./draft { Draft }
-import ./gathering { accumulated, can_accumulate, tallied }
+import ./feeding { can_feed, fed }
+import ./gathering { after_adding, can_accumulate, gathered }
 import ./groups { regrouped }
 import ./index { Index, is_worth_indexing }
 import ./lines { Lines }
 import ./numbering { Numbered, Numbering, last_cell, value_at }
-import ./regrouping { can_feed, can_gather, fed, gathered }
+import ./regrouping { after_regrouping, can_regroup }
 import ./selection { are_distinct }
 import ./span
 import ./spread { is_covered, spread }
@@ -154,7 +155,7 @@ pub fn Table.gather<R, C, V, E>(
   claim succeeds == can_accumulate(records, records.size, combine)
   claim if succeeds {
     every r: R, c: C {
-      identical(result.at(r, c), accumulated(none, records, records.size, r, c, combine))
+      identical(result.at(r, c), after_adding(none, records, records.size, r, c, combine))
     }
   }
 
@@ -165,7 +166,7 @@ pub fn Table.gather<R, C, V, E>(
     }
   }
 
-  Numbered { outer, inner, values } = tallied(records, combine)
+  Numbered { outer, inner, values } = gathered(records, combine)
   Table.indexed(outer, inner, values, value => value)
 }
 
@@ -381,7 +382,7 @@ pub fn Table.add_all<R, C, V, E>(
   claim if succeeds { @size == old @size + result }
   claim if succeeds {
     every r: R, c: C {
-      identical(@at(r, c), accumulated((old self).at(r, c), records, records.size, r, c, combine))
+      identical(@at(r, c), after_adding((old self).at(r, c), records, records.size, r, c, combine))
     }
   }
 
@@ -423,7 +424,7 @@ fn Table.changes_from<R, C, V, E>(
     every r: R, c: C {
       identical(
         result.get((r, c)) else @at(r, c),
-        accumulated(@at(r, c), records, records.size, r, c, combine),
+        after_adding(@at(r, c), records, records.size, r, c, combine),
       )
     }
   }
@@ -434,7 +435,7 @@ fn Table.changes_from<R, C, V, E>(
     invariant every r: R, c: C {
       identical(
         changes.get((r, c)) else @at(r, c),
-        accumulated(@at(r, c), records, done, r, c, combine),
+        after_adding(@at(r, c), records, done, r, c, combine),
       )
     }
 
@@ -644,10 +645,10 @@ pub fn Table.regroup_rows<R, C, V, K: Key + Ordered + Copy + Owned, E>(
 ) -> Table<K, C, V> fails E {
   spec rows = @rows().entries()
 
-  claim succeeds == can_gather(rows, rows.size, key_of, combine)
+  claim succeeds == can_regroup(rows, rows.size, key_of, combine)
   claim if succeeds {
     every k: K, c: C {
-      identical(result.at(k, c), gathered(rows, rows.size, k, c, key_of, combine))
+      identical(result.at(k, c), after_regrouping(rows, rows.size, k, c, key_of, combine))
     }
   }
 
@@ -669,10 +670,10 @@ pub fn Table.regroup_columns<R, C, V, K: Key + Ordered + Copy + Owned, E>(
 ) -> Table<R, K, V> fails E {
   spec columns = @columns().entries()
 
-  claim succeeds == can_gather(columns, columns.size, key_of, combine)
+  claim succeeds == can_regroup(columns, columns.size, key_of, combine)
   claim if succeeds {
     every r: R, k: K {
-      identical(result.at(r, k), gathered(columns, columns.size, k, r, key_of, combine))
+      identical(result.at(r, k), after_regrouping(columns, columns.size, k, r, key_of, combine))
     }
   }
 
@@ -940,7 +941,11 @@ pub spec fn Table.can_add<R, C, V, E>(
   opaque
   every at in 0..min(count, records.size) {
     (row, column, value) = records[at]
-    can_feed(accumulated(@at(row, column), records, at, row, column, combine), some(value), combine)
+    can_feed(
+      after_adding(@at(row, column), records, at, row, column, combine),
+      some(value),
+      combine,
+    )
   }
 }
 

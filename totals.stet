@@ -1,5 +1,5 @@
 // Totals the lines of a dense body, in which none is a gap.
-import ./regrouping { can_feed, fed }
+import ./feeding { can_feed, fed }
 
 // The total of the first `count` places. Each cell is fed in once, in order, and a gap isn't.
 pub spec fn folded<V: Copy + Owned, E>(
