@@ -4,7 +4,7 @@ import parallel
 import sorted { Entry, Iter, SortedMap }
 import ./lines { Lines, min_parallel_lines }
 import ./lists { last_index }
-import ./numbering { Numbered, Numbering, added, as_rank }
+import ./numbering { Numbered, Numbering, as_rank, sum_of_counts }
 import ./pairing { Match, Union, are_matches, is_found, matches }
 import ./span { Span, narrow }
 import ./walks { has_reached, is_done, is_next, value_in }
@@ -436,6 +436,6 @@ inline fn map_lines<T, U>(lines: [T], f: pure fn(T) -> U) -> List<U> {
 
 fn count_all<K: Key + Ordered, V>(lines: [Iter<K, V>]) -> Int {
   var count: Size = 0
-  for cells in lines { count = added(count, cells.count()) }
+  for cells in lines { count = sum_of_counts(count, cells.count()) }
   count
 }

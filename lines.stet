@@ -3,7 +3,7 @@
 import sorted { Entry, SortedMap, index_of }
 import ./crossing { put_back, remove_from_each, take_out, total_of, unless_empty }
 import ./lists { joined, list_is_in_joined }
-import ./numbering { Numbering, added, as_rank, ascend, last_cell, rank_of }
+import ./numbering { Numbering, as_rank, ascend, last_cell, rank_of, sum_of_counts }
 import ./pairing { Union, have_same_entries }
 import ./span { Span, narrow }
 import ./walks { count_in, has_reached, is_done, is_next, keys_are_counted }
@@ -120,7 +120,7 @@ pub fn Lines.cell_count(self) -> Size {
     invariant has_reached(_rest, @by_key.entries(), done)
     invariant count == @by_key.entries()[..done].sum(each => each.value.size)
 
-    count = added(count, line.value.size)
+    count = sum_of_counts(count, line.value.size)
   }
 
   count
@@ -370,7 +370,7 @@ pub spec fn Lines.start(self, count: Int) -> Int {
 }
 
 // Whether `cells` has the cells of the first `count` lines, line by line.
-pub spec fn Lines.is_listed(self, count: Int, cells: [read Entry<B, V>]) -> Bool {
+pub spec fn Lines.is_flattened(self, count: Int, cells: [read Entry<B, V>]) -> Bool {
   0 <= count <= @by_key.entries().size and cells.size == @start(count) and every rank in 0..count {
     line = @by_key.entries()[rank].value.entries()
     @start(rank) + line.size <= cells.size
@@ -380,12 +380,12 @@ pub spec fn Lines.is_listed(self, count: Int, cells: [read Entry<B, V>]) -> Bool
 
 // Lends every cell's inner key and value, line by line. `size` is the number of them.
 pub fn Lines.entries(self, size: Size) -> List<read Entry<B, V>> {
-  claim @is_listed(@by_key.size, result)
+  claim @is_flattened(@by_key.size, result)
 
   var entries = List<read Entry<B, V>>()
   entries.reserve(size)
   for done, line in @by_key.iter() {
-    invariant has_reached(_rest, @by_key.entries(), done), @is_listed(done, entries)
+    invariant has_reached(_rest, @by_key.entries(), done), @is_flattened(done, entries)
 
     prove is_next(@by_key.entries(), done, line)
     spec before = entries
@@ -440,7 +440,7 @@ pub proof fn Lines.listing_has_cell(
   spec lines = @by_key.entries()
   spec found = last_cell(outer, inner, a, b)
 
-  require @is_listed(lines.size, cells), @is_ranked(lines.size, outer.ranks)
+  require @is_flattened(lines.size, cells), @is_ranked(lines.size, outer.ranks)
   require identical(outer.keys, lines.map(line => line.key))
   require every at, cell in cells { inner.has(at, cell.key) }
 

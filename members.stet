@@ -1,7 +1,7 @@
 // Makes the lines of one batch, by sorting its cells by line and then by rank.
 import sorted { SortedMap }
 import ./lists { joined }
-import ./numbering { added, ascend, rank_of }
+import ./numbering { ascend, rank_of, sum_of_counts }
 
 // A cell, with its line's position in its batch and its key's rank in that line.
 pub data Member<V> { line: u32, rank: u32, value: read V }
@@ -216,7 +216,7 @@ fn empty_bounds<V>(pieces: [[Member<V>]], line_count: Size) -> (List<Int>, Int) 
 
     size = bounds[done + 1]
     bounds[done + 1] = total
-    total = added(total, size)
+    total = sum_of_counts(total, size)
   }
 
   (bounds, total)

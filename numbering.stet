@@ -14,7 +14,7 @@ pub inline fn as_rank(position: Int) -> u32 {
 }
 
 // Adds two numbers of cells.
-pub inline fn added(a: Int, b: Int) -> Size {
+pub inline fn sum_of_counts(a: Int, b: Int) -> Size {
   Size.of(i128(a) + b) else panic("cells that are in memory can be counted")
 }
 

@@ -68,7 +68,7 @@ internal fn earlier_records<R: Key + Ordered, C: Key + Ordered>(
   prove every at in 0..count {
     every earlier in 0..at {
       if are_alike(rows.ranks, columns.ranks, earlier, at) {
-        is_listed(parts[part_of(tag_of(rows.ranks, columns.ranks, at), part_count)], at)
+        has_repeat_at(parts[part_of(tag_of(rows.ranks, columns.ranks, at), part_count)], at)
       }
     }
   }
@@ -76,7 +76,7 @@ internal fn earlier_records<R: Key + Ordered, C: Key + Ordered>(
   links
 }
 
-spec fn is_listed(repeats: [Repeat], at: Int) -> Bool {
+spec fn has_repeat_at(repeats: [Repeat], at: Int) -> Bool {
   any repeat in repeats { repeat.at == at }
 }
 
@@ -103,7 +103,7 @@ fn repeats_in(
   claim every at in 0..rows.size {
     every earlier in 0..at {
       is_own = part_of(tag_of(rows, columns, at), part_count) == part
-      if is_own and are_alike(rows, columns, earlier, at) { is_listed(result, at) }
+      if is_own and are_alike(rows, columns, earlier, at) { has_repeat_at(result, at) }
     }
   }
 
@@ -121,7 +121,9 @@ fn repeats_in(
     invariant every i in 0..done { firsts.at(tag_of(rows, columns, positions[i])) is not none }
     invariant every j in 0..done {
       every i in 0..j {
-        if are_alike(rows, columns, positions[i], positions[j]) { is_listed(repeats, positions[j]) }
+        if are_alike(rows, columns, positions[i], positions[j]) {
+          has_repeat_at(repeats, positions[j])
+        }
       }
     }
 

@@ -173,17 +173,18 @@ pub fn Table.gather<R, C, V, E>(
 // Fewer cells than this are quicker to put in one at a time.
 const min_numbered_cells = 32
 
-fn Table.of_draft(take by_row: Draft<R, C, V>) -> Table<R, C, V> {
-  proved require by_row.is_whole()
-  claim every r: R, c: C { identical(result.at(r, c), by_row.at(r, c)) }
+// The draft's outer keys become the rows, so a caller that drafts columns has to transpose it.
+fn Table.of_draft(take draft: Draft<R, C, V>) -> Table<R, C, V> {
+  proved require draft.is_whole()
+  claim every r: R, c: C { identical(result.at(r, c), draft.at(r, c)) }
 
-  if by_row.values.size >= min_numbered_cells { return Table.of_rows(by_row.numbered()) }
+  if draft.values.size >= min_numbered_cells { return Table.of_numbered(draft.numbered()) }
 
-  spec draft = by_row
-  Draft { outer, inner, values } = take by_row
+  spec whole = draft
+  Draft { outer, inner, values } = take draft
   var table = Table<R, C, V>.new()
   for at, value in take values {
-    invariant every r: R, c: C { identical(table.at(r, c), draft.among_first(at, r, c)) }
+    invariant every r: R, c: C { identical(table.at(r, c), whole.among_first(at, r, c)) }
 
     _ = table.put(outer.keys[outer.ranks[at]], inner[at], value)
   }
@@ -191,7 +192,8 @@ fn Table.of_draft(take by_row: Draft<R, C, V>) -> Table<R, C, V> {
   table
 }
 
-fn Table.of_rows(take cells: Numbered<R, C, V>) -> Table<R, C, V> {
+// As in `of_draft`, the outer keys become the rows.
+fn Table.of_numbered(take cells: Numbered<R, C, V>) -> Table<R, C, V> {
   proved require cells.is_valid()
   claim every r: R, c: C { identical(result.at(r, c), cells.at(r, c)) }
 
@@ -556,13 +558,14 @@ pub fn Table.cells(self) -> List<Cell<R, C, V>> {
     }
 
     prove is_next(rows, done, row)
-    add_row(edit cells, row.key, row.value)
+    push_cells(edit cells, row.key, row.value)
   }
 
   cells
 }
 
-inline fn add_row<R: Key + Ordered + Copy + Owned, C: Key + Ordered + Copy + Owned, V: Copy + Owned>(
+// Appends one row's cells to those of the rows before it.
+inline fn push_cells<R: Key + Ordered + Copy + Owned, C: Key + Ordered + Copy + Owned, V: Copy + Owned>(
   edit cells: List<Cell<R, C, V>>,
   row: R,
   values: SortedMap<C, V>,
@@ -659,7 +662,7 @@ pub fn Table.regroup_rows<R, C, V, K: Key + Ordered + Copy + Owned, E>(
     }
   }
 
-  Table.of_rows(regrouped(@by_row, @size, key_of, combine))
+  Table.of_numbered(regrouped(@by_row, @size, key_of, combine))
 }
 
 // Does for columns what `regroup_rows` does for rows.
@@ -684,7 +687,7 @@ pub fn Table.regroup_columns<R, C, V, K: Key + Ordered + Copy + Owned, E>(
     }
   }
 
-  Table.of_rows(regrouped(@by_column, @size, key_of, combine)).transposed()
+  Table.of_numbered(regrouped(@by_column, @size, key_of, combine)).transposed()
 }
 
 // Returns a new table with `f(row, column, value)` in place of each value. Use it to regroup into
