@@ -1,55 +1,14 @@
 // Combines the records that have the same keys, in list order and on one thread.
-import ./feeding { can_feed, fed }
+import ./adding { after_adding, can_gather }
 import ./numbering { Numbered, Numbering }
 import ./repeats { earlier_records, is_link }
-
-// What the cell at (row, column) holds once the first `count` records have been added, if it held
-// `stored` before. Each is fed in once if it has those keys, and otherwise not at all.
-pub spec fn after_adding<R: Key, C: Key, V: Copy + Owned, E>(
-  stored: V?,
-  records: [(R, C, V)],
-  count: Int,
-  row: R,
-  column: C,
-  combine: fn(take V, V) -> V fails E,
-) -> V? {
-  decreases count
-  claim if stored is not none { result is not none }
-  claim if count <= records.size {
-    every at in 0..count {
-      if records[at].0 == row and records[at].1 == column { result is not none }
-    }
-  }
-
-  claim identical(result, stored)
-    or any at in 0..min(count, records.size) { records[at].0 == row and records[at].1 == column }
-
-  if not (0 < count <= records.size) { return stored }
-  so_far = after_adding(stored, records, count - 1, row, column, combine)
-  record = records[count - 1]
-  if record.0 == row and record.1 == column { fed(so_far, some(record.2), combine) } else { so_far }
-}
-
-// Whether each of the first `count` records can be fed into its cell. `after_adding` leaves out any
-// that can't.
-pub spec fn can_accumulate<R: Key, C: Key, V: Copy + Owned, E>(
-  records: [(R, C, V)],
-  count: Int,
-  combine: fn(take V, V) -> V fails E,
-) -> Bool {
-  opaque
-  every at in 0..min(count, records.size) {
-    so_far = after_adding(none, records, at, records[at].0, records[at].1, combine)
-    can_feed(so_far, some(records[at].2), combine)
-  }
-}
 
 // Returns one cell for each pair of keys that `records` has.
 pub fn gathered<R: Key + Ordered + Copy + Owned, C: Key + Ordered + Copy + Owned, V: Copy + Owned, E>(
   records: [(R, C, V)],
   combine: fn(take V, V) -> V fails E,
 ) -> Numbered<R, C, V> fails E {
-  claim succeeds == can_accumulate(records, records.size, combine)
+  claim succeeds == can_gather(records, records.size, combine)
   claim if succeeds {
     result.is_valid() and every r: R, c: C {
       identical(result.at(r, c), after_adding(none, records, records.size, r, c, combine))
@@ -96,7 +55,7 @@ pub fn gathered<R: Key + Ordered + Copy + Owned, C: Key + Ordered + Copy + Owned
         )
     }
 
-    invariant can_accumulate(records, done, combine)
+    invariant can_gather(records, done, combine)
 
     if links[done] < 0 {
       prove after_adding(none, records, done, record.0, record.1, combine) is none

@@ -1,6 +1,6 @@
 // The rules of SPEC.md that span several calls, stated through the calls that a user makes. This
 // file is only here for its proofs.
-import ./gathering { after_adding }
+import ./adding { after_adding }
 import ./rowcol { RepeatedKey, Report, Selection, Table, last_listed }
 
 type Marks = Table<Text, Int, Int>

@@ -4,11 +4,12 @@ pub module
 
 import parallel
 import sorted { SortedMap }
+import ./adding { after_adding, can_add_to, can_gather }
 import ./arranging { arranged }
 import ./counting { every_cell_is_counted, outside_count }
 import ./draft { Draft }
 import ./feeding { can_feed, fed }
-import ./gathering { after_adding, can_accumulate, gathered }
+import ./gathering { gathered }
 import ./groups { regrouped }
 import ./index { Index, is_worth_indexing }
 import ./lines { Lines }
@@ -152,7 +153,7 @@ pub fn Table.gather<R, C, V, E>(
   records: [(R, C, V)],
   combine: fn(take V, V) -> V fails E,
 ) -> Table<R, C, V> fails E {
-  claim succeeds == can_accumulate(records, records.size, combine)
+  claim succeeds == can_gather(records, records.size, combine)
   claim if succeeds {
     every r: R, c: C {
       identical(result.at(r, c), after_adding(none, records, records.size, r, c, combine))
@@ -941,15 +942,7 @@ pub spec fn Table.can_add<R, C, V, E>(
   count: Int,
   combine: fn(take V, V) -> V fails E,
 ) -> Bool {
-  opaque
-  every at in 0..min(count, records.size) {
-    (row, column, value) = records[at]
-    can_feed(
-      after_adding(@at(row, column), records, at, row, column, combine),
-      some(value),
-      combine,
-    )
-  }
+  can_add_to<R, C, V, E>((row, column) => @at(row, column), records, count, combine)
 }
 
 // Whether `values` has just the cells of `row`, and is none exactly when there aren't any.
