@@ -6,9 +6,9 @@
 import parallel
 import sorted { SortedMap }
 import ./lines { cell_in }
-import ./lists { joined }
+import ./lists { ascend, joined }
 import ./members { Member, last_at, later_members_win, lines_of }
-import ./numbering { Numbering, Ranked, ascend, last_cell, min_parallel_cells, rank_of, value_at }
+import ./numbering { Numbering, Ranked, last_cell, min_parallel_cells, rank_of, value_at }
 
 const cells_per_batch = min_parallel_cells / 2
 const max_batches = 128

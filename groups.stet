@@ -2,8 +2,8 @@
 import sorted { Entry, SortedMap }
 import ./feeding { can_feed, fed }
 import ./lines { Lines }
-import ./lists { last_index }
-import ./numbering { Numbered, Numbering, as_rank, ascend, in_order, is_rank, rank_of, renumber }
+import ./lists { ascend, last_index }
+import ./numbering { Numbered, Numbering, as_rank, in_order, is_rank, rank_of, renumber }
 import ./regrouping { after_regrouping, can_regroup }
 import ./walks { has_reached, is_done, is_next }
 

@@ -2,7 +2,8 @@
 // ten or so trips to memory, one after another, and finding it here takes two or three.
 import sorted { SortedMap }
 import ./buckets { Buckets, Tag, prefetch_distance }
-import ./numbering { Numbering, Ranked, ascend, last_cell, rank_of, value_at }
+import ./lists { ascend }
+import ./numbering { Numbering, Ranked, last_cell, rank_of, value_at }
 import ./walks { has_reached, is_done }
 
 // A smaller table stays in the processor's cache, and is quick without an index.

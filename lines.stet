@@ -2,8 +2,8 @@
 // here serves both.
 import sorted { Entry, SortedMap, index_of }
 import ./crossing { put_back, remove_from_each, take_out, total_of, unless_empty }
-import ./lists { joined, list_is_in_joined }
-import ./numbering { Numbering, as_rank, ascend, last_cell, rank_of, sum_of_counts }
+import ./lists { ascend, joined, list_is_in_joined }
+import ./numbering { Numbering, as_rank, last_cell, rank_of, sum_of_counts }
 import ./pairing { Union, have_same_entries }
 import ./span { Span, narrow }
 import ./walks { count_in, has_reached, is_done, is_next, keys_are_counted }

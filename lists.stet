@@ -1,5 +1,12 @@
 // The terms in which proofs describe plain lists. Nothing here is compiled.
 
+// Whether each key is above all those before it.
+pub spec fn ascend<K: Key + Ordered>(keys: [K]) -> Bool {
+  every j in 0..keys.size {
+    every i in 0..j { keys[i] < keys[j] }
+  }
+}
+
 // The last index in `first..end` that passes a test, or -1.
 pub spec fn last_index(first: Int, end: Int, passes: fn(Int) -> Bool) -> Int {
   opaque

@@ -1,7 +1,7 @@
 // Makes the lines of one batch, by sorting its cells by line and then by rank.
 import sorted { SortedMap }
-import ./lists { joined }
-import ./numbering { ascend, rank_of, sum_of_counts }
+import ./lists { ascend, joined }
+import ./numbering { rank_of, sum_of_counts }
 
 // A cell, with its line's position in its batch and its key's rank in that line.
 pub data Member<V> { line: u32, rank: u32, value: read V }

@@ -1,6 +1,6 @@
 // Gives each cell's key a number, so that cells can be put in order without comparing their keys.
 import parallel
-import ./lists { last_index }
+import ./lists { ascend, last_index }
 
 // The keys that a list of cells has along one axis.
 pub data Numbering<K> {
@@ -16,12 +16,6 @@ pub inline fn as_rank(position: Int) -> u32 {
 // Adds two numbers of cells.
 pub inline fn sum_of_counts(a: Int, b: Int) -> Size {
   Size.of(i128(a) + b) else panic("cells that are in memory can be counted")
-}
-
-pub spec fn ascend<K: Key + Ordered>(keys: [K]) -> Bool {
-  every j in 0..keys.size {
-    every i in 0..j { keys[i] < keys[j] }
-  }
 }
 
 // Whether `rank` is where `key` is in `keys`.

@@ -3,7 +3,8 @@
 import parallel
 import ./buckets { Buckets, Tag, prefetch_distance, scaled }
 import ./index { max_keys, tag_at }
-import ./numbering { Numbering, as_rank, ascend, min_parallel_cells }
+import ./lists { ascend }
+import ./numbering { Numbering, as_rank, min_parallel_cells }
 
 // Each part reads all the ranks to find its own, so more parts would mostly add work.
 const max_parts = 4

@@ -13,6 +13,7 @@ import ./gathering { gathered }
 import ./groups { regrouped }
 import ./index { Index, is_worth_indexing }
 import ./lines { Lines }
+import ./lists { ascend }
 import ./numbering { Numbered, Numbering, last_cell, value_at }
 import ./regrouping { after_regrouping, can_regroup }
 import ./selection { are_distinct }
@@ -1041,9 +1042,7 @@ proof fn Table.columns_cover(self, at: Int, keys: [C]) {
 
   row = @by_row.by_key.entries()[at]
   @by_column.by_key.is_ascending_when_valid()
-  prove every j in 0..keys.size {
-    every i in 0..j { keys[i] < keys[j] }
-  }
+  prove ascend(keys)
 
   // The two axes agree, so each of the row's cells is in a column too.
   prove every cell in row.value.entries() { @by_column.at(cell.key, row.key) is not none }

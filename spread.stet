@@ -1,14 +1,11 @@
 // Lays out one sparse row as a dense one.
 import sorted { SortedMap }
+import ./lists { ascend }
 import ./walks { has_reached, is_done }
 
 // Whether `keys` ascend, and include all of the line's.
 pub spec fn is_covered<K: Key + Ordered, V>(line: SortedMap<K, V>, keys: [K]) -> Bool {
-  line.is_valid()
-    and (every j in 0..keys.size {
-      every i in 0..j { keys[i] < keys[j] }
-    })
-    and every cell in line.entries() { keys.has(cell.key) }
+  line.is_valid() and ascend(keys) and every cell in line.entries() { keys.has(cell.key) }
 }
 
 // Returns an item for each of `keys`. It searches once for each cell, and not for each blank, since
