@@ -1,5 +1,6 @@
 // Combines the records that have the same keys, in list order and on one thread.
 import ./adding { after_adding, can_gather }
+import ./feeding { combine_into }
 import ./numbering { Numbered, Numbering }
 import ./repeats { earlier_records, is_link }
 
@@ -66,10 +67,7 @@ pub fn gathered<R: Key + Ordered + Copy + Owned, C: Key + Ordered + Copy + Owned
     } else {
       at = links[links[done]]
       links[done] = at
-
-      // The result so far is moved out, since copying one that grows would take quadratic time.
-      so_far = replace(edit values[at], record.2)
-      values[at] = combine(so_far, record.2)
+      combine_into(edit values[at], record.2, combine)
     }
   }
 

@@ -1,6 +1,6 @@
 // Regroups lines under new keys, and combines the cells that meet.
 import sorted { Entry, SortedMap }
-import ./feeding { can_feed, fed }
+import ./feeding { can_feed, combine_into, fed }
 import ./lines { Lines }
 import ./lists { ascend, last_index }
 import ./numbering { Numbered, Numbering, as_rank, in_order, is_rank, rank_of, renumber }
@@ -121,9 +121,7 @@ inline fn Places.feed<V: Copy + Owned, E>(
   }
 
   if edit values.get(@find(rank)) is some(stored) {
-    // The result so far is moved out, since copying one that grows would take quadratic time.
-    so_far = replace(edit stored, value)
-    stored = combine(so_far, value)
+    combine_into(edit stored, value, combine)
   } else {
     values.push(value)
   }

@@ -8,7 +8,7 @@ import ./adding { after_adding, can_add_to, can_gather }
 import ./arranging { arranged }
 import ./counting { every_cell_is_counted, outside_count }
 import ./draft { Draft }
-import ./feeding { can_feed, fed }
+import ./feeding { can_feed, combine_into, fed }
 import ./gathering { gathered }
 import ./groups { regrouped }
 import ./index { Index, is_worth_indexing }
@@ -445,9 +445,7 @@ fn Table.changes_from<R, C, V, E>(
 
     keys: (R, C) = (row, column)
     if edit changes.get(keys) is some(cell) {
-      // The result so far is moved out, since copying one that grows would take quadratic time.
-      so_far = replace(edit cell, value)
-      cell = combine(so_far, value)
+      combine_into(edit cell, value, combine)
     } else if @get(row, column) is some(stored) {
       changes.put(keys, combine(stored, value))
     } else {

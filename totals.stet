@@ -48,7 +48,8 @@ spec fn place_at<V>(row: [V?], at: Int) -> V? {
   if 0 <= at < row.size { row[at] } else { none }
 }
 
-// The total so far is moved out, since copying one that grows would take quadratic time.
+// This moves the total out as `combine_into` does, but it can leave a none in its place. That call
+// would copy each value to leave there.
 inline fn feed<V: Copy + Owned, E>(edit total: V?, place: V?, combine: fn(take V, V) -> V fails E)
     fails E {
   claim succeeds == can_feed(old total, place, combine)
