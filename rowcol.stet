@@ -1,11 +1,12 @@
 // A sparse table, whose cells are addressed by a row key and a column key.
+//
+// This file has all of its calls, by topic. Their private helpers are in table/, with the
+// definitions that their claims use. The most common is `at`, which is a cell's value or none.
 
 pub module
 
-import parallel
 import sorted { SortedMap }
 import ./adding { after_adding, can_add_to, can_gather }
-import ./arranging { arranged }
 import ./counting { every_cell_is_counted, outside_count }
 import ./draft { Draft }
 import ./feeding { can_feed, combine_into, fed }
@@ -13,14 +14,14 @@ import ./gathering { gathered }
 import ./groups { regrouped }
 import ./index { Index, is_worth_indexing }
 import ./lines { Lines }
-import ./lists { ascend }
 import ./numbering { Numbered, Numbering, last_cell, value_at }
 import ./regrouping { after_regrouping, can_regroup }
 import ./selection { are_distinct }
 import ./span
-import ./spread { is_covered, spread }
 import ./totals { can_fold, column_at, column_totals, folded, line_total }
 import ./walks { has_reached, is_done, is_next }
+
+part table/building, table/changes, table/grids, table/listing, table/reports, table/storage
 
 // A table with row keys R, column keys C and values V.
 //
@@ -35,79 +36,7 @@ pub type Table<R: Key + Ordered + Copy + Owned, C: Key + Ordered + Copy + Owned,
 }
   claim @is_valid()
 
-// Two tables are equal if they have the same cells, however they came by them.
-Table<R, C, V: Equal> is Equal {
-  fn equals(self, other: Self) -> Bool {
-    claim result == every r: R, c: C { @at(r, c) == other.at(r, c) }
-
-    if @size != other.size {
-      proof if every r: R, c: C { @at(r, c) == other.at(r, c) } {
-        @by_row.totals_agree(other.by_column)
-      }
-
-      return false
-    }
-
-    @by_row.has_same_cells(other.by_row)
-  }
-}
-
-// A value, and the keys that it's stored under.
-pub data Cell<R, C, V> { row: R, column: C, value: V }
-
-// A dense copy of a table. `values[i][j]` is for `row_keys[i]` and `column_keys[j]`, and both lists
-// of keys are in ascending order.
-pub data Grid<R, C, T> { row_keys: List<R>, column_keys: List<C>, values: List<List<T>> }
-
-// Whether it has a line for each row key, with a place for each column key. Any grid that a table
-// returns does. A function that's passed one can `require` this, to have its indexing proved.
-pub fn Grid.is_aligned(self) -> Bool {
-  @values.size == @row_keys.size and @values.all(line => line.size == @column_keys.size)
-}
-
-// Some of a table's cells, laid out with their totals. `values[i][j]` is for `row_keys[i]` and
-// `column_keys[j]`. None stands for a gap, or for a total that has no cells to cover.
-pub data Report<R, C, V> {
-  row_keys: List<R>,
-  column_keys: List<C>,
-  values: List<List<V?>>,
-  row_totals: List<V?>,     // Each row's cells, combined from left to right.
-  column_totals: List<V?>,  // Each column's cells, combined from top to bottom.
-  grand_total: V?,          // The row totals, combined from top to bottom.
-  not_shown: Size,          // The number of the table's cells that aren't in `values`.
-}
-
-// Like a grid's `is_aligned`, but it also has to have a total for each key.
-pub fn Report.is_aligned(self) -> Bool {
-  @values.size == @row_keys.size
-    and @values.all(line => line.size == @column_keys.size)
-    and @row_totals.size == @row_keys.size
-    and @column_totals.size == @column_keys.size
-}
-
-// The keys that a report shows along one axis. That's `:listed(keys)`, in their own order, or
-// `:all` of the table's, in ascending order.
-pub type Selection<K> = selection.Selection<K>
-
-// Why a report was refused: this key was listed twice.
-pub type RepeatedKey<R, C> = row(R) | column(C)
-
-// This is a Text, since a LogLine would quote a key such as "green tea" in a message too.
-RepeatedKey<R: Shown, C: Shown> is Shown {
-  fn text(self) -> Text {
-    match self {
-      :row(key) => "the row {key} is listed twice"
-      :column(key) => "the column {key} is listed twice"
-    }
-  }
-}
-
-// A range of keys. `Span.all()` has every key, and `Span.between(a, b)` includes both of its ends.
-// For any other, give its bounds, as in `Span { low: :including(a), high: :excluding(b) }`.
-pub type Span<K: Key + Ordered> = span.Span<K>
-
-// One end of a Span, which is `:including(key)`, `:excluding(key)` or, by default, `:unbounded`.
-pub type Bound<K> = span.Bound<K>
+// ## Making a table
 
 // Returns a table with no cells.
 pub fn Table.new() -> Table<R, C, V> {
@@ -146,151 +75,7 @@ pub fn Table.of(cells: [(R, C, V)]) -> Table<R, C, V> {
   Table.indexed(rows, columns, cells, cell => cell.2)
 }
 
-// Returns a table of (row, column, value) records. Those with the same keys are combined in list
-// order, as `combine(combine(a, b), c)`, and one that meets no other is kept as it is.
-//
-//     sales = Table<Text, Text, Int>.gather(records, (a, b) => a + b)
-pub fn Table.gather<R, C, V, E>(
-  records: [(R, C, V)],
-  combine: fn(take V, V) -> V fails E,
-) -> Table<R, C, V> fails E {
-  claim succeeds == can_gather(records, records.size, combine)
-  claim if succeeds {
-    every r: R, c: C {
-      identical(result.at(r, c), after_adding(none, records, records.size, r, c, combine))
-    }
-  }
-
-  // No record is left without a cell, and no cell is invented.
-  claim if succeeds {
-    every r: R, c: C {
-      (result.at(r, c) is not none) == records.any(record => record.0 == r and record.1 == c)
-    }
-  }
-
-  Numbered { outer, inner, values } = gathered(records, combine)
-  Table.indexed(outer, inner, values, value => value)
-}
-
-// Fewer cells than this are quicker to put in one at a time.
-const min_numbered_cells = 32
-
-// The draft's outer keys become the rows, so a caller that drafts columns has to transpose it.
-fn Table.of_draft(take draft: Draft<R, C, V>) -> Table<R, C, V> {
-  proved require draft.is_whole()
-  claim every r: R, c: C { identical(result.at(r, c), draft.at(r, c)) }
-
-  if draft.values.size >= min_numbered_cells { return Table.of_numbered(draft.numbered()) }
-
-  spec whole = draft
-  Draft { outer, inner, values } = take draft
-  var table = Table<R, C, V>.new()
-  for at, value in take values {
-    invariant every r: R, c: C { identical(table.at(r, c), whole.among_first(at, r, c)) }
-
-    _ = table.put(outer.keys[outer.ranks[at]], inner[at], value)
-  }
-
-  table
-}
-
-// As in `of_draft`, the outer keys become the rows.
-fn Table.of_numbered(take cells: Numbered<R, C, V>) -> Table<R, C, V> {
-  proved require cells.is_valid()
-  claim every r: R, c: C { identical(result.at(r, c), cells.at(r, c)) }
-
-  Numbered { outer, inner, values } = take cells
-  Table.arranged(outer, inner, values, value => value)
-}
-
-// Like `arranged`, but a large table gets an index too.
-fn Table.indexed<R, C, V, T>(
-  take rows: Numbering<R>,
-  take columns: Numbering<C>,
-  cells: [T],
-  value_of: pure fn(T) -> read V,
-) -> Table<R, C, V> {
-  proved require rows.is_valid(cells.size), columns.is_valid(cells.size)
-  claim every r: R, c: C {
-    identical(result.at(r, c), value_at<T, V>(cells, value_of, last_cell(rows, columns, r, c)))
-  }
-
-  if not is_worth_indexing(cells.size) { return Table.arranged(rows, columns, cells, value_of) }
-
-  var (index, table) = parallel.both_complete(
-    () => Index<R, C, V>.of(rows, columns, cells, value_of),
-    () => Table<R, C, V>.arranged(rows, columns, cells, value_of),
-  )
-
-  // The index has too much room if most of the cells were repeats.
-  table.index = index
-  table.trim_index()
-  table
-}
-
-fn Table.arranged<R, C, V, T>(
-  take rows: Numbering<R>,
-  take columns: Numbering<C>,
-  cells: [T],
-  value_of: pure fn(T) -> read V,
-) -> Table<R, C, V> {
-  proved require rows.is_valid(cells.size), columns.is_valid(cells.size)
-  claim result.index is none
-  claim every r: R, c: C {
-    identical(result.at(r, c), value_at<T, V>(cells, value_of, last_cell(rows, columns, r, c)))
-  }
-
-  row_lines = arranged<R, C, V, T>(rows, columns, cells, value_of)
-  column_lines = arranged<C, R, V, T>(columns, rows, cells, value_of)
-  by_row = Lines.of(rows.keys, row_lines)
-  by_column = Lines.of(columns.keys, column_lines)
-  prove every r: R, c: C {
-    identical(
-      by_row.at(r, c),
-      value_at<T, V>(cells, value_of, last_cell(old rows, old columns, r, c)),
-    )
-  }
-
-  prove every r: R, c: C {
-    identical(
-      by_column.at(c, r),
-      value_at<T, V>(cells, value_of, last_cell(old columns, old rows, c, r)),
-    )
-  }
-
-  prove every r: R, c: C {
-    last_cell(old rows, old columns, r, c) == last_cell(old columns, old rows, c, r)
-  }
-
-  proof by_row.totals_agree(by_column)
-  Table { size: by_row.cell_count(), by_row, by_column }
-}
-
-// Replaces the index if the table has shrunk far below it.
-fn Table.trim_index(edit self) {
-  if @index is some(index) and index.is_wasteful(@size) { @reindex() }
-}
-
-fn Table.reindex(edit self) {
-  @index = none
-  if not is_worth_indexing(@size) { return }
-  cells = @by_row.entries(@size)
-  columns = Numbering<C>.of(cells, cell => cell.key)
-  rows = @by_row.numbering()
-  index = Index<R, C, V>.of(rows, columns, cells, cell => cell.value)
-  prove every r: R, c: C { identical(index.at(r, c), @by_row.at(r, c)) } by {
-    @by_row.listing_has_cell(cells, rows, columns, r, c)
-  }
-
-  @index = index
-}
-
-pub fn Table.is_empty(self) -> Bool {
-  claim result == every r: R, c: C { @at(r, c) is none }
-
-  proof if @by_row.by_key.entries().first() is some(row) { @by_row.finds_line(row.key) }
-  @size == 0
-}
+// ## Reading cells
 
 // Returns a cell's value, or none if there's no such cell.
 pub fn Table.get(self, row: R, column: C) -> read V? {
@@ -305,6 +90,99 @@ pub fn Table.has(self, row: R, column: C) -> Bool {
 
   @get(row, column) is not none
 }
+
+pub fn Table.is_empty(self) -> Bool {
+  claim result == every r: R, c: C { @at(r, c) is none }
+
+  proof if @by_row.by_key.entries().first() is some(row) { @by_row.finds_line(row.key) }
+  @size == 0
+}
+
+// A value, and the keys that it's stored under.
+pub data Cell<R, C, V> { row: R, column: C, value: V }
+
+// Returns copies of all the cells, ordered by row and then by column.
+pub fn Table.cells(self) -> List<Cell<R, C, V>> {
+  claim result.size == @size and are_in_order(result)
+  claim every cell in result { identical(@at(cell.row, cell.column), some(cell.value)) }
+  claim every r: R, c: C { @at(r, c) is none or is_listed(result, r, c) }
+
+  spec rows = @by_row.by_key.entries()
+  var cells = List<Cell<R, C, V>>()
+  for done, row in @by_row.by_key.iter() {
+    invariant has_reached(_rest, rows, done), are_in_order(cells)
+    invariant cells.size == rows[..done].sum(each => each.value.size)
+    invariant if done < rows.size {
+      every cell in cells { cell.row < rows[done].key }
+    }
+
+    invariant every cell in cells { identical(@at(cell.row, cell.column), some(cell.value)) }
+    invariant every r: R, c: C {
+      if is_done(rows, done, r) and @at(r, c) is not none { is_listed(cells, r, c) }
+    }
+
+    prove is_next(rows, done, row)
+    push_cells(edit cells, row.key, row.value)
+  }
+
+  cells
+}
+
+// Two tables are equal if they have the same cells, however they came by them.
+Table<R, C, V: Equal> is Equal {
+  fn equals(self, other: Self) -> Bool {
+    claim result == every r: R, c: C { @at(r, c) == other.at(r, c) }
+
+    if @size != other.size {
+      proof if every r: R, c: C { @at(r, c) == other.at(r, c) } {
+        @by_row.totals_agree(other.by_column)
+      }
+
+      return false
+    }
+
+    @by_row.has_same_cells(other.by_row)
+  }
+}
+
+// ## Reading rows and columns
+
+// Returns a row's values by column, without copying them, or none if the row has no cells.
+pub fn Table.row(self, row: R) -> read SortedMap<C, V>? {
+  from self
+  claim @is_row(row, result) by { @by_row.finds_line(row) }
+
+  @by_row.by_key.get(row)
+}
+
+// Returns a column's values by row, without copying them, or none if the column has no cells.
+pub fn Table.column(self, column: C) -> read SortedMap<R, V>? {
+  from self
+  claim @is_column(column, result) by { @by_column.finds_line(column) }
+
+  @by_column.by_key.get(column)
+}
+
+// Returns all the rows by their keys, without copying them.
+//
+//     for (student, marks) in table.rows().pairs() { … }
+//     students = table.rows().keys()
+pub fn Table.rows(self) -> read SortedMap<R, SortedMap<C, V>> {
+  claim result.is_valid()
+  claim every r: R { @is_row(r, result.value_of(r)) } by { @by_row.finds_line(r) }
+
+  @by_row.by_key
+}
+
+// Returns all the columns by their keys, without copying them.
+pub fn Table.columns(self) -> read SortedMap<C, SortedMap<R, V>> {
+  claim result.is_valid()
+  claim every c: C { @is_column(c, result.value_of(c)) } by { @by_column.finds_line(c) }
+
+  @by_column.by_key
+}
+
+// ## Storing and removing
 
 // Stores a value. Returns the one that it replaces, or none if the cell is new.
 pub fn Table.put(edit self, row: R, column: C, take value: V) -> V? {
@@ -329,6 +207,80 @@ pub fn Table.put(edit self, row: R, column: C, take value: V) -> V? {
   }
 
   replaced
+}
+
+// Removes a cell and returns its value, or returns none if there's no such cell.
+pub fn Table.remove(edit self, row: R, column: C) -> V? {
+  claim identical(result, (old self).at(row, column))
+  claim @size == old @size - (if result is none { 0 } else { 1 })
+  claim every r: R, c: C {
+    identical(@at(r, c), if r == row and c == column { none } else { (old self).at(r, c) })
+  }
+
+  if @index is some(index) { index.prefetch(row, column) }
+  removed = try @by_row.remove_from_both(edit @by_column, row, column)
+  @size -= 1
+  if edit @index is some(index) { index.remove(row, column) }
+  @trim_index()
+  removed
+}
+
+// Removes a row and returns its values by column, or returns none if the row has no cells.
+pub fn Table.remove_row(edit self, row: R) -> SortedMap<C, V>? {
+  claim (old self).is_row(row, result) by { (old @by_row).finds_line(row) }
+  claim every r: R, c: C {
+    identical(@at(r, c), if r == row { none } else { (old self).at(r, c) })
+  }
+
+  removed = try @by_row.remove_line(row)
+  @by_column.remove_crossing(row, removed)
+  @size -= removed.size
+  if edit @index is some(index) { index.remove_row(row, removed) }
+  @trim_index()
+  removed
+}
+
+// Removes a column and returns its values by row, or returns none if the column has no cells.
+pub fn Table.remove_column(edit self, column: C) -> SortedMap<R, V>? {
+  claim (old self).is_column(column, result) by { (old @by_column).finds_line(column) }
+  claim every r: R, c: C {
+    identical(@at(r, c), if c == column { none } else { (old self).at(r, c) })
+  }
+
+  removed = try @by_column.remove_line(column)
+  @by_row.remove_crossing(column, removed)
+  @size -= removed.size
+  if edit @index is some(index) { index.remove_column(column, removed) }
+  @trim_index()
+  removed
+}
+
+// ## Gathering and adding records
+
+// Returns a table of (row, column, value) records. Those with the same keys are combined in list
+// order, as `combine(combine(a, b), c)`, and one that meets no other is kept as it is.
+//
+//     sales = Table<Text, Text, Int>.gather(records, (a, b) => a + b)
+pub fn Table.gather<R, C, V, E>(
+  records: [(R, C, V)],
+  combine: fn(take V, V) -> V fails E,
+) -> Table<R, C, V> fails E {
+  claim succeeds == can_gather(records, records.size, combine)
+  claim if succeeds {
+    every r: R, c: C {
+      identical(result.at(r, c), after_adding(none, records, records.size, r, c, combine))
+    }
+  }
+
+  // No record is left without a cell, and no cell is invented.
+  claim if succeeds {
+    every r: R, c: C {
+      (result.at(r, c) is not none) == records.any(record => record.0 == r and record.1 == c)
+    }
+  }
+
+  Numbered { outer, inner, values } = gathered(records, combine)
+  Table.indexed(outer, inner, values, value => value)
 }
 
 // Adds one record. Its cell becomes `combine(stored, value)`, or just `value` if the cell is new.
@@ -417,201 +369,14 @@ pub fn Table.add_all<R, C, V, E>(
   @size - size_before
 }
 
-// Returns what each cell that `records` names would hold once they had all been added.
-fn Table.changes_from<R, C, V, E>(
-  self,
-  records: [(R, C, V)],
-  combine: fn(take V, V) -> V fails E,
-) -> Map<(R, C), V> fails E {
-  claim succeeds == @can_add(records, records.size, combine)
-  claim if succeeds {
-    every r: R, c: C {
-      identical(
-        result.get((r, c)) else @at(r, c),
-        after_adding(@at(r, c), records, records.size, r, c, combine),
-      )
-    }
-  }
+// ## Rectangles and transposing
 
-  var changes = Map<(R, C), V>()
-  for done, (row, column, value) in records {
-    invariant @can_add(records, done, combine)
-    invariant every r: R, c: C {
-      identical(
-        changes.get((r, c)) else @at(r, c),
-        after_adding(@at(r, c), records, done, r, c, combine),
-      )
-    }
+// A range of keys. `Span.all()` has every key, and `Span.between(a, b)` includes both of its ends.
+// For any other, give its bounds, as in `Span { low: :including(a), high: :excluding(b) }`.
+pub type Span<K: Key + Ordered> = span.Span<K>
 
-    keys: (R, C) = (row, column)
-    if edit changes.get(keys) is some(cell) {
-      combine_into(edit cell, value, combine)
-    } else if @get(row, column) is some(stored) {
-      changes.put(keys, combine(stored, value))
-    } else {
-      changes.put(keys, value)
-    }
-  }
-
-  changes
-}
-
-// Removes a cell and returns its value, or returns none if there's no such cell.
-pub fn Table.remove(edit self, row: R, column: C) -> V? {
-  claim identical(result, (old self).at(row, column))
-  claim @size == old @size - (if result is none { 0 } else { 1 })
-  claim every r: R, c: C {
-    identical(@at(r, c), if r == row and c == column { none } else { (old self).at(r, c) })
-  }
-
-  if @index is some(index) { index.prefetch(row, column) }
-  removed = try @by_row.remove_from_both(edit @by_column, row, column)
-  @size -= 1
-  if edit @index is some(index) { index.remove(row, column) }
-  @trim_index()
-  removed
-}
-
-// Removes a row and returns its values by column, or returns none if the row has no cells.
-pub fn Table.remove_row(edit self, row: R) -> SortedMap<C, V>? {
-  claim (old self).is_row(row, result) by { (old @by_row).finds_line(row) }
-  claim every r: R, c: C {
-    identical(@at(r, c), if r == row { none } else { (old self).at(r, c) })
-  }
-
-  removed = try @by_row.remove_line(row)
-  @by_column.remove_crossing(row, removed)
-  @size -= removed.size
-  if edit @index is some(index) { index.remove_row(row, removed) }
-  @trim_index()
-  removed
-}
-
-// Removes a column and returns its values by row, or returns none if the column has no cells.
-pub fn Table.remove_column(edit self, column: C) -> SortedMap<R, V>? {
-  claim (old self).is_column(column, result) by { (old @by_column).finds_line(column) }
-  claim every r: R, c: C {
-    identical(@at(r, c), if c == column { none } else { (old self).at(r, c) })
-  }
-
-  removed = try @by_column.remove_line(column)
-  @by_row.remove_crossing(column, removed)
-  @size -= removed.size
-  if edit @index is some(index) { index.remove_column(column, removed) }
-  @trim_index()
-  removed
-}
-
-// Returns a row's values by column, without copying them, or none if the row has no cells.
-pub fn Table.row(self, row: R) -> read SortedMap<C, V>? {
-  from self
-  claim @is_row(row, result) by { @by_row.finds_line(row) }
-
-  @by_row.by_key.get(row)
-}
-
-// Returns a column's values by row, without copying them, or none if the column has no cells.
-pub fn Table.column(self, column: C) -> read SortedMap<R, V>? {
-  from self
-  claim @is_column(column, result) by { @by_column.finds_line(column) }
-
-  @by_column.by_key.get(column)
-}
-
-// Returns all the rows by their keys, without copying them.
-//
-//     for (student, marks) in table.rows().pairs() { … }
-//     students = table.rows().keys()
-pub fn Table.rows(self) -> read SortedMap<R, SortedMap<C, V>> {
-  claim result.is_valid()
-  claim every r: R { @is_row(r, result.value_of(r)) } by { @by_row.finds_line(r) }
-
-  @by_row.by_key
-}
-
-// Returns all the columns by their keys, without copying them.
-pub fn Table.columns(self) -> read SortedMap<C, SortedMap<R, V>> {
-  claim result.is_valid()
-  claim every c: C { @is_column(c, result.value_of(c)) } by { @by_column.finds_line(c) }
-
-  @by_column.by_key
-}
-
-// Returns copies of all the cells, ordered by row and then by column.
-pub fn Table.cells(self) -> List<Cell<R, C, V>> {
-  claim result.size == @size and are_in_order(result)
-  claim every cell in result { identical(@at(cell.row, cell.column), some(cell.value)) }
-  claim every r: R, c: C { @at(r, c) is none or is_listed(result, r, c) }
-
-  spec rows = @by_row.by_key.entries()
-  var cells = List<Cell<R, C, V>>()
-  for done, row in @by_row.by_key.iter() {
-    invariant has_reached(_rest, rows, done), are_in_order(cells)
-    invariant cells.size == rows[..done].sum(each => each.value.size)
-    invariant if done < rows.size {
-      every cell in cells { cell.row < rows[done].key }
-    }
-
-    invariant every cell in cells { identical(@at(cell.row, cell.column), some(cell.value)) }
-    invariant every r: R, c: C {
-      if is_done(rows, done, r) and @at(r, c) is not none { is_listed(cells, r, c) }
-    }
-
-    prove is_next(rows, done, row)
-    push_cells(edit cells, row.key, row.value)
-  }
-
-  cells
-}
-
-// Appends one row's cells to those of the rows before it.
-inline fn push_cells<R: Key + Ordered + Copy + Owned, C: Key + Ordered + Copy + Owned, V: Copy + Owned>(
-  edit cells: List<Cell<R, C, V>>,
-  row: R,
-  values: SortedMap<C, V>,
-) {
-  spec entries = values.entries()
-  spec start = old cells.size
-
-  proved require values.is_valid(), are_in_order(cells), every cell in cells { cell.row < row }
-  claim cells.size == start + values.size and are_in_order(cells)
-  claim every cell in cells { cell.row <= row }
-  claim every at, cell in cells {
-    if at < start {
-      identical(cell, (old cells)[at])
-    } else {
-      cell.row == row and identical(values.value_of(cell.column), some(cell.value))
-    }
-  }
-
-  claim every r: R, c: C {
-    if is_listed(old cells, r, c) or (r == row and values.value_of(c) is not none) {
-      is_listed(cells, r, c)
-    }
-  }
-
-  for done, entry in values.iter() {
-    invariant has_reached(_rest, entries, done), cells.size == start + done, are_in_order(cells)
-    invariant every at, cell in cells {
-      if at < start {
-        identical(cell, (old cells)[at])
-      } else {
-        cell.row == row
-          and cell.column == entries[at - start].key
-          and identical(cell.value, entries[at - start].value)
-      }
-    }
-
-    invariant every r: R, c: C {
-      if is_listed(old cells, r, c) or (r == row and is_done(entries, done, c)) {
-        is_listed(cells, r, c)
-      }
-    }
-
-    prove is_next(entries, done, entry)
-    cells.push(Cell { row, column: entry.key, value: entry.value })
-  }
-}
+// One end of a Span, which is `:including(key)`, `:excluding(key)` or, by default, `:unbounded`.
+pub type Bound<K> = span.Bound<K>
 
 // Returns a new table with the cells whose row is in `rows` and whose column is in `columns`.
 pub fn Table.within(self, rows: Span<R>, columns: Span<C>) -> Table<R, C, V> {
@@ -636,6 +401,8 @@ pub fn Table.transposed(take self) -> Table<C, R, V> {
   Table { by_row, by_column, index, size } = take self
   Table { by_row: by_column, by_column: by_row, index: (take index)?.transposed(), size }
 }
+
+// ## Regrouping, mapping and combining
 
 // Returns a new table in which each row's cells are under the key that `key_of` gives that row.
 //
@@ -767,6 +534,18 @@ pub fn Table.combine_all<R, C, V, W: Copy + Owned, U: Copy + Owned, E>(
   Table.of_draft(Draft.union(@by_row, other.by_row, @size + other.size, combine))
 }
 
+// ## Grids
+
+// A dense copy of a table. `values[i][j]` is for `row_keys[i]` and `column_keys[j]`, and both lists
+// of keys are in ascending order.
+pub data Grid<R, C, T> { row_keys: List<R>, column_keys: List<C>, values: List<List<T>> }
+
+// Whether it has a line for each row key, with a place for each column key. Any grid that a table
+// returns does. A function that's passed one can `require` this, to have its indexing proved.
+pub fn Grid.is_aligned(self) -> Bool {
+  @values.size == @row_keys.size and @values.all(line => line.size == @column_keys.size)
+}
+
 // Returns a dense grid, with none wherever the table has no cell. It takes memory for every pair of
 // a row and a column, so narrow a large table with `within` first.
 pub fn Table.to_grid(self) -> Grid<R, C, V?> {
@@ -788,36 +567,43 @@ pub fn Table.to_grid_filled(self, blank: V) -> Grid<R, C, V> {
   @grid_of(blank, value => value)
 }
 
-fn Table.grid_of<R, C, V, T: Copy + Owned>(self, blank: T, convert: fn(V) -> T) -> Grid<R, C, T> {
-  claim result.is_aligned()
-  claim @fits(result) and every i, r in result.row_keys {
-    every j, c in result.column_keys {
-      identical(result.values[i][j], if @at(r, c) is some(v) { convert(v) } else { blank })
+// ## Reports
+
+// Some of a table's cells, laid out with their totals. `values[i][j]` is for `row_keys[i]` and
+// `column_keys[j]`. None stands for a gap, or for a total that has no cells to cover.
+pub data Report<R, C, V> {
+  row_keys: List<R>,
+  column_keys: List<C>,
+  values: List<List<V?>>,
+  row_totals: List<V?>,     // Each row's cells, combined from left to right.
+  column_totals: List<V?>,  // Each column's cells, combined from top to bottom.
+  grand_total: V?,          // The row totals, combined from top to bottom.
+  not_shown: Size,          // The number of the table's cells that aren't in `values`.
+}
+
+// Like a grid's `is_aligned`, but it also has to have a total for each key.
+pub fn Report.is_aligned(self) -> Bool {
+  @values.size == @row_keys.size
+    and @values.all(line => line.size == @column_keys.size)
+    and @row_totals.size == @row_keys.size
+    and @column_totals.size == @column_keys.size
+}
+
+// The keys that a report shows along one axis. That's `:listed(keys)`, in their own order, or
+// `:all` of the table's, in ascending order.
+pub type Selection<K> = selection.Selection<K>
+
+// Why a report was refused: this key was listed twice.
+pub type RepeatedKey<R, C> = row(R) | column(C)
+
+// This is a Text, since a LogLine would quote a key such as "green tea" in a message too.
+RepeatedKey<R: Shown, C: Shown> is Shown {
+  fn text(self) -> Text {
+    match self {
+      :row(key) => "the row {key} is listed twice"
+      :column(key) => "the column {key} is listed twice"
     }
   }
-
-  column_keys = @columns().keys()
-  spec rows = @rows().entries()
-  var values = List<List<T>>()
-  for done, row in @rows().iter() {
-    invariant has_reached(_rest, rows, done) and values.size == done
-    invariant every i, dense in values {
-      every j, c in column_keys {
-        identical(dense[j], if rows[i].value.value_of(c) is some(v) { convert(v) } else { blank })
-      }
-    }
-
-    prove is_next(rows, done, row)
-    proof @columns_cover(done, column_keys)
-    values.push(spread(row.value, column_keys, blank, convert))
-  }
-
-  grid = Grid { row_keys: @rows().keys(), column_keys, values }
-
-  // With this test, a user's release proves the shape at once for any types, without running the
-  // package's other proofs. A `where` on Grid would stop users from editing one a field at a time.
-  if not grid.is_aligned() { never }
-  grid
 }
 
 // Returns the cells of the chosen rows and columns, with their totals by `combine`. A listed key
@@ -881,167 +667,7 @@ pub fn Table.report<R, C, V, E>(
     row_totals,
   }
 
-  // As in `grid_of`, this test is what proves the shape to a user's release.
+  // As in `grid_of` (table/grids.stet), this test is what proves the shape to a user's release.
   if not report.is_aligned() { never }
   report
-}
-
-// Returns what a row has in each of `columns`. It looks each one up, since the row may be far
-// longer.
-fn Table.places_in(self, row: R, columns: [C]) -> List<V?> {
-  claim identical(result, @across(row, columns))
-
-  values = @row(row) else return List<V?>.filled(columns.size, none)
-  columns.map(column => copy values.get(column))
-}
-
-// The claims above are written in terms of these definitions, which are never compiled.
-
-// The rows, the columns and any index have the same cells, and `size` counts them. That's true of
-// every table, by the claim on its type.
-pub spec fn Table.is_valid(self) -> Bool {
-  @size == @by_row.total()
-    and @size == @by_column.total()
-    and every r: R, c: C { identical(@by_row.at(r, c), @by_column.at(c, r)) }
-    and if @index is some(index) {
-      every r: R, c: C { identical(index.at(r, c), @by_row.at(r, c)) }
-    }
-}
-
-// The value of a cell, as `get` returns it.
-pub spec fn Table.at(self, row: R, column: C) -> V? { @by_row.at(row, column) }
-
-// Whether cells are ordered by row and then by column, so that none is there twice.
-pub spec fn are_in_order<R: Key + Ordered, C: Key + Ordered, V>(cells: [Cell<R, C, V>]) -> Bool {
-  opaque
-  every j in 0..cells.size {
-    every i in 0..j {
-      cells[i].row < cells[j].row
-        or (cells[i].row == cells[j].row and cells[i].column < cells[j].column)
-    }
-  }
-}
-
-// Whether one of `cells` has these keys.
-pub spec fn is_listed<R: Key, C: Key, V>(cells: [Cell<R, C, V>], row: R, column: C) -> Bool {
-  opaque
-  any cell in cells { cell.row == row and cell.column == column }
-}
-
-// The value of the last of `cells` that has these keys, or none.
-pub spec fn last_listed<R: Key, C: Key, V>(cells: [(R, C, V)], row: R, column: C) -> V? {
-  found = cells.find_last_where(cell => cell.0 == row and cell.1 == column)
-  if found is some(at) { some(cells[at].2) } else { none }
-}
-
-// Whether each of the first `count` records can be fed into its cell, after what's stored there.
-pub spec fn Table.can_add<R, C, V, E>(
-  self,
-  records: [(R, C, V)],
-  count: Int,
-  combine: fn(take V, V) -> V fails E,
-) -> Bool {
-  can_add_to<R, C, V, E>((row, column) => @at(row, column), records, count, combine)
-}
-
-// Whether `values` has just the cells of `row`, and is none exactly when there aren't any.
-pub spec fn Table.is_row(self, row: R, values: SortedMap<C, V>?) -> Bool {
-  if values is some(found) {
-    found.is_valid()
-      and (any c: C { @at(row, c) is not none })
-      and every c: C { identical(found.value_of(c), @at(row, c)) }
-  } else {
-    every c: C { @at(row, c) is none }
-  }
-}
-
-// Whether `values` has just the cells of `column`, and is none exactly when there aren't any.
-pub spec fn Table.is_column(self, column: C, values: SortedMap<R, V>?) -> Bool {
-  if values is some(found) {
-    found.is_valid()
-      and (any r: R { @at(r, column) is not none })
-      and every r: R { identical(found.value_of(r), @at(r, column)) }
-  } else {
-    every r: R { @at(r, column) is none }
-  }
-}
-
-// Whether a grid has the table's rows and columns, in order, and a place for each pair of them.
-pub spec fn Table.fits<R, C, V, T>(self, grid: Grid<R, C, T>) -> Bool {
-  identical(grid.row_keys, @rows().entries().map(row => row.key))
-    and identical(grid.column_keys, @columns().entries().map(column => column.key))
-    and grid.values.size == grid.row_keys.size
-    and every row in grid.values { row.size == grid.column_keys.size }
-}
-
-// What a row has in each of `columns`, from left to right.
-pub spec fn Table.across(self, row: R, columns: [C]) -> [V?] {
-  columns.map(column => @at(row, column))
-}
-
-// What a column has in each of `rows`, from top to bottom.
-pub spec fn Table.down(self, column: C, rows: [R]) -> [V?] { rows.map(row => @at(row, column)) }
-
-// The total of each of `rows`, over `columns`.
-pub spec fn Table.totals_across<R, C, V, E>(
-  self,
-  rows: [R],
-  columns: [C],
-  combine: fn(take V, V) -> V fails E,
-) -> [V?] {
-  rows.map(row => folded(@across(row, columns), columns.size, combine))
-}
-
-// Whether `combine` returns each time that a report on these keys has to call it.
-pub spec fn Table.can_total<R, C, V, E>(
-  self,
-  rows: [R],
-  columns: [C],
-  combine: fn(take V, V) -> V fails E,
-) -> Bool {
-  (every row in rows { can_fold(@across(row, columns), columns.size, combine) })
-    and (every column in columns { can_fold(@down(column, rows), rows.size, combine) })
-    and can_fold(@totals_across(rows, columns, combine), rows.size, combine)
-}
-
-// Whether a report has a place for each pair of its keys, with what the table has there.
-pub spec fn Table.is_shown_in(self, report: Report<R, C, V>) -> Bool {
-  report.values.size == report.row_keys.size and every i, row in report.row_keys {
-    identical(report.values[i], @across(row, report.column_keys))
-  }
-}
-
-// Whether each of a report's totals is of just the cells that it shows in that line.
-pub spec fn Table.has_totals<R, C, V, E>(
-  self,
-  report: Report<R, C, V>,
-  combine: fn(take V, V) -> V fails E,
-) -> Bool {
-  (rows, columns) = (report.row_keys, report.column_keys)
-  identical(report.row_totals, @totals_across(rows, columns, combine))
-    and report.column_totals.size == columns.size
-    and (every j, column in columns {
-      identical(report.column_totals[j], folded(@down(column, rows), rows.size, combine))
-    })
-    and identical(report.grand_total, folded(report.row_totals, rows.size, combine))
-}
-
-// The number of cells whose row isn't in `rows`, or whose column isn't in `columns`.
-pub spec fn Table.count_outside(self, rows: [R], columns: [C]) -> Int {
-  @rows().entries().sum(row => outside_count(row, rows, columns))
-}
-
-// Each of a row's cells has its column among the table's, which are in order.
-proof fn Table.columns_cover(self, at: Int, keys: [C]) {
-  require 0 <= at < @by_row.by_key.entries().size
-  require identical(keys, @by_column.by_key.entries().map(column => column.key))
-
-  claim is_covered(@by_row.by_key.entries()[at].value, keys)
-
-  row = @by_row.by_key.entries()[at]
-  @by_column.by_key.is_ascending_when_valid()
-  prove ascend(keys)
-
-  // The two axes agree, so each of the row's cells is in a column too.
-  prove every cell in row.value.entries() { @by_column.at(cell.key, row.key) is not none }
 }
