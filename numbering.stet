@@ -8,7 +8,7 @@ pub data Numbering<K> {
   ranks: List<u32>,  // For each cell, where its key is in `keys`.
 }
 
-// This is where the limit on an axis's keys is tested (NOTES.md).
+// This is where the limit on an axis's keys is tested (README.md).
 pub inline fn as_rank(position: Int) -> u32 {
   u32.of(position) else panic("an axis has fewer than 2^32 keys")
 }

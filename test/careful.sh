@@ -109,7 +109,7 @@ fn main() {
 }
 END
 
-# A function that's passed a report or a grid says what it needs, as README.md shows.
+# A function that's passed a report or a grid says what it needs, as README.md advises.
 release 'jam 2' 'oil 7' 'tea 10' 'Feb 0' 'Jan 1' 'Mar 2' <<'END'
 fn print_totals(report: Report<Text, Text, Int>) {
   require report.is_aligned()

@@ -1,4 +1,4 @@
-// Turns raw sales into a printed report. README.md shows this program, so keep the two alike.
+// Turns raw sales into a printed report.
 import rowcol { Table }
 import unicode
 

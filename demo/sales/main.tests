@@ -1,6 +1,6 @@
 import system { FakeStdout }
 
-test "the report is printed as README.md shows it" {
+test "the report is printed in columns, with its gaps and totals" {
   var stdout = FakeStdout.new()
   with Console = edit stdout { main() }
   expect stdout.out.utf8_lossy().trim_end().lines() == [
