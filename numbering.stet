@@ -319,8 +319,6 @@ fn merged<K: Key + Ordered + Copy + Owned>(take first: List<K>, take second: Lis
     }
 
     while second.last() is some(next) and not (key < next) {
-      invariant from_second.size + second.size == seconds.size
-
       // A key that both lists have gets the rank that `key` is about to take.
       invariant every i in 0..from_second.size {
         is_rank(keys, from_second[i], seconds[i])

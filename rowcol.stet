@@ -57,6 +57,7 @@ pub fn Table.of(cells: [(R, C, V)]) -> Table<R, C, V> {
   if cells.size < min_numbered_cells {
     var table = Table<R, C, V>.new()
     for done, (row, column, value) in cells {
+      // Each cell has the last value that's been listed for it so far.
       invariant every r: R, c: C { identical(table.at(r, c), last_listed(cells[..done], r, c)) }
 
       _ = table.put(row, column, value)
@@ -67,6 +68,8 @@ pub fn Table.of(cells: [(R, C, V)]) -> Table<R, C, V> {
 
   rows = Numbering<R>.of(cells, cell => cell.0)
   columns = Numbering<C>.of(cells, cell => cell.1)
+
+  // Going by the ranks of its keys finds the same last cell as going by the keys.
   prove every r: R, c: C {
     last_cell(rows, columns, r, c)
       == (cells.find_last_where(cell => cell.0 == r and cell.1 == c) else -1)
